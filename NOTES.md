@@ -1,0 +1,15 @@
+# Notes
+
+## Open questions about the spec
+- **Which bases and lines are "offered"?** The spec doesn't say. Here every form is offered at every width from 0 to 64, each with one base: the one that leaves the fewest patches. One line is offered for each block. A base or a slope that isn't offered can now and then be a little cheaper.
+- **Must the bytes match another library's?** The spec gives no format, so this package has its own.
+
+## What must always hold
+1. I get back exactly the values that I put in, even when their differences overflow.
+2. No form or width that was offered would have made a block smaller, counting its patches.
+3. The size that I was told before writing is the size that's written.
+4. A few outliers, high or low, don't widen the other values in their block.
+5. Damaged bytes can't crash my program or hang it.
+6. Decoding takes not much longer than copying the values would.
+
+## Other rules

@@ -1,0 +1,3 @@
+// Compresses arrays of signed or unsigned 64-bit integers.
+
+pub module
