@@ -1,0 +1,45 @@
+// Packs numbers of any one width end to end, lowest bit first.
+
+must not panic
+
+// A position in a block has to fit in a byte.
+pub const block_size = 256
+
+pub type Count = Int where 0 <= it <= block_size
+pub type Width = Int where 0 <= it <= 64
+
+// Returns the largest number that fits in the width, which is also the mask for its bits.
+pub inline fn largest(width: Width) -> u64 {
+  if width == 0 { 0 } else { u64.max_value() >> (64 - width) }
+}
+
+pub fn packed_size(count: Count, width: Width) -> Size { (count * width + 7) / 8 }
+
+// Appends the low bits of each number, and pads the last byte with zeros.
+pub fn pack(numbers: [u64], width: Width, edit output: List<u8>) {
+  var pending = u64(0), pending_bits = 0
+  for number in numbers {
+    field = number & largest(width)
+    pending |= field <<% pending_bits
+    if pending_bits + width < 64 {
+      pending_bits += width
+    } else {
+      output.put_le64(pending)
+      pending = if pending_bits == 0 { 0 } else { field >> (64 - pending_bits) }
+      pending_bits = pending_bits + width - 64
+    }
+  }
+
+  output.extend(pending.le_bytes()[..(pending_bits + 7) / 8])
+}
+
+// Returns the number at the index. It's quickest if `packed` goes on for 8 bytes past that number.
+pub inline fn get(packed: [u8], index: Count, width: Width) -> u64 {
+  require (index + 1) * width <= 8 * packed.size
+
+  at = index * width / 8
+  shift = index * width % 8
+  var field = packed[at..].load_le64_padded() >> shift
+  if shift + width > 64 { field |= u64(packed[at + 8]) <<% (64 - shift) }
+  field & largest(width)
+}
