@@ -1,0 +1,163 @@
+// Packs a block's codes so that vector instructions can unpack them.
+//
+// A full block is dealt out to four lanes, with code i in lane i % 4. Each lane's 64 codes are
+// packed end to end, which fills exactly `width` words of 64 bits, and the lanes' words are
+// interleaved. So four neighbors always sit at the same bit of four adjacent words, and one shift
+// gets them all. A short block would waste bytes that way, so it's packed as one run of fields.
+
+must not panic
+
+import ./fields { Width, block_size, packed_size }
+import ./word { Word }
+
+pub const lane_count = 4
+pub const row_count = block_size / lane_count
+
+// The bytes that hold one word of each lane.
+const stripe_size = 8 * lane_count
+
+// Appends the low bits of each code.
+pub fn pack(codes: [u64], width: Width, edit output: List<u8>) {
+  require codes.size <= block_size
+
+  if codes.size < block_size {
+    fields.pack(codes, width, edit output)
+  } else if width > 0 {
+    start = output.size
+    output.grow_by(stripe_size * width, 0)
+    pack_full(codes, width, edit output[start..])
+  }
+}
+
+simd fn pack_full(codes: [u64], width: Width, edit packed: [u8]) {
+  require codes.size == block_size, width > 0, packed.size == stripe_size * width
+
+  mask = fields.largest(width)
+  var pending = [u64(0); lane_count]
+  for row in 0..row_count {
+    at = row * width / 64 * stripe_size
+    shift = row * width % 64
+    var next = [u64(0); lane_count]
+    for k in 0..lane_count { next[k] = codes[row * lane_count + k] & mask }
+    for k in 0..lane_count { pending[k] |= next[k] <<% shift }
+    if shift + width >= 64 {
+      for k in 0..lane_count { packed.store_le64(at + 8 * k, pending[k]) }
+
+      // This takes two shifts, since the total may be 64.
+      for k in 0..lane_count { pending[k] = (next[k] >> 1) >> (63 - shift) }
+    }
+  }
+}
+
+// Sets each value to the base plus its code. Any bytes after the codes are ignored.
+pub fn unpack<T: Word>(packed: [u8], width: Width, base: u64, edit values: [T]) {
+  require values.size <= block_size, packed.size >= packed_size(values.size, width)
+
+  if values.size == block_size {
+    unpack_full(packed, width, base, edit values)
+  } else {
+    for i in 0..values.size {
+      values[i] = T.from_bits(base +% fields.get(packed, i, width))
+    }
+  }
+}
+
+// The width is known when this is built, so the loop is unrolled into loads, shifts and stores with
+// constant offsets, and has no branches.
+simd fn unpack_width<T: Word, width>(packed: [u8], base: u64, edit values: [T]) {
+  require 0 < width <= 64, packed.size >= stripe_size * width, values.size == block_size
+
+  for row in 0..row_count {
+    at = row * width / 64 * stripe_size
+    shift = row * width % 64
+    var codes = [u64(0); lane_count]
+    for k in 0..lane_count { codes[k] = packed.load_le64(at + 8 * k) >> shift }
+    if shift + width > 64 {
+      for k in 0..lane_count {
+        codes[k] |= packed.load_le64(at + stripe_size + 8 * k) <<% (64 - shift)
+      }
+    }
+
+    for k in 0..lane_count {
+      values[row * lane_count + k] = T.from_bits(base +% (codes[k] & fields.largest(width)))
+    }
+  }
+}
+
+simd fn fill<T: Word>(base: u64, edit values: [T]) {
+  require values.size == block_size
+
+  for i in 0..block_size { values[i] = T.from_bits(base) }
+}
+
+fn unpack_full<T: Word>(packed: [u8], width: Width, base: u64, edit values: [T]) {
+  require packed.size >= stripe_size * width, values.size == block_size
+
+  match width {
+    0 => fill(base, edit values)
+    1 => unpack_width<T, 1>(packed, base, edit values)
+    2 => unpack_width<T, 2>(packed, base, edit values)
+    3 => unpack_width<T, 3>(packed, base, edit values)
+    4 => unpack_width<T, 4>(packed, base, edit values)
+    5 => unpack_width<T, 5>(packed, base, edit values)
+    6 => unpack_width<T, 6>(packed, base, edit values)
+    7 => unpack_width<T, 7>(packed, base, edit values)
+    8 => unpack_width<T, 8>(packed, base, edit values)
+    9 => unpack_width<T, 9>(packed, base, edit values)
+    10 => unpack_width<T, 10>(packed, base, edit values)
+    11 => unpack_width<T, 11>(packed, base, edit values)
+    12 => unpack_width<T, 12>(packed, base, edit values)
+    13 => unpack_width<T, 13>(packed, base, edit values)
+    14 => unpack_width<T, 14>(packed, base, edit values)
+    15 => unpack_width<T, 15>(packed, base, edit values)
+    16 => unpack_width<T, 16>(packed, base, edit values)
+    17 => unpack_width<T, 17>(packed, base, edit values)
+    18 => unpack_width<T, 18>(packed, base, edit values)
+    19 => unpack_width<T, 19>(packed, base, edit values)
+    20 => unpack_width<T, 20>(packed, base, edit values)
+    21 => unpack_width<T, 21>(packed, base, edit values)
+    22 => unpack_width<T, 22>(packed, base, edit values)
+    23 => unpack_width<T, 23>(packed, base, edit values)
+    24 => unpack_width<T, 24>(packed, base, edit values)
+    25 => unpack_width<T, 25>(packed, base, edit values)
+    26 => unpack_width<T, 26>(packed, base, edit values)
+    27 => unpack_width<T, 27>(packed, base, edit values)
+    28 => unpack_width<T, 28>(packed, base, edit values)
+    29 => unpack_width<T, 29>(packed, base, edit values)
+    30 => unpack_width<T, 30>(packed, base, edit values)
+    31 => unpack_width<T, 31>(packed, base, edit values)
+    32 => unpack_width<T, 32>(packed, base, edit values)
+    33 => unpack_width<T, 33>(packed, base, edit values)
+    34 => unpack_width<T, 34>(packed, base, edit values)
+    35 => unpack_width<T, 35>(packed, base, edit values)
+    36 => unpack_width<T, 36>(packed, base, edit values)
+    37 => unpack_width<T, 37>(packed, base, edit values)
+    38 => unpack_width<T, 38>(packed, base, edit values)
+    39 => unpack_width<T, 39>(packed, base, edit values)
+    40 => unpack_width<T, 40>(packed, base, edit values)
+    41 => unpack_width<T, 41>(packed, base, edit values)
+    42 => unpack_width<T, 42>(packed, base, edit values)
+    43 => unpack_width<T, 43>(packed, base, edit values)
+    44 => unpack_width<T, 44>(packed, base, edit values)
+    45 => unpack_width<T, 45>(packed, base, edit values)
+    46 => unpack_width<T, 46>(packed, base, edit values)
+    47 => unpack_width<T, 47>(packed, base, edit values)
+    48 => unpack_width<T, 48>(packed, base, edit values)
+    49 => unpack_width<T, 49>(packed, base, edit values)
+    50 => unpack_width<T, 50>(packed, base, edit values)
+    51 => unpack_width<T, 51>(packed, base, edit values)
+    52 => unpack_width<T, 52>(packed, base, edit values)
+    53 => unpack_width<T, 53>(packed, base, edit values)
+    54 => unpack_width<T, 54>(packed, base, edit values)
+    55 => unpack_width<T, 55>(packed, base, edit values)
+    56 => unpack_width<T, 56>(packed, base, edit values)
+    57 => unpack_width<T, 57>(packed, base, edit values)
+    58 => unpack_width<T, 58>(packed, base, edit values)
+    59 => unpack_width<T, 59>(packed, base, edit values)
+    60 => unpack_width<T, 60>(packed, base, edit values)
+    61 => unpack_width<T, 61>(packed, base, edit values)
+    62 => unpack_width<T, 62>(packed, base, edit values)
+    63 => unpack_width<T, 63>(packed, base, edit values)
+    64 => unpack_width<T, 64>(packed, base, edit values)
+  }
+}
