@@ -1,0 +1,25 @@
+# The format
+All arithmetic on values is modulo 2^64, and a signed value stands for its two's complement bits.
+
+- A **varint** is an unsigned LEB128 number of up to 64 bits.
+- A **zigzag** code turns 0, -1, 1, -2… into 0, 1, 2, 3…, and a **signed varint** is the varint of one.
+- A **run** is numbers of one width, end to end, lowest bit first, and padded with zeros to a whole byte.
+
+## A block
+A block has from 1 to 256 values, and doesn't depend on any other.
+
+| Part | Size | Present |
+|-|-|-|
+| The form: 0 constant, 1 offsets | 1 byte | Always |
+| The base | signed varint | Always |
+| The width, from 0 to 64 | 1 byte | Unless it's constant |
+| A code for each value | count × width bits | Unless it's constant |
+
+The codes of a block with fewer than 256 values are a run. A full block has four runs, with code `i` in run `i % 4`, and they're interleaved 8 bytes at a time.
+
+Item `i` is `base + code[i]`, and the form says how items become values.
+
+| Form | Value `i` |
+|-|-|
+| constant | `base` |
+| offsets | `item[i]` |

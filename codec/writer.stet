@@ -1,0 +1,31 @@
+// Writes a block in the way that was chosen for it.
+
+must only panic explicitly
+
+import leb128
+import ./block { Block, to_zigzag }
+import ./fields { block_size }
+import ./lanes
+
+// Appends the values, which have to be the ones that the block was chosen for.
+pub fn write_block(block: Block, values: [u64], edit output: List<u8>) {
+  require values.size == block.count
+
+  write_header(block, edit output)
+  if block.form is :constant { return }
+
+  var distances = [u64(0); block_size]
+  for i, value in values { distances[i] = value -% block.base }
+  lanes.pack(distances[..block.count], block.width, edit output)
+}
+
+fn write_header(block: Block, edit output: List<u8>) {
+  match block.form {
+    :constant => output.push(0)
+    :offsets => output.push(1)
+  }
+
+  leb128.put(edit output, to_zigzag(block.base))
+  if block.form is :constant { return }
+  output.push(u8(block.width))
+}
