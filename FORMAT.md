@@ -5,6 +5,13 @@ All arithmetic on values is modulo 2^64, and a signed value stands for its two's
 - A **zigzag** code turns 0, -1, 1, -2… into 0, 1, 2, 3…, and a **signed varint** is the varint of one.
 - A **run** is numbers of one width, end to end, lowest bit first, and padded with zeros to a whole byte.
 
+## An array
+| Part | Size |
+|-|-|
+| The type: 0 unsigned, 1 signed | 1 byte |
+| How many values there are | varint |
+| A block for each 256 values, and one for any that are left | |
+
 ## A block
 A block has from 1 to 256 values, and doesn't depend on any other.
 

@@ -13,3 +13,5 @@
 6. Decoding takes not much longer than copying the values would.
 
 ## Other rules
+- A failed `decode_into` may have overwritten part of the buffer, unless it failed with `:wrong_type` or `:too_many_values`.
+- The decoder accepts bytes that the encoder wouldn't write if they have one meaning, such as a padded varint or a width that's larger than needed.

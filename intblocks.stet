@@ -1,3 +1,107 @@
 // Compresses arrays of signed or unsigned 64-bit integers.
+//
+//     bytes = intblocks.encode(readings)
+//     same = intblocks.decode<Int>(bytes)
+//
+// Each block of 256 values is stored in whichever form and width take the fewest bytes. FORMAT.md
+// describes those bytes. They have no checksum, so a flipped bit can give wrong values.
 
 pub module
+
+must only panic explicitly
+
+import system
+import ./codec/block
+import ./codec/fields
+import ./codec/reader { Reader }
+import ./codec/search
+import ./codec/word
+import ./codec/writer
+
+pub type Width = fields.Width
+
+pub type Length = block.Length
+
+pub const block_size = fields.block_size
+
+// Int and u64 are the Words.
+pub trait Word = word.Word
+
+pub type Block = block.Block
+pub type Form = block.Form
+pub type DecodeError = reader.DecodeError
+
+pub fn encode<T: Word>(values: [T]) -> List<u8> {
+  var output = List<u8>()
+  plan(values).write(edit output)
+  output
+}
+
+// How some values will be stored. It borrows them, so they can't change before they're written.
+pub type Plan<T: Word> {
+  values: [T],
+  pub readonly blocks: List<Block>,
+  pub readonly size: Size,  // The exact number of bytes that `write` appends.
+}
+
+// Chooses how to store each block, which is most of the work of encoding, and writes nothing.
+pub fn plan<T: Word>(values: [T]) -> Plan<T> {
+  var blocks = List<Block>(), size = writer.preamble_size(values.size)
+  for chunk in values.chunks(block_size) {
+    chosen = search.cheapest(bits_of(chunk)[..chunk.size])
+    size += chosen.size()
+    blocks.push(chosen)
+  }
+
+  Plan { values, blocks, size }
+}
+
+// Appends the bytes that `encode` would return.
+pub fn Plan.write(self, edit output: List<u8>) {
+  output.reserve(@size)
+  writer.write_preamble(T.is_signed, @values.size, edit output)
+  for i, chosen in @blocks {
+    chunk = @values.chunk_up_to(i, block_size)
+    writer.write_block(chosen, bits_of(chunk)[..chunk.size], edit output)
+  }
+}
+
+inline fn bits_of<T: Word>(chunk: [T]) -> [u64; block_size] {
+  var bits = [u64(0); block_size]
+  for i, value in chunk { bits[i] = value.to_bits() }
+  bits
+}
+
+// Returns the values that were encoded. They can take 1,024 times as much memory as the input, so
+// pass `max_values` if you don't trust it.
+pub fn decode<T: Word>(input: [u8], max_values: Size = system.default_decode_limit) -> List<T>
+    fails DecodeError {
+  var source = Reader.new(input)
+  var values = List.filled(read_count<T>(edit source, max_values), T.from_bits(0))
+  source.read_blocks(edit values)
+  values
+}
+
+// Decodes into the start of the buffer, without allocating, and returns how many values there were.
+// If the input is damaged, some of the buffer may have been overwritten when the call fails.
+pub fn decode_into<T: Word>(input: [u8], edit buffer: [T]) -> Size fails DecodeError {
+  var source = Reader.new(input)
+  count = read_count<T>(edit source, buffer.size)
+  source.read_blocks(edit buffer[..count])
+  count
+}
+
+// Returns how many values the input says that it has, without reading its blocks.
+pub fn value_count(input: [u8]) -> Size fails DecodeError {
+  var source = Reader.new(input)
+  source.read_preamble().count
+}
+
+fn read_count<T: Word>(edit source: Reader, max_values: Size) -> Size fails DecodeError {
+  claim if succeeds { result <= max_values }
+
+  preamble = source.read_preamble()
+  if preamble.is_signed != T.is_signed { fail :wrong_type }
+  if preamble.count > max_values { fail :too_many_values(preamble.count) }
+  preamble.count
+}

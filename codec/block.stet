@@ -7,6 +7,9 @@ import ./fields { Width, block_size, packed_size }
 
 pub type Length = Int where 1 <= it <= block_size
 
+// The bytes in the smallest block, which is a constant near 0.
+pub const min_size = 2
+
 // How a block's values are turned into items, which are then stored as distances from its base.
 pub type Form =
   | constant  // Every value is the base.

@@ -8,14 +8,23 @@ import ./fields { Width, block_size, packed_size }
 import ./lanes
 import ./word { Word }
 
-// A number in a case is the offset in the input of the part that's wrong.
-pub type DecodeError = truncated(Size) | malformed(Size)
+// The first three cases have the offset in the input of the part that's wrong.
+pub type DecodeError =
+  | truncated(Size)
+  | malformed(Size)
+  | trailing_bytes(Size)
+  | wrong_type             // Signed values were asked for as unsigned, or the reverse.
+  | too_many_values(Size)  // This has how many there are.
 
 DecodeError is Shown {
   fn text(self) -> Text {
     match self {
       :truncated(offset) => "the input ends inside the part that starts at byte {offset}"
       :malformed(offset) => "the part that starts at byte {offset} can't be right"
+      :trailing_bytes(offset) => "there's more data after the last block, at byte {offset}"
+      :wrong_type => "the values are signed and were read as unsigned, or the reverse"
+      :too_many_values(count) =>
+        "the input has {count} values, which is over max_values or the buffer's size"
     }
   }
 }
@@ -24,8 +33,34 @@ pub type Reader { input: [u8], at: Size } where at <= input.size
 
 pub fn Reader.new(input: [u8]) -> Reader { Reader { input, at: 0 } }
 
-// Decodes the next block, which has as many values as there's room for.
-pub fn Reader.read_block<T: Word>(edit self, edit values: [T]) fails DecodeError {
+// What the input says about itself, before its blocks.
+pub data Preamble { is_signed: Bool, count: Size }
+
+pub fn Reader.read_preamble(edit self) -> Preamble fails DecodeError {
+  start = @at
+  is_signed = match @read_byte() {
+    0 => false
+    1 => true
+    else => fail :malformed(start)
+  }
+
+  // A count that the input is too short for is refused here, before anyone allocates room for it.
+  count = @read_varint()
+  max_blocks = (@input.size - @at) / block.min_size
+  if count.ceil_div(block_size) > max_blocks { fail :truncated(@at) }
+  Preamble { is_signed, count: Size(count) }
+}
+
+// Decodes the rest of the input, which has as many values as there's room for.
+pub fn Reader.read_blocks<T: Word>(edit self, edit values: [T]) fails DecodeError {
+  for start in 0..values.size by block_size {
+    @read_block(edit values[start..min(start + block_size, values.size)])
+  }
+
+  if @at < @input.size { fail :trailing_bytes(@at) }
+}
+
+fn Reader.read_block<T: Word>(edit self, edit values: [T]) fails DecodeError {
   require 1 <= values.size <= block_size
 
   block = @read_header(values.size)

@@ -3,9 +3,16 @@
 must only panic explicitly
 
 import leb128
-import ./block { Block, to_zigzag }
+import ./block { Block, to_zigzag, varint_size }
 import ./fields { block_size }
 import ./lanes
+
+pub fn preamble_size(count: Size) -> Size { 1 + varint_size(u64(count)) }
+
+pub fn write_preamble(is_signed: Bool, count: Size, edit output: List<u8>) {
+  output.push(if is_signed { 1 } else { 0 })
+  leb128.put(edit output, u64(count))
+}
 
 // Appends the values, which have to be the ones that the block was chosen for.
 pub fn write_block(block: Block, values: [u64], edit output: List<u8>) {

@@ -1,0 +1,60 @@
+fn expect_round_trip<T: Word + Equal>(values: [T]) {
+  bytes = encode(values)
+  expect decode<T>(bytes) == values
+  expect plan(values).size == bytes.size
+  expect value_count(bytes) == values.size
+}
+
+test "signed values come back, in the size that was predicted" (values: List<Int>) {
+  expect_round_trip(values)
+}
+
+test "unsigned values come back, in the size that was predicted" (values: List<u64>) {
+  expect_round_trip(values)
+}
+
+test "arrays that end at or near the edge of a block" {
+  expect_round_trip(List.filled_by(each(0, 1, 2, 255, 256, 257, 512, 513), i => i * i % 1000))
+}
+
+test "an array, worked by hand" {
+  expect encode<u64>([]) == [0, 0]
+  expect encode(List.filled(257, -1)) == [1, 0x81, 2, 0, 1, 0, 1]
+}
+
+test "a plan appends to what's already there" {
+  values = List.filled_by(300, i => i % 7)
+  var output: List<u8> = [9, 9, 9]
+  plan(values).write(edit output)
+  expect output[..3] == [9, 9, 9] and output[3..] == encode(values)
+}
+
+test "decode_into fills just the start of a buffer, and refuses one that's too small" {
+  var buffer = [7; 4]
+  expect decode_into(encode([1, 2, 3]), edit buffer) == 3
+  expect buffer == [1, 2, 3, 7]
+  expect decode_into(encode([5, 5, 5, 5, 5]), edit buffer) fails :too_many_values(5)
+  expect buffer == [1, 2, 3, 7]
+}
+
+test "a limit on the number of values is exact" {
+  expect decode<Int>(encode([1, 2, 3]), 3) == [1, 2, 3]
+  expect decode<Int>(encode([1, 2, 3]), 2) fails :too_many_values(3)
+}
+
+test "values can't be read as the other type" {
+  expect decode<u64>(encode([-1])) fails :wrong_type
+  expect decode<Int>(encode([u64.max_value()])) fails :wrong_type
+}
+
+test "a count that the input can't hold is refused before anything is allocated" {
+  huge: List<u8> = [0, 255, 255, 255, 255, 255, 255, 255, 255, 255, 1, 0, 0]
+  expect value_count(huge) fails :truncated(11)
+  expect decode<u64>(huge) fails :truncated(11)
+  expect value_count([0, 0x81, 2, 0, 0, 0]) fails :truncated(3)
+}
+
+test "an unknown type, and bytes after the end, are refused" {
+  expect decode<Int>([2, 0]) fails :malformed(0)
+  expect decode<Int>(encode([4]) + [0]) fails :trailing_bytes(4)
+}
