@@ -20,11 +20,15 @@ A block has from 1 to 256 values, and doesn't depend on any other.
 | The form: 0 constant, 1 offsets | 1 byte | Always |
 | The base | signed varint | Always |
 | The width, from 0 to 64 | 1 byte | Unless it's constant |
+| The number of patches | 1 byte | Unless it's constant |
+| The patches' width, from 1 to 64 − width | 1 byte | If there are patches |
 | A code for each value | count × width bits | Unless it's constant |
+| Each patch's position in the block | 1 byte each | If there are patches |
+| Each patch, as a zigzag code | a run | If there are patches |
 
 The codes of a block with fewer than 256 values are a run. A full block has four runs, with code `i` in run `i % 4`, and they're interleaved 8 bytes at a time.
 
-Item `i` is `base + code[i]`, and the form says how items become values.
+Item `i` is `base + code[i]`, plus `patch × 2^width` for each patch at position `i`. The form says how items become values.
 
 | Form | Value `i` |
 |-|-|

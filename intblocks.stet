@@ -18,10 +18,6 @@ import ./codec/search
 import ./codec/word
 import ./codec/writer
 
-pub type Width = fields.Width
-
-pub type Length = block.Length
-
 pub const block_size = fields.block_size
 
 // Int and u64 are the Words.
@@ -29,6 +25,8 @@ pub trait Word = word.Word
 
 pub type Block = block.Block
 pub type Form = block.Form
+pub type Length = block.Length
+pub type Width = fields.Width
 pub type DecodeError = reader.DecodeError
 
 pub fn encode<T: Word>(values: [T]) -> List<u8> {

@@ -15,17 +15,50 @@ pub type Form =
   | constant  // Every value is the base.
   | offsets   // The items are the values.
 
-pub data Block { form: Form, count: Length, base: u64, width: Width = 0 }
-  where form is not :constant or width == 0
+// A distance that doesn't fit in the width keeps its low bits with the others, and has a patch for
+// the rest.
+pub data Block {
+  form: Form,
+  count: Length,
+  base: u64,
+  width: Width = 0,
+  patch_count: u8 = 0,
+  patch_width: Width = 0,
+}
+  where form is not :constant or (width == 0 and patch_count == 0),
+    (patch_count == 0) == (patch_width == 0) and width + patch_width <= 64
 
 // Returns the bytes that the block takes in all.
-pub fn Block.size(self) -> Size { @header_size() + packed_size(@count, @width) }
+pub fn Block.size(self) -> Size {
+  @header_size() + packed_size(@count, @width) + @patches_size()
+}
+
+// Each patch has a byte for its position.
+pub fn Block.patches_size(self) -> Size { @patch_count + packed_size(@patch_count, @patch_width) }
 
 fn Block.header_size(self) -> Size {
   1 + signed_size(@base) + match @form {
     :constant => 0
-    :offsets => 1
+    :offsets => @widths_size()
   }
+}
+
+// The width and the number of patches take a byte each, and so does the patches' width, if any.
+fn Block.widths_size(self) -> Size {
+  if @patch_count == 0 { 2 } else { 3 }
+}
+
+// Returns the bits of a distance that are beyond the width, or 0 if it fits. They're read as a
+// signed number, so that an outlier below the base costs as little as one above it.
+pub inline fn to_patch(distance: u64, width: Width) -> u64 {
+  if width == 64 { 0 } else { leb128.zigzag(Int.wrap(distance) >> width) }
+}
+
+// Returns what a patch adds to the low bits of its distance.
+pub inline fn from_patch(patch: u64, width: Width) -> u64 {
+  require width < 64
+
+  from_zigzag(patch) <<% width
 }
 
 // Returns the bytes that a number takes in LEB128.

@@ -3,7 +3,7 @@
 must not panic
 
 import leb128
-import ./block { Block, Form, Length, from_zigzag }
+import ./block { Block, Form, Length, from_patch, from_zigzag }
 import ./fields { Width, block_size, packed_size }
 import ./lanes
 import ./word { Word }
@@ -66,6 +66,21 @@ fn Reader.read_block<T: Word>(edit self, edit values: [T]) fails DecodeError {
   block = @read_header(values.size)
   packed = @advance(packed_size(block.count, block.width))
   lanes.unpack(packed, block.width, block.base, edit values)
+  if block.patch_count > 0 { @read_patches(block, edit values) }
+}
+
+inline fn Reader.read_patches<T: Word>(edit self, block: Block, edit values: [T])
+    fails DecodeError {
+  require block.patch_count > 0
+
+  start = @at
+  rest = @advance(block.patches_size())
+  patches = rest[block.patch_count..]
+  for i, position in rest[..block.patch_count] {
+    if position >= values.size { fail :malformed(start + i) }
+    patch = fields.get(patches, i, block.patch_width)
+    values[position] = T.from_bits(values[position].to_bits() +% from_patch(patch, block.width))
+  }
 }
 
 inline fn Reader.read_header(edit self, count: Length) -> Block fails DecodeError {
@@ -80,7 +95,12 @@ inline fn Reader.read_header(edit self, count: Length) -> Block fails DecodeErro
   if form is :constant { return Block { form, count, base } }
 
   width = Width.of(@read_byte()) else fail :malformed(start)
-  Block { form, count, base, width }
+  patch_count = @read_byte()
+  if patch_count == 0 { return Block { form, count, base, width } }
+
+  patch_width = Int(@read_byte())
+  if patch_width == 0 or width + patch_width > 64 { fail :malformed(start) }
+  Block { form, count, base, width, patch_count, patch_width }
 }
 
 inline fn Reader.read_byte(edit self) -> u8 fails DecodeError { @advance(1)[0] }

@@ -23,11 +23,30 @@ test "a constant block, worked by hand" {
 
 test "a block of offsets, worked by hand" {
   block = Block { form: :offsets, count: 3, base: 100, width: 2 }
-  expect_stored_as(block, [101, 100, 103], [1, 200, 1, 2, 0b11_00_01])
+  expect_stored_as(block, [101, 100, 103], [1, 200, 1, 2, 0, 0b11_00_01])
+}
+
+test "patches above and below the base, worked by hand" {
+  // The distances are 1, 22, 3 and -2. The high parts of 22 and -2 are 5 and -1, or 10 and 1 as
+  // zigzag codes.
+  block = Block { form: :offsets, count: 4, base: 10, width: 2, patch_count: 2, patch_width: 4 }
+  expect_stored_as(block, [11, 32, 13, 8], [1, 20, 2, 2, 4, 0b10_11_10_01, 1, 3, 0x1a])
+}
+
+test "a patch can hold all 64 bits" {
+  block = Block { form: :offsets, count: 2, base: 0, patch_count: 1, patch_width: 64 }
+  expect_stored_as(block, [0, Int.min_value()], concat([[1, 0, 0, 1, 64, 1], [u8(255); 8]]))
 }
 
 test "a header that can't be right is refused" {
   expect read([9, 0], 1) fails :malformed(0)
   expect read([1, 0, 65], 1) fails :malformed(0)
+  expect read([1, 0, 0, 1, 0, 0], 1) fails :malformed(0)
+  expect read([1, 0, 60, 1, 5], 1) fails :malformed(0)
   expect read([0, 255, 255, 255, 255, 255, 255, 255, 255, 255, 2], 1) fails :malformed(1)
+}
+
+test "a patch beyond the end of its block is refused" {
+  expect read([1, 0, 0, 1, 2, 2, 2], 3) == [0, 0, 1]
+  expect read([1, 0, 0, 1, 2, 3, 2], 3) fails :malformed(5)
 }

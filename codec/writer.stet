@@ -3,7 +3,7 @@
 must only panic explicitly
 
 import leb128
-import ./block { Block, to_zigzag, varint_size }
+import ./block { Block, to_patch, to_zigzag, varint_size }
 import ./fields { block_size }
 import ./lanes
 
@@ -24,6 +24,30 @@ pub fn write_block(block: Block, values: [u64], edit output: List<u8>) {
   var distances = [u64(0); block_size]
   for i, value in values { distances[i] = value -% block.base }
   lanes.pack(distances[..block.count], block.width, edit output)
+  write_patches(block, distances[..block.count], edit output)
+}
+
+fn write_patches(block: Block, distances: [u64], edit output: List<u8>) {
+  require distances.size <= block_size
+
+  var positions = [u8(0); block_size], patches = [u64(0); block_size]
+  var count = 0, all_bits = u64(0)
+  for i, distance in distances {
+    if distance > fields.largest(block.width) {
+      positions[count] = u8(i)
+      patches[count] = to_patch(distance, block.width)
+      all_bits |= patches[count]
+      count += 1
+    }
+  }
+
+  // The search works these out in another way. If it were wrong, values would be lost silently.
+  if count != block.patch_count or all_bits.bit_width() != block.patch_width {
+    panic("a block's patches aren't the ones that were priced")
+  }
+
+  output.extend(positions[..count])
+  fields.pack(patches[..count], block.patch_width, edit output)
 }
 
 fn write_header(block: Block, edit output: List<u8>) {
@@ -34,5 +58,6 @@ fn write_header(block: Block, edit output: List<u8>) {
 
   leb128.put(edit output, to_zigzag(block.base))
   if block.form is :constant { return }
-  output.push(u8(block.width))
+  output.extend([u8(block.width), block.patch_count])
+  if block.patch_count > 0 { output.push(u8(block.patch_width)) }
 }
