@@ -34,3 +34,9 @@ Item `i` is `base + code[i]`, plus `patch × 2^width` for each patch at position
 |-|-|
 | constant | `base` |
 | offsets | `item[i]` |
+
+## What the encoder offers
+It prices each of these, and writes the one with the fewest bytes.
+
+- The constant form, if all the values are equal.
+- Each other form, at each width from 0 to 64. The base is the item from which the most items are less than 2^width away, going up and wrapping round. If several tie, it's the lowest as an unsigned number. Every other item gets a patch, and the patches' width is the least that holds them all.

@@ -58,3 +58,21 @@ test "an unknown type, and bytes after the end, are refused" {
   expect decode<Int>([2, 0]) fails :malformed(0)
   expect decode<Int>(encode([4]) + [0]) fails :trailing_bytes(4)
 }
+
+test "outliers above and below don't widen a block" {
+  var values = List.filled_by(256, i => 1000 + i * i * i % 251 % 16)
+  values[0] = each(-5, Int.min_value())
+  values[100] = 1 << 40
+  values[255] = each(999, Int.max_value())
+  chosen = plan(values).blocks[0]
+  expect chosen.base == 1000 and chosen.width == 4 and chosen.patch_count == 3
+  expect_round_trip(values)
+}
+
+test "a narrow range stays narrow where it crosses 0 or 2^63" {
+  lowest = each(u64.wrap(-8), (u64(1) << 63) - 8)
+  values = List.filled_by(256, i => lowest +% u64(i * i * i % 251 % 16))
+  chosen = plan(values).blocks[0]
+  expect chosen.width == 4 and chosen.patch_count == 0
+  expect_round_trip(values)
+}

@@ -3,7 +3,7 @@
 must not panic
 
 import leb128
-import ./fields { Width, block_size, packed_size }
+import ./fields { Count, Width, block_size, packed_size }
 
 pub type Length = Int where 1 <= it <= block_size
 
@@ -31,6 +31,11 @@ pub data Block {
 // Returns the bytes that the block takes in all.
 pub fn Block.size(self) -> Size {
   @header_size() + packed_size(@count, @width) + @patches_size()
+}
+
+// No block with this width and at least this many patches takes fewer bytes, unless it's constant.
+pub fn least_size(count: Length, width: Width, patch_count: Count) -> Size {
+  4 + packed_size(count, width) + patch_count + packed_size(patch_count, 1)
 }
 
 // Each patch has a byte for its position.
