@@ -1,0 +1,131 @@
+// A slow and obvious version of FORMAT.md, which uses none of the package's code. Its arithmetic is
+// exact, and is reduced modulo 2^64 only where the format says so.
+
+const modulus = i128(1) << 64
+
+fn unsigned(n: i128) -> i128 { (n % modulus + modulus) % modulus }
+
+fn signed(n: i128) -> i128 { unsigned(n + modulus / 2) - modulus / 2 }
+
+fn zigzag(n: i128) -> i128 {
+  if n >= 0 { 2 * n } else { -2 * n - 1 }
+}
+
+fn from_zigzag(n: i128) -> i128 {
+  if n % 2 == 0 { n / 2 } else { -(n + 1) / 2 }
+}
+
+fn varint_size(n: i128) -> Int {
+  if n < 128 { 1 } else { 1 + varint_size(n / 128) }
+}
+
+fn signed_size(n: i128) -> Int { varint_size(zigzag(signed(n))) }
+
+fn run_size(count: Int, width: Int) -> Int { (count * width).ceil_div(8) }
+
+// Prices everything that's offered for a block, and returns the lowest price.
+pub fn least_block_size(block: [u64]) -> Int {
+  values = block.map(value => i128(value))
+  var sizes = sizes_by_width(values, values.size, 0)
+  if values.all(value => value == values[0]) { sizes.push(1 + signed_size(values[0])) }
+  sizes.min() else never
+}
+
+fn sizes_by_width(items: [i128], count: Int, parameters_size: Int) -> List<Int> {
+  bases = items.map(item => u64(unsigned(item))).sorted()
+  held = bases.map(base => held_by_width(base, bases))
+  List.filled_by(65, width => {
+    var best = 0
+    for i in 0..bases.size {
+      if held[i][width] > held[best][width] { best = i }
+    }
+
+    parameters_size + size_with(items, count, i128(bases[best]), width)
+  })
+}
+
+// Returns how many items are within each width of the base.
+fn held_by_width(base: u64, items: [u64]) -> [Int; 65] {
+  var held = [0; 65]
+  for item in items { held[(item -% base).bit_width()] += 1 }
+  for width in 1..=64 { held[width] += held[width - 1] }
+  held
+}
+
+fn size_with(items: [i128], count: Int, base: i128, width: Int) -> Int {
+  outliers = items.filter(item => unsigned(item - base) >= i128(1) << width)
+  size = 1 + signed_size(base) + 2 + run_size(count, width)
+  largest = outliers.map(item => zigzag(signed(item - base) >> width)).max() else return size
+  size + 1 + outliers.size + run_size(outliers.size, u64(largest).bit_width())
+}
+
+type Input { bytes: [u8], at: Int = 0 }
+
+fn Input.take_bytes(edit self, size: Int) -> List<u8> {
+  @at += size
+  @bytes[@at - size..@at].list()
+}
+
+fn Input.byte(edit self) -> Int { @take_bytes(1)[0] }
+
+fn Input.varint(edit self) -> i128 {
+  byte = @byte()
+  if byte < 128 { byte } else { byte - 128 + 128 * @varint() }
+}
+
+fn run_of(bytes: [u8], count: Int, width: Int) -> List<i128> {
+  List.filled_by(count, i => {
+    var number = i128(0)
+    for bit in reverse i * width..(i + 1) * width {
+      number = 2 * number + ((bytes[bit / 8] >> (bit % 8)) & 1)
+    }
+
+    number
+  })
+}
+
+fn Input.codes(edit self, count: Int, width: Int) -> List<i128> {
+  bytes = @take_bytes(run_size(count, width))
+  if count < 256 { return run_of(bytes, count, width) }
+
+  var runs = List.filled(4, List<u8>())
+  for i, byte in bytes { runs[i / 8 % 4].push(byte) }
+  lanes = runs.map(run => run_of(run, 64, width))
+  List.filled_by(256, i => lanes[i % 4][i / 4])
+}
+
+fn Input.items(edit self, count: Int, base: i128) -> List<i128> {
+  width = @byte()
+  patch_count = @byte()
+  patch_width = if patch_count > 0 { @byte() } else { 0 }
+  var items = @codes(count, width).map(code => base + code)
+  positions = @take_bytes(patch_count)
+  patches = run_of(@take_bytes(run_size(patch_count, patch_width)), patch_count, patch_width)
+  for i, patch in patches {
+    items[positions[i]] += from_zigzag(patch) * (i128(1) << width)
+  }
+
+  items
+}
+
+fn Input.block(edit self, count: Int) -> List<i128> {
+  form = @byte()
+  base = from_zigzag(@varint())
+  match form {
+    0 => List.filled(count, base)
+    1 => @items(count, base)
+    else => panic("there's no form {form}")
+  }
+}
+
+// Returns the bits of each value. The bytes have to be well formed.
+pub fn decode(bytes: [u8]) -> List<u64> {
+  var input = Input { bytes, at: 1 }, values = List<u64>()
+  count = Int(input.varint())
+  while values.size < count {
+    values.append(input.block(min(256, count - values.size)).map(value => u64(unsigned(value))))
+  }
+
+  expect input.at == bytes.size
+  values
+}
