@@ -17,7 +17,8 @@ A block has from 1 to 256 values, and doesn't depend on any other.
 
 | Part | Size | Present |
 |-|-|-|
-| The form: 0 constant, 1 offsets | 1 byte | Always |
+| The form: 0 constant, 1 offsets, 2 differences | 1 byte | Always |
+| The first value | signed varint | For differences |
 | The base | signed varint | Always |
 | The width, from 0 to 64 | 1 byte | Unless it's constant |
 | The number of patches | 1 byte | Unless it's constant |
@@ -34,6 +35,7 @@ Item `i` is `base + code[i]`, plus `patch × 2^width` for each patch at position
 |-|-|
 | constant | `base` |
 | offsets | `item[i]` |
+| differences | `first + item[1] + … + item[i]`. There's no item 0, and its code is written as 0 |
 
 ## What the encoder offers
 It prices each of these, and writes the one with the fewest bytes.

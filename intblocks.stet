@@ -13,6 +13,7 @@ must only panic explicitly
 import system
 import ./codec/block
 import ./codec/fields
+import ./codec/forms
 import ./codec/reader { Reader }
 import ./codec/search
 import ./codec/word
@@ -24,7 +25,7 @@ pub const block_size = fields.block_size
 pub trait Word = word.Word
 
 pub type Block = block.Block
-pub type Form = block.Form
+pub type Form = forms.Form
 pub type Length = block.Length
 pub type Width = fields.Width
 pub type DecodeError = reader.DecodeError

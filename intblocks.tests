@@ -76,3 +76,28 @@ test "a narrow range stays narrow where it crosses 0 or 2^63" {
   expect chosen.width == 4 and chosen.patch_count == 0
   expect_round_trip(values)
 }
+
+test "a running total is stored as differences" {
+  var total = 1 << 50
+  values = List.filled_by(256, i => {
+    total += i * i * i % 251 % 8 + 4 * (i / 128)
+    total
+  })
+
+  chosen = plan(values).blocks[0]
+  expect chosen.form is :differences(_) and chosen.width == 4 and chosen.patch_count == 0
+  expect_round_trip(values)
+}
+
+test "differences that overflow" {
+  expect_round_trip(List.filled_by(300, i => if i % 2 == 0 {
+    Int.min_value()
+  } else {
+    Int.max_value()
+  }))
+
+  // The step is always the same, though more often than not it passes 2^64.
+  spinning = List.filled_by(256, i => u64(i) *% 0x9e37_79b9_7f4a_7c15)
+  expect plan(spinning).blocks[0].width == 0
+  expect_round_trip(spinning)
+}

@@ -4,19 +4,15 @@ must not panic
 
 import leb128
 import ./fields { Count, Width, block_size, packed_size }
+import ./forms { Form }
 
 pub type Length = Int where 1 <= it <= block_size
 
 // The bytes in the smallest block, which is a constant near 0.
 pub const min_size = 2
 
-// How a block's values are turned into items, which are then stored as distances from its base.
-pub type Form =
-  | constant  // Every value is the base.
-  | offsets   // The items are the values.
-
-// A distance that doesn't fit in the width keeps its low bits with the others, and has a patch for
-// the rest.
+// Each item is stored as its distance from the base. One that doesn't fit in the width keeps its
+// low bits with the others, and has a patch for the rest.
 pub data Block {
   form: Form,
   count: Length,
@@ -45,6 +41,7 @@ fn Block.header_size(self) -> Size {
   1 + signed_size(@base) + match @form {
     :constant => 0
     :offsets => @widths_size()
+    :differences(first) => signed_size(first) + @widths_size()
   }
 }
 

@@ -3,8 +3,9 @@
 must not panic
 
 import leb128
-import ./block { Block, Form, Length, from_patch, from_zigzag }
+import ./block { Block, Length, from_patch, from_zigzag }
 import ./fields { Width, block_size, packed_size }
+import ./forms { Form }
 import ./lanes
 import ./word { Word }
 
@@ -67,6 +68,7 @@ fn Reader.read_block<T: Word>(edit self, edit values: [T]) fails DecodeError {
   packed = @advance(packed_size(block.count, block.width))
   lanes.unpack(packed, block.width, block.base, edit values)
   if block.patch_count > 0 { @read_patches(block, edit values) }
+  forms.to_values(block.form, edit values)
 }
 
 inline fn Reader.read_patches<T: Word>(edit self, block: Block, edit values: [T])
@@ -88,6 +90,7 @@ inline fn Reader.read_header(edit self, count: Length) -> Block fails DecodeErro
   form: Form = match @read_byte() {
     0 => :constant
     1 => :offsets
+    2 => :differences(from_zigzag(@read_varint()))
     else => fail :malformed(start)
   }
 

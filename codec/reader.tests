@@ -26,6 +26,20 @@ test "a block of offsets, worked by hand" {
   expect_stored_as(block, [101, 100, 103], [1, 200, 1, 2, 0, 0b11_00_01])
 }
 
+test "a block of differences, worked by hand" {
+  // The differences are 5, 6 and 9, and the last has a patch of 2.
+  block = Block {
+    form: :differences(20),
+    count: 4,
+    base: 5,
+    width: 1,
+    patch_count: 1,
+    patch_width: 3,
+  }
+
+  expect_stored_as(block, [20, 25, 31, 40], [2, 40, 10, 1, 1, 3, 0b0100, 3, 4])
+}
+
 test "patches above and below the base, worked by hand" {
   // The distances are 1, 22, 3 and -2. The high parts of 22 and -2 are 5 and -1, or 10 and 1 as
   // zigzag codes.

@@ -7,8 +7,9 @@
 must only panic explicitly
 
 import sorted/numbers
-import ./block { Block, Form, Length, to_zigzag }
+import ./block { Block, Length, to_zigzag }
 import ./fields { Width, block_size }
+import ./forms { Form }
 
 pub fn cheapest(values: [u64]) -> Block {
   require 1 <= values.size <= block_size
@@ -21,30 +22,35 @@ pub fn cheapest(values: [u64]) -> Block {
 
   // This is what's offered for offsets at the full width.
   var best = Block { form: :offsets, count, base: values.min() else never, width: 64 }
+
+  // A tie goes to the earlier form, which is the quicker to decode.
   offer(:offsets, values, edit best)
+  offer(:differences(values[0]), values, edit best)
   best
 }
 
 // Replaces `best` if this form is cheaper at some width.
-fn offer(form: Form, items: [u64], edit best: Block) {
-  require form is not :constant, 1 <= items.size <= block_size
+fn offer(form: Form, values: [u64], edit best: Block) {
+  require form is not :constant, 2 <= values.size <= block_size
 
-  circle = Circle.new(items)
+  var items = [u64(0); block_size]
+  forms.to_items(form, values, edit items[..values.size])
+  circle = Circle.new(items[form.skipped()..values.size])
   var window = circle.fullest_window(64)
   for width in reverse 0..=64 {
     // A window stays the fullest for as long as its items fit.
     if width < window.width {
       // A narrower one can't have fewer patches, so most widths are ruled out without a search.
-      fewest_patches = items.size - window.held
-      if block.least_size(best.count, width, fewest_patches) >= best.size() { continue }
+      fewest_patches = circle.count - window.held
+      if block.least_size(values.size, width, fewest_patches) >= best.size() { continue }
       window = circle.fullest_window(width)
     }
 
-    patch_count = u8(items.size - window.held)
+    patch_count = u8(circle.count - window.held)
     patch_width = if patch_count == 0 { 0 } else { max(window.reach - width, 1) }
     candidate = Block {
       form,
-      count: best.count,
+      count: values.size,
       base: window.base,
       width,
       patch_count,

@@ -5,6 +5,7 @@ must only panic explicitly
 import leb128
 import ./block { Block, to_patch, to_zigzag, varint_size }
 import ./fields { block_size }
+import ./forms
 import ./lanes
 
 pub fn preamble_size(count: Size) -> Size { 1 + varint_size(u64(count)) }
@@ -22,7 +23,8 @@ pub fn write_block(block: Block, values: [u64], edit output: List<u8>) {
   if block.form is :constant { return }
 
   var distances = [u64(0); block_size]
-  for i, value in values { distances[i] = value -% block.base }
+  forms.to_items(block.form, values, edit distances[..block.count])
+  for i in block.form.skipped()..block.count { distances[i] -%= block.base }
   lanes.pack(distances[..block.count], block.width, edit output)
   write_patches(block, distances[..block.count], edit output)
 }
@@ -54,6 +56,10 @@ fn write_header(block: Block, edit output: List<u8>) {
   match block.form {
     :constant => output.push(0)
     :offsets => output.push(1)
+    :differences(first) => {
+      output.push(2)
+      leb128.put(edit output, to_zigzag(first))
+    }
   }
 
   leb128.put(edit output, to_zigzag(block.base))

@@ -28,6 +28,11 @@ pub fn least_block_size(block: [u64]) -> Int {
   values = block.map(value => i128(value))
   var sizes = sizes_by_width(values, values.size, 0)
   if values.all(value => value == values[0]) { sizes.push(1 + signed_size(values[0])) }
+  if values.size >= 2 {
+    differences = List.filled_by(values.size - 1, i => values[i + 1] - values[i])
+    sizes.append(sizes_by_width(differences, values.size, signed_size(values[0])))
+  }
+
   sizes.min() else never
 }
 
@@ -73,6 +78,8 @@ fn Input.varint(edit self) -> i128 {
   if byte < 128 { byte } else { byte - 128 + 128 * @varint() }
 }
 
+fn Input.signed_varint(edit self) -> i128 { from_zigzag(@varint()) }
+
 fn run_of(bytes: [u8], count: Int, width: Int) -> List<i128> {
   List.filled_by(count, i => {
     var number = i128(0)
@@ -94,7 +101,8 @@ fn Input.codes(edit self, count: Int, width: Int) -> List<i128> {
   List.filled_by(256, i => lanes[i % 4][i / 4])
 }
 
-fn Input.items(edit self, count: Int, base: i128) -> List<i128> {
+fn Input.items(edit self, count: Int) -> List<i128> {
+  base = @signed_varint()
   width = @byte()
   patch_count = @byte()
   patch_width = if patch_count > 0 { @byte() } else { 0 }
@@ -110,10 +118,14 @@ fn Input.items(edit self, count: Int, base: i128) -> List<i128> {
 
 fn Input.block(edit self, count: Int) -> List<i128> {
   form = @byte()
-  base = from_zigzag(@varint())
   match form {
-    0 => List.filled(count, base)
-    1 => @items(count, base)
+    0 => List.filled(count, @signed_varint())
+    1 => @items(count)
+    2 => {
+      first = @signed_varint()
+      items = @items(count)
+      List.filled_by(count, i => first + items[1..i + 1].sum())
+    }
     else => panic("there's no form {form}")
   }
 }
