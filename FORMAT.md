@@ -17,8 +17,10 @@ A block has from 1 to 256 values, and doesn't depend on any other.
 
 | Part | Size | Present |
 |-|-|-|
-| The form: 0 constant, 1 offsets, 2 differences | 1 byte | Always |
+| The form: 0 constant, 1 offsets, 2 differences, 3 line | 1 byte | Always |
 | The first value | signed varint | For differences |
+| The slope, rounded down | signed varint | For a line |
+| The rest of the slope, in 256ths | 1 byte | For a line |
 | The base | signed varint | Always |
 | The width, from 0 to 64 | 1 byte | Unless it's constant |
 | The number of patches | 1 byte | Unless it's constant |
@@ -36,9 +38,14 @@ Item `i` is `base + code[i]`, plus `patch × 2^width` for each patch at position
 | constant | `base` |
 | offsets | `item[i]` |
 | differences | `first + item[1] + … + item[i]`. There's no item 0, and its code is written as 0 |
+| line | `item[i] + floor(slope × i)` |
 
 ## What the encoder offers
 It prices each of these, and writes the one with the fewest bytes.
 
 - The constant form, if all the values are equal.
 - Each other form, at each width from 0 to 64. The base is the item from which the most items are less than 2^width away, going up and wrapping round. If several tie, it's the lowest as an unsigned number. Every other item gets a patch, and the patches' width is the least that holds them all.
+
+A block of one value is always constant. A tie goes to constant, offsets, line and differences in that order, and then to the larger width.
+
+For a line, let `h` be half the count, rounded down. The rise is the median of `value[i + h] − value[i]` for each `i` below `h`, as signed numbers, or the higher of the middle two. The slope is `rise / h`, rounded down to a 256th.

@@ -27,6 +27,7 @@ pub trait Word = word.Word
 pub type Block = block.Block
 pub type Form = forms.Form
 pub type Length = block.Length
+pub type Slope = forms.Slope
 pub type Width = fields.Width
 pub type DecodeError = reader.DecodeError
 

@@ -101,3 +101,13 @@ test "differences that overflow" {
   expect plan(spinning).blocks[0].width == 0
   expect_round_trip(spinning)
 }
+
+test "jitter around a fractional slope is stored as a line, even with outliers at its ends" {
+  direction = each(1, -1)
+  var values = List.filled_by(256, i => direction * (i * 100_000 / 3) + i * i * i % 251 % 12)
+  values[0] = 1 << 60
+  values[255] = Int.min_value()
+  chosen = plan(values).blocks[0]
+  expect chosen.form is :line(_) and chosen.width == 4 and chosen.patch_count == 2
+  expect_round_trip(values)
+}

@@ -42,6 +42,7 @@ fn Block.header_size(self) -> Size {
     :constant => 0
     :offsets => @widths_size()
     :differences(first) => signed_size(first) + @widths_size()
+    :line(slope) => signed_size(slope.whole) + 1 + @widths_size()
   }
 }
 

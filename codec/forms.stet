@@ -10,6 +10,15 @@ pub type Form =
   | constant          // Every value is the base.
   | offsets           // The items are the values.
   | differences(u64)  // Each item is a value less the one before it. This has the first value.
+  | line(Slope)       // Each item is a value less the height of a line that starts at 0.
+
+// How far a line rises with each value. The fraction is in 256ths, and without one a line could be
+// out by 128 at the end of a block.
+pub data Slope { whole: u64, fraction: u8 }
+
+inline fn Slope.height(self, position: u8) -> u64 {
+  @whole *% u64(position) +% u64(@fraction) * u64(position) / 256
+}
 
 // Returns how many values at the start of a block are in its header, and so have no item.
 pub fn Form.skipped(self) -> Size {
@@ -25,6 +34,7 @@ pub simd fn to_items(form: Form, values: [u64], edit items: [u64]) {
   match form {
     :constant | :offsets => items.copy_from(values)
     :differences(_) => for i in 1..values.size { items[i] = values[i] -% values[i - 1] }
+    :line(slope) => for i in 0..values.size { items[i] = values[i] -% slope.height(u8(i)) }
   }
 }
 
@@ -38,6 +48,7 @@ pub inline fn to_values<T: Word>(form: Form, edit items: [T]) {
       items[0] = T.from_bits(first)
       add_up(edit items)
     }
+    :line(slope) => add_line(slope, edit items)
   }
 }
 
@@ -69,5 +80,32 @@ simd fn add_up<T: Word>(edit items: [T]) {
 
     for k in 0..lane_count { items[at + k] = T.from_bits(before[k] +% sums[k]) }
     for k in 0..lane_count { before[k] +%= sums[3] }
+  }
+}
+
+// Adds the line's height to each item.
+simd fn add_line<T: Word>(slope: Slope, edit items: [T]) {
+  require items.size <= block_size
+
+  if items.size < block_size {
+    for i in 0..items.size {
+      items[i] = T.from_bits(items[i].to_bits() +% slope.height(u8(i)))
+    }
+
+    return
+  }
+
+  // AVX2 can't multiply 64-bit numbers, so each lane steps along the line instead.
+  var wholes = [u64(0); lane_count], fractions = [u64(0); lane_count]
+  for k in 0..lane_count { wholes[k] = slope.whole *% u64(k) }
+  for k in 0..lane_count { fractions[k] = u64(slope.fraction) * u64(k) }
+  for row in 0..row_count {
+    at = row * lane_count
+    for k in 0..lane_count {
+      items[at + k] = T.from_bits(items[at + k].to_bits() +% wholes[k] +% (fractions[k] >> 8))
+    }
+
+    for k in 0..lane_count { wholes[k] +%= slope.whole *% lane_count }
+    for k in 0..lane_count { fractions[k] +%= u64(slope.fraction) * lane_count }
   }
 }

@@ -5,7 +5,7 @@ must not panic
 import leb128
 import ./block { Block, Length, from_patch, from_zigzag }
 import ./fields { Width, block_size, packed_size }
-import ./forms { Form }
+import ./forms { Form, Slope }
 import ./lanes
 import ./word { Word }
 
@@ -91,6 +91,7 @@ inline fn Reader.read_header(edit self, count: Length) -> Block fails DecodeErro
     0 => :constant
     1 => :offsets
     2 => :differences(from_zigzag(@read_varint()))
+    3 => :line(Slope { whole: from_zigzag(@read_varint()), fraction: @read_byte() })
     else => fail :malformed(start)
   }
 

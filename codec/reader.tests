@@ -40,6 +40,13 @@ test "a block of differences, worked by hand" {
   expect_stored_as(block, [20, 25, 31, 40], [2, 40, 10, 1, 1, 3, 0b0100, 3, 4])
 }
 
+test "a block on a falling line, worked by hand" {
+  // The slope is -2.5, so the line's heights are 0, -3, -5 and -8.
+  form = Form.line(Slope { whole: u64.wrap(-3), fraction: 128 })
+  block = Block { form, count: 4, base: 50, width: 1 }
+  expect_stored_as(block, [50, 48, 45, 43], [3, 5, 128, 100, 1, 0, 0b1010])
+}
+
 test "patches above and below the base, worked by hand" {
   // The distances are 1, 22, 3 and -2. The high parts of 22 and -2 are 5 and -1, or 10 and 1 as
   // zigzag codes.

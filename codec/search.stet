@@ -9,7 +9,7 @@ must only panic explicitly
 import sorted/numbers
 import ./block { Block, Length, to_zigzag }
 import ./fields { Width, block_size }
-import ./forms { Form }
+import ./forms { Form, Slope }
 
 pub fn cheapest(values: [u64]) -> Block {
   require 1 <= values.size <= block_size
@@ -25,8 +25,22 @@ pub fn cheapest(values: [u64]) -> Block {
 
   // A tie goes to the earlier form, which is the quicker to decode.
   offer(:offsets, values, edit best)
+  offer(:line(fit_slope(values)), values, edit best)
   offer(:differences(values[0]), values, edit best)
   best
+}
+
+// Returns the median of the slopes between values that are half a block apart. Outliers hardly move
+// it, where one would tilt a least-squares line, or a line through the two ends.
+fn fit_slope(values: [u64]) -> Slope {
+  require 2 <= values.size <= block_size
+
+  run = values.size / 2
+  var rises = [0; block_size / 2]
+  for i in 0..run { rises[i] = Int.wrap(values[i + run] -% values[i]) }
+  numbers.sort_ints(edit rises[..run])
+  rise = rises[run / 2]
+  Slope { whole: u64.wrap(rise.floor_div(run)), fraction: u8(rise.floor_mod(run) * 256 / run) }
 }
 
 // Replaces `best` if this form is cheaper at some width.

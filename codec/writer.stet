@@ -60,6 +60,11 @@ fn write_header(block: Block, edit output: List<u8>) {
       output.push(2)
       leb128.put(edit output, to_zigzag(first))
     }
+    :line(slope) => {
+      output.push(3)
+      leb128.put(edit output, to_zigzag(slope.whole))
+      output.push(slope.fraction)
+    }
   }
 
   leb128.put(edit output, to_zigzag(block.base))

@@ -7,6 +7,8 @@ fn unsigned(n: i128) -> i128 { (n % modulus + modulus) % modulus }
 
 fn signed(n: i128) -> i128 { unsigned(n + modulus / 2) - modulus / 2 }
 
+fn floor_div(n: i128, d: i128) -> i128 { (n - (n % d + d) % d) / d }
+
 fn zigzag(n: i128) -> i128 {
   if n >= 0 { 2 * n } else { -2 * n - 1 }
 }
@@ -31,6 +33,12 @@ pub fn least_block_size(block: [u64]) -> Int {
   if values.size >= 2 {
     differences = List.filled_by(values.size - 1, i => values[i + 1] - values[i])
     sizes.append(sizes_by_width(differences, values.size, signed_size(values[0])))
+
+    half = values.size / 2
+    rise = List.filled_by(half, i => signed(values[i + half] - values[i])).sorted()[half / 2]
+    slope = floor_div(256 * rise, half)
+    from_line = List.filled_by(values.size, i => values[i] - floor_div(slope * i, 256))
+    sizes.append(sizes_by_width(from_line, values.size, signed_size(floor_div(slope, 256)) + 1))
   }
 
   sizes.min() else never
@@ -125,6 +133,12 @@ fn Input.block(edit self, count: Int) -> List<i128> {
       first = @signed_varint()
       items = @items(count)
       List.filled_by(count, i => first + items[1..i + 1].sum())
+    }
+    3 => {
+      whole = @signed_varint()
+      slope = 256 * whole + @byte()
+      items = @items(count)
+      List.filled_by(count, i => items[i] + floor_div(slope * i, 256))
     }
     else => panic("there's no form {form}")
   }
