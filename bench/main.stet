@@ -1,0 +1,72 @@
+// Times decoding beside copying, for arrays of several shapes. Its argument is how many values each
+// array has.
+
+import intblocks
+import random
+
+type Shape = constant | small | outliers | offsets | timestamps | noise
+
+fn sample(shape: Shape, count: Size) -> List<u64> {
+  var rng = random.new(1), total = 0
+  List.filled_by(count, i => match shape {
+    :constant => 42
+    :small => u64(rng.below(1000))
+    :outliers => if rng.chance(0.02) {
+      rng.next() >> rng.between(24, 48)
+    } else {
+      u64(rng.below(1000))
+    }
+    :offsets => {
+      total += rng.below(200)
+      u64(total)
+    }
+    :timestamps => u64(1_800_000_000_000_000 + i * 100_000 / 3 + rng.below(50))
+    :noise => rng.next()
+  })
+}
+
+// Returns the nanoseconds for each value in the fastest round, which is the least disturbed. A
+// round repeats the work until it has handled about `round_size` values.
+fn time_per_value(count: Size, round_size: Size, work: fn()) -> F64 {
+  repeats = round_size.ceil_div(count)
+  var best = F64.infinity()
+  for _ in 0..7 {
+    start = Clock.monotonic()
+    for _ in 0..repeats { work() }
+    best = min(best, (Clock.monotonic() - start).float_seconds())
+  }
+
+  best * 1e9 / F64(repeats * count)
+}
+
+fn column(number: F64) -> Text { number.to_fixed(2).pad_start(9) }
+
+fn main() -> u8 {
+  if Env.args() is [word] and word.to_int() is some(count) and 1 <= count <= 1 << 40 {
+    report(count)
+    return 0
+  }
+
+  Log.line("usage: bench COUNT")
+  2
+}
+
+fn report(count: Size) {
+  Console.print("per value:      bits   encode     copy   decode  (times in ns)")
+  var buffer = List.filled(count, u64(1))
+  for shape in Shape.all {
+    values = sample(shape, count)
+    var bytes = List<u8>()
+    encoding = time_per_value(count, 1 << 19, () => { bytes = intblocks.encode(values) })
+    copying = time_per_value(count, 1 << 25, () => buffer.copy_from(values))
+    buffer.fill(1)
+    decoding = time_per_value(count, 1 << 25, () => {
+      _ = intblocks.decode_into(bytes, edit buffer) catch e { panic("can't decode: {e}") }
+    })
+
+    if buffer != values { panic("the values didn't come back") }
+    bits = F64(8 * bytes.size) / F64(count)
+    figures = [bits, encoding, copying, decoding].map(column).join("")
+    Console.print("{shape.name.pad_end(11)}{figures}")
+  }
+}
