@@ -29,9 +29,10 @@ pub fn Block.size(self) -> Size {
   @header_size() + packed_size(@count, @width) + @patches_size()
 }
 
-// No block with this width and at least this many patches takes fewer bytes, unless it's constant.
-pub fn least_size(count: Length, width: Width, patch_count: Count) -> Size {
-  4 + packed_size(count, width) + patch_count + packed_size(patch_count, 1)
+// No block of this width takes fewer bytes, if it isn't constant and its patches are at least this
+// many and this wide.
+pub fn least_size(count: Length, width: Width, patch_count: Count, patch_width: Width) -> Size {
+  4 + packed_size(count, width) + patch_count + packed_size(patch_count, patch_width)
 }
 
 // Each patch has a byte for its position.

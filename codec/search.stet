@@ -1,13 +1,13 @@
 // Finds the cheapest way to store a block.
 //
-// Each form is offered at each width, with the base that leaves the fewest patches. Distances wrap,
-// so the items lie on a circle of 2^64 numbers, and a width is a window of 2^width numbers on it.
-// Once the items are sorted, one pass finds where the window holds the most of them.
+// Each form is offered at each width, with the base that leaves the fewest patches. Finding that
+// base is the slow part, so a width is passed over if even a lower bound on its price is too high.
 
 must only panic explicitly
 
 import sorted/numbers
-import ./block { Block, Length, to_zigzag }
+import ./block { Block, Length }
+import ./circle { Bounds, Circle, Window }
 import ./fields { Width, block_size }
 import ./forms { Form, Slope }
 
@@ -50,72 +50,30 @@ fn offer(form: Form, values: [u64], edit best: Block) {
   var items = [u64(0); block_size]
   forms.to_items(form, values, edit items[..values.size])
   circle = Circle.new(items[form.skipped()..values.size])
-  var window = circle.fullest_window(64)
-  for width in reverse 0..=64 {
-    // A window stays the fullest for as long as its items fit.
-    if width < window.width {
-      // A narrower one can't have fewer patches, so most widths are ruled out without a search.
-      fewest_patches = circle.count - window.held
-      if block.least_size(values.size, width, fewest_patches) >= best.size() { continue }
-      window = circle.fullest_window(width)
-    }
+  offers = Offers { form, count: values.size, circle, bounds: circle.bounds() }
 
-    patch_count = u8(circle.count - window.held)
-    patch_width = if patch_count == 0 { 0 } else { max(window.reach - width, 1) }
-    candidate = Block {
-      form,
-      count: values.size,
-      base: window.base,
-      width,
-      patch_count,
-      patch_width,
-    }
-
-    if candidate.size() < best.size() { best = candidate }
+  // Starting with a likely width brings `best` down early, which rules out most of the others.
+  likely_width = offers.bounds.likely_width()
+  offers.try_width(likely_width, edit best)
+  for width in 0..=64 {
+    if fields.packed_size(values.size, width) >= best.size() { break }
+    if width != likely_width { offers.try_width(width, edit best) }
   }
 }
 
-// The items in order, twice over, so that a window can pass the largest and go on to the smallest.
-type Circle { items: [u64; 2 * block_size], count: Length }
+// What's needed to price one form of a block at any width.
+type Offers { form: Form, count: Length, circle: read Circle, bounds: Bounds }
+  where form is not :constant
 
-type Window {
-  base: u64,
-  held: Length,  // How many items it holds.
-  width: Width,  // The bits that those items' distances need.
-  reach: Width,  // The bits that every item's distance needs, as a signed number.
+inline fn Offers.try_width(self, width: Width, edit best: Block) {
+  if @least_size(width) >= best.size() { return }
+
+  Window { base, patch_count, patch_width } = @circle.fullest_window(width)
+  candidate = Block { form: @form, count: @count, base, width, patch_count, patch_width }
+  if candidate.size() < best.size() { best = candidate }
 }
 
-fn Circle.new(items: [u64]) -> Circle {
-  require 1 <= items.size <= block_size
-
-  count = items.size
-  var twice = [u64(0); 2 * block_size]
-  twice[..count].copy_from(items)
-  numbers.sort_u64s(edit twice[..count])
-  twice.copy_items(0, count, count)
-  Circle { items: twice, count }
-}
-
-// Returns the window that starts at an item and holds the most. A tie goes to the lowest base.
-fn Circle.fullest_window(self, width: Width) -> Window {
-  limit = fields.largest(width)
-  var best_start = 0, held = 1
-  for start in 0..@count {
-    while held < @count and @items[start + held] -% @items[start] <= limit {
-      // From a repeated item, going all the way round to its twin would look like no distance.
-      if start > 0 and @items[start] == @items[start - 1] { break }
-      best_start = start
-      held += 1
-    }
-  }
-
-  base = @items[best_start]
-  span = @items[best_start + held - 1] -% base
-  Window { base, held, width: span.bit_width(), reach: reach_from(base, @items[..@count]) }
-}
-
-simd fn reach_from(base: u64, items: [u64]) -> Width {
-  var all_bits = u64(0)
-  for item in items { all_bits |= to_zigzag(item -% base) }
-  all_bits.bit_width()
+fn Offers.least_size(self, width: Width) -> Size {
+  patch_count = @bounds.least_patch_count(width)
+  block.least_size(@count, width, patch_count, @bounds.least_patch_width(width))
 }

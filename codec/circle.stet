@@ -1,0 +1,95 @@
+// Finds the base that leaves the fewest patches.
+//
+// Distances wrap, so a block's items lie on a circle of 2^64 numbers, and a width is a window of
+// 2^width numbers on it. Once the items are sorted, one pass finds where the window holds the most.
+
+must only panic explicitly
+
+import sorted/numbers
+import ./block { Length, to_zigzag }
+import ./fields { Count, Width, block_size }
+
+// The items in order, twice over, so that a window can pass the largest and go on to the smallest.
+pub type Circle { items: [u64; 2 * block_size], count: Length }
+
+pub inline fn Circle.new(items: [u64]) -> Circle {
+  require 1 <= items.size <= block_size
+
+  count = items.size
+  var circle = Circle { items: [0; 2 * block_size], count }
+  circle.items[..count].copy_from(items)
+  numbers.sort_u64s(edit circle.items[..count])
+  circle.items.copy_items(0, count, count)
+  circle
+}
+
+// A base, and the patches for the items that are too far from it.
+pub data Window { base: u64, patch_count: u8, patch_width: Width }
+  where (patch_count == 0) == (patch_width == 0)
+
+// Returns the window that starts at an item and holds the most. A tie goes to the lowest base.
+pub simd fn Circle.fullest_window(self, width: Width) -> Window {
+  claim width + result.patch_width <= 64
+
+  limit = fields.largest(width)
+  var base = @items[0], held = 1
+  for start in 0..@count {
+    first = @items[start]
+    if @items[start + held] -% first > limit { continue }
+
+    // From a repeated item, going all the way round to its twin would look like no distance.
+    if start > 0 and first == @items[start - 1] { continue }
+
+    base = first
+    while held < @count and @items[start + held] -% first <= limit { held += 1 }
+    if held == @count { return Window { base, patch_count: 0, patch_width: 0 } }
+  }
+
+  // A patch for an item just below the base is -1, which still takes a bit.
+  Window { base, patch_count: u8(@count - held), patch_width: max(@reach(base) - width, 1) }
+}
+
+// Returns the bits that every item's distance from the base needs, as a zigzag code.
+simd fn Circle.reach(self, base: u64) -> Width {
+  var all_bits = u64(0)
+  for item in @items[..@count] { all_bits |= to_zigzag(item -% base) }
+  all_bits.bit_width()
+}
+
+// What's known about the patches at every width, whatever the base.
+pub type Bounds { most: Share, half: Share, few: Share, least_reach: Int }
+
+// A window that's narrower than `width` leaves at least `patch_count` items out.
+type Share { width: Width, patch_count: Count }
+
+pub fn Circle.bounds(self) -> Bounds {
+  Bounds {
+    most: @share((7 * @count).ceil_div(8)),
+    half: @share(@count.ceil_div(2)),
+    few: @share(@count.ceil_div(16)),
+    // Any base is at least half as far from one of two items as they are from each other. That's
+    // one bit less, and a zigzag code can be a bit shorter again in the other direction.
+    least_reach: @reach(@items[0]) - 2,
+  }
+}
+
+// Finds the narrowest window that holds this many items. Repeated items can make the answer too
+// narrow, which only weakens the bound.
+simd fn Circle.share(self, held: Length) -> Share {
+  require held <= @count
+
+  var span = u64.max_value()
+  for start in 0..@count { span = min(span, @items[start + held - 1] -% @items[start]) }
+  Share { width: span.bit_width(), patch_count: @count - held + 1 }
+}
+
+pub fn Bounds.likely_width(self) -> Width { @most.width }
+
+pub fn Bounds.least_patch_count(self, width: Width) -> Count {
+  if width < @few.width { return @few.patch_count }
+  if width < @half.width { return @half.patch_count }
+  if width < @most.width { @most.patch_count } else { 0 }
+}
+
+// This only applies if there are patches.
+pub fn Bounds.least_patch_width(self, width: Width) -> Width { max(@least_reach - width, 1) }
