@@ -32,6 +32,8 @@ pub type Width = fields.Width
 pub type DecodeError = reader.DecodeError
 
 pub fn encode<T: Word>(values: [T]) -> List<u8> {
+  claim result.size == plan(values).size
+
   var output = List<u8>()
   plan(values).write(edit output)
   output
@@ -43,11 +45,24 @@ pub type Plan<T: Word> {
   pub readonly blocks: List<Block>,
   pub readonly size: Size,  // The exact number of bytes that `write` appends.
 }
+  claim @blocks.size == @values.size.ceil_div(block_size)
+  claim every i, chosen in @blocks {
+    chosen.count == min(block_size, @values.size - i * block_size)
+  }
+  claim @size == writer.preamble_size(@values.size) + @blocks.sum(chosen => chosen.size())
 
 // Chooses how to store each block, which is most of the work of encoding, and writes nothing.
 pub fn plan<T: Word>(values: [T]) -> Plan<T> {
   var blocks = List<Block>(), size = writer.preamble_size(values.size)
-  for chunk in values.chunks(block_size) {
+  for i in 0..values.size.ceil_div(block_size) {
+    invariant blocks.size == i and size <= 11 + 5000 * i  // So the total can't overflow.
+    invariant every k, chosen in blocks {
+      chosen.count == min(block_size, values.size - k * block_size)
+    }
+
+    invariant size == writer.preamble_size(values.size) + blocks.sum(chosen => chosen.size())
+
+    chunk = values.chunk_up_to(i, block_size)
     chosen = search.cheapest(bits_of(chunk)[..chunk.size])
     size += chosen.size()
     blocks.push(chosen)
@@ -58,9 +73,16 @@ pub fn plan<T: Word>(values: [T]) -> Plan<T> {
 
 // Appends the bytes that `encode` would return.
 pub fn Plan.write(self, edit output: List<u8>) {
+  claim output.size == old output.size + @size
+
   output.reserve(@size)
   writer.write_preamble(T.is_signed, @values.size, edit output)
   for i, chosen in @blocks {
+    invariant output.size
+      == old output.size
+        + writer.preamble_size(@values.size)
+        + @blocks[..i].sum(each => each.size())
+
     chunk = @values.chunk_up_to(i, block_size)
     writer.write_block(chosen, bits_of(chunk)[..chunk.size], edit output)
   }

@@ -38,7 +38,7 @@ pub fn least_size(count: Length, width: Width, patch_count: Count, patch_width: 
 // Each patch has a byte for its position.
 pub fn Block.patches_size(self) -> Size { @patch_count + packed_size(@patch_count, @patch_width) }
 
-fn Block.header_size(self) -> Size {
+pub fn Block.header_size(self) -> Size {
   1 + signed_size(@base) + match @form {
     :constant => 0
     :offsets => @widths_size()

@@ -31,9 +31,15 @@ pub data Window { base: u64, patch_count: u8, patch_width: Width }
 pub simd fn Circle.fullest_window(self, width: Width) -> Window {
   claim width + result.patch_width <= 64
 
+  if width == 64 or @count == 1 {
+    return Window { base: @items[0], patch_count: 0, patch_width: 0 }
+  }
+
   limit = fields.largest(width)
   var base = @items[0], held = 1
   for start in 0..@count {
+    invariant held < @count
+
     first = @items[start]
     if @items[start + held] -% first > limit { continue }
 
@@ -57,7 +63,7 @@ simd fn Circle.reach(self, base: u64) -> Width {
 }
 
 // What's known about the patches at every width, whatever the base.
-pub type Bounds { most: Share, half: Share, few: Share, least_reach: Int }
+pub type Bounds { most: Share, half: Share, few: Share, least_reach: Width }
 
 // A window that's narrower than `width` leaves at least `patch_count` items out.
 type Share { width: Width, patch_count: Count }
@@ -69,7 +75,7 @@ pub fn Circle.bounds(self) -> Bounds {
     few: @share(@count.ceil_div(16)),
     // Any base is at least half as far from one of two items as they are from each other. That's
     // one bit less, and a zigzag code can be a bit shorter again in the other direction.
-    least_reach: @reach(@items[0]) - 2,
+    least_reach: max(@reach(@items[0]) - 2, 0),
   }
 }
 

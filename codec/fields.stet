@@ -17,8 +17,13 @@ pub fn packed_size(count: Count, width: Width) -> Size { (count * width + 7) / 8
 
 // Appends the low bits of each number, and pads the last byte with zeros.
 pub fn pack(numbers: [u64], width: Width, edit output: List<u8>) {
+  require numbers.size <= block_size
+  claim output.size == old output.size + packed_size(numbers.size, width)
+
   var pending = u64(0), pending_bits = 0
-  for number in numbers {
+  for i, number in numbers {
+    invariant 8 * (output.size - old output.size) + pending_bits == i * width
+
     field = number & largest(width)
     pending |= field <<% pending_bits
     if pending_bits + width < 64 {

@@ -19,6 +19,7 @@ const stripe_size = 8 * lane_count
 // Appends the low bits of each code.
 pub fn pack(codes: [u64], width: Width, edit output: List<u8>) {
   require codes.size <= block_size
+  claim output.size == old output.size + packed_size(codes.size, width)
 
   if codes.size < block_size {
     fields.pack(codes, width, edit output)

@@ -13,6 +13,7 @@ import ./forms { Form, Slope }
 
 pub fn cheapest(values: [u64]) -> Block {
   require 1 <= values.size <= block_size
+  claim result.count == values.size
 
   // Every other form would have to store this value too, and has a longer header.
   count = values.size
@@ -46,6 +47,7 @@ fn fit_slope(values: [u64]) -> Slope {
 // Replaces `best` if this form is cheaper at some width.
 fn offer(form: Form, values: [u64], edit best: Block) {
   require form is not :constant, 2 <= values.size <= block_size
+  claim best.count == values.size or best.count == old best.count
 
   var items = [u64(0); block_size]
   forms.to_items(form, values, edit items[..values.size])

@@ -11,13 +11,16 @@ import ./lanes
 pub fn preamble_size(count: Size) -> Size { 1 + varint_size(u64(count)) }
 
 pub fn write_preamble(is_signed: Bool, count: Size, edit output: List<u8>) {
+  claim output.size == old output.size + preamble_size(count)
+
   output.push(if is_signed { 1 } else { 0 })
-  leb128.put(edit output, u64(count))
+  write_varint(u64(count), edit output)
 }
 
 // Appends the values, which have to be the ones that the block was chosen for.
 pub fn write_block(block: Block, values: [u64], edit output: List<u8>) {
   require values.size == block.count
+  claim output.size == old output.size + block.size()
 
   write_header(block, edit output)
   if block.form is :constant { return }
@@ -31,6 +34,7 @@ pub fn write_block(block: Block, values: [u64], edit output: List<u8>) {
 
 fn write_patches(block: Block, distances: [u64], edit output: List<u8>) {
   require distances.size <= block_size
+  claim output.size == old output.size + block.patches_size()
 
   var positions = [u8(0); block_size], patches = [u64(0); block_size]
   var count = 0, all_bits = u64(0)
@@ -53,22 +57,31 @@ fn write_patches(block: Block, distances: [u64], edit output: List<u8>) {
 }
 
 fn write_header(block: Block, edit output: List<u8>) {
+  claim output.size == old output.size + block.header_size()
+
   match block.form {
     :constant => output.push(0)
     :offsets => output.push(1)
     :differences(first) => {
       output.push(2)
-      leb128.put(edit output, to_zigzag(first))
+      write_varint(to_zigzag(first), edit output)
     }
     :line(slope) => {
       output.push(3)
-      leb128.put(edit output, to_zigzag(slope.whole))
+      write_varint(to_zigzag(slope.whole), edit output)
       output.push(slope.fraction)
     }
   }
 
-  leb128.put(edit output, to_zigzag(block.base))
+  write_varint(to_zigzag(block.base), edit output)
   if block.form is :constant { return }
   output.extend([u8(block.width), block.patch_count])
   if block.patch_count > 0 { output.push(u8(block.patch_width)) }
+}
+
+inline fn write_varint(number: u64, edit output: List<u8>) {
+  claim output.size == old output.size + varint_size(number)
+
+  prove leb128.encoding(number).size == varint_size(number) by { unfold leb128.encoding(number) 10 }
+  leb128.put(edit output, number)
 }
