@@ -98,6 +98,10 @@ inline fn bits_of<T: Word>(chunk: [T]) -> [u64; block_size] {
 // pass `max_values` if you don't trust it.
 pub fn decode<T: Word>(input: [u8], max_values: Size = system.default_decode_limit) -> List<T>
     fails DecodeError {
+  claim if succeeds {
+    result.size <= max_values and result.size <= 128 * input.size
+  }
+
   var source = Reader.new(input)
   var values = List.filled(read_count<T>(edit source, max_values), T.from_bits(0))
   source.read_blocks(edit values)
@@ -120,7 +124,9 @@ pub fn value_count(input: [u8]) -> Size fails DecodeError {
 }
 
 fn read_count<T: Word>(edit source: Reader, max_values: Size) -> Size fails DecodeError {
-  claim if succeeds { result <= max_values }
+  claim if succeeds {
+    result <= max_values and result <= 128 * (old source).input.size
+  }
 
   preamble = source.read_preamble()
   if preamble.is_signed != T.is_signed { fail :wrong_type }

@@ -30,7 +30,7 @@ DecodeError is Shown {
   }
 }
 
-pub type Reader { input: [u8], at: Size } where at <= input.size
+pub type Reader { pub readonly input: [u8], at: Size } where at <= input.size
 
 pub fn Reader.new(input: [u8]) -> Reader { Reader { input, at: 0 } }
 
