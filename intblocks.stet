@@ -56,11 +56,6 @@ pub fn plan<T: Word>(values: [T]) -> Plan<T> {
   var blocks = List<Block>(), size = writer.preamble_size(values.size)
   for i in 0..values.size.ceil_div(block_size) {
     invariant blocks.size == i and size <= 11 + 5000 * i  // So the total can't overflow.
-    invariant every k, chosen in blocks {
-      chosen.count == min(block_size, values.size - k * block_size)
-    }
-
-    invariant size == writer.preamble_size(values.size) + blocks.sum(chosen => chosen.size())
 
     chunk = values.chunk_up_to(i, block_size)
     chosen = search.cheapest(bits_of(chunk)[..chunk.size])

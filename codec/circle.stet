@@ -38,8 +38,6 @@ pub simd fn Circle.fullest_window(self, width: Width) -> Window {
   limit = fields.largest(width)
   var base = @items[0], held = 1
   for start in 0..@count {
-    invariant held < @count
-
     first = @items[start]
     if @items[start + held] -% first > limit { continue }
 

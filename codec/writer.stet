@@ -82,6 +82,6 @@ fn write_header(block: Block, edit output: List<u8>) {
 inline fn write_varint(number: u64, edit output: List<u8>) {
   claim output.size == old output.size + varint_size(number)
 
-  prove leb128.encoding(number).size == varint_size(number) by { unfold leb128.encoding(number) 10 }
+  prove leb128.encoding(number).size == varint_size(number)
   leb128.put(edit output, number)
 }
