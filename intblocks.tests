@@ -1,3 +1,5 @@
+import random
+
 fn expect_round_trip<T: Word + Equal>(values: [T]) {
   bytes = encode(values)
   expect decode<T>(bytes) == values
@@ -110,4 +112,35 @@ test "jitter around a fractional slope is stored as a line, even with outliers a
   chosen = plan(values).blocks[0]
   expect chosen.form is :line(_) and chosen.width == 4 and chosen.patch_count == 2
   expect_round_trip(values)
+}
+
+// A full block of each form, with patches where it can have them, and then a short block.
+fn every_form() -> List<Int> {
+  var total = 0
+  List.filled_by(4 * 256 + 9, i => {
+    noise = i * i * i % 251 % 8 + (if i % 100 == 50 { 1 << 30 } else { 0 })
+    total += noise
+    [7, noise, total, 1000 * i + noise, noise][i / 256]
+  })
+}
+
+test "input that's cut short anywhere is refused" {
+  values = every_form()
+  blocks = plan(values).blocks
+  expect blocks[0].form is :constant and blocks[1].form is :offsets
+  expect blocks[2].form is :differences(_) and blocks[3].form is :line(_)
+
+  bytes = encode(values)
+  expect decode<Int>(bytes) == values
+  for size in 0..bytes.size { expect decode<Int>(bytes[..size]) fails :truncated(_) }
+}
+
+test "values that can't be compressed grow by at most 13 bytes a block" (seed: u64) {
+  var rng = random.new(seed)
+  expect plan(List.filled_by(256, _ => rng.next())).blocks[0].size() <= 8 * 256 + 13
+}
+
+test "a failure says what's wrong" {
+  expect "{DecodeError.truncated(4)}" == "the input ends inside the part that starts at byte 4"
+  expect "{DecodeError.too_many_values(9)}".contains("9 values, which is over max_values")
 }

@@ -1,0 +1,41 @@
+// Runs a large array through the built package, with blocks of every form and width.
+
+import intblocks
+import random
+
+fn main() {
+  var rng = random.new(1), values = List<Int>(), level = 0
+  for number in 0..8000 {
+    width = number % 65
+    shape = number / 65 % 3
+    for i in 0..intblocks.block_size {
+      noise = if width == 0 { 0 } else { Int.wrap(rng.next()) >> (64 - width) }
+      outlier = if number % 2 == 1 and rng.chance(0.03) {
+        Int.wrap(rng.next()) >> rng.below(64)
+      } else {
+        0
+      }
+
+      level = match shape {
+        0 => number
+        1 => level +% noise +% outlier
+        else => (i * 1000 / 3) *% (1 <<% min(width, 44))
+      }
+
+      values.push(if shape == 1 { level } else { level +% noise +% outlier })
+    }
+  }
+
+  values.extend([1, 2, 3])
+  plan = intblocks.plan(values)
+  var bytes = List<u8>()
+  plan.write(edit bytes)
+  if bytes.size != plan.size { panic("predicted {plan.size} bytes, and wrote {bytes.size}") }
+  if intblocks.decode<Int>(bytes) != values { panic("the values didn't come back") }
+
+  for width in 0..=64 {
+    if not plan.blocks.any(block => block.width == width) { panic("no block has width {width}") }
+  }
+
+  Console.print("{values.size} values came back from {bytes.size} bytes")
+}
