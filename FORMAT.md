@@ -46,6 +46,6 @@ It prices each of these, and writes the one with the fewest bytes.
 - The constant form, if all the values are equal.
 - Each other form, at each width from 0 to 64. The base is the item from which the most items are less than 2^width away, going up and wrapping round. If several tie, it's the lowest as an unsigned number. Every other item gets a patch, and the patches' width is the least that holds them all.
 
-A block of one value is always constant. A tie goes to constant, offsets, line and differences in that order.
+A block of one value is always constant. A tie goes to offsets at width 64, and then to offsets, line and differences in that order. Within a form it goes to the usual width, and then to the narrowest. The usual width is the narrowest that holds seven eighths of the items, rounded up. But it's 0 if one item occurs at least twice more than the number that this leaves out.
 
 For a line, let `h` be half the count, rounded down. The rise is the median of `value[i + h] − value[i]` for each `i` below `h`, as signed numbers, or the higher of the middle two. The slope is `rise / h`, rounded down to a 256th.

@@ -44,9 +44,7 @@ fn expect_agreement(values: [u64]) {
   expect plan.size == bytes.size
   expect intblocks.decode<u64>(bytes) == values
   expect plain.decode(bytes) == values
-  for i, block in plan.blocks {
-    expect block.size() == plain.least_block_size(values.chunk_up_to(i, 256))
-  }
+  expect bytes == plain.encode(values)
 
   // The same bits are stored in the same way, whatever their type.
   signed = values.map(value => Int.wrap(value))

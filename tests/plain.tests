@@ -17,44 +17,64 @@ fn from_zigzag(n: i128) -> i128 {
   if n % 2 == 0 { n / 2 } else { -(n + 1) / 2 }
 }
 
-fn varint_size(n: i128) -> Int {
-  if n < 128 { 1 } else { 1 + varint_size(n / 128) }
+fn varint(n: i128) -> List<u8> {
+  if n < 128 { [u8(n)] } else { concat([[u8(128 + n % 128)], varint(n / 128)]) }
 }
 
-fn signed_size(n: i128) -> Int { varint_size(zigzag(signed(n))) }
+fn signed_varint(n: i128) -> List<u8> { varint(zigzag(signed(n))) }
 
 fn run_size(count: Int, width: Int) -> Int { (count * width).ceil_div(8) }
 
-// Prices everything that's offered for a block, and returns the lowest price.
-pub fn least_block_size(block: [u64]) -> Int {
-  values = block.map(value => i128(value))
-  var sizes = sizes_by_width(values, values.size, 0)
-  if values.all(value => value == values[0]) { sizes.push(1 + signed_size(values[0])) }
-  if values.size >= 2 {
-    differences = List.filled_by(values.size - 1, i => values[i + 1] - values[i])
-    sizes.append(sizes_by_width(differences, values.size, signed_size(values[0])))
-
-    half = values.size / 2
-    rise = List.filled_by(half, i => signed(values[i + half] - values[i])).sorted()[half / 2]
-    slope = floor_div(256 * rise, half)
-    from_line = List.filled_by(values.size, i => values[i] - floor_div(slope * i, 256))
-    sizes.append(sizes_by_width(from_line, values.size, signed_size(floor_div(slope, 256)) + 1))
-  }
-
-  sizes.min() else never
+// Returns the bytes for unsigned values.
+pub fn encode(values: [u64]) -> List<u8> {
+  concat([[0], varint(values.size)]) + values.chunks(256).map(encode_block).flatten()
 }
 
-fn sizes_by_width(items: [i128], count: Int, parameters_size: Int) -> List<Int> {
+// One way to store a block. `start` has its bytes before the base.
+type Offer { start: List<u8>, items: List<i128>, base: i128, width: Int, size: Int }
+
+// Prices everything that's offered, in the order that settles a tie, and writes the cheapest.
+fn encode_block(block: [u64]) -> List<u8> {
+  values = block.map(value => i128(value))
+  if values.all(value => value == values[0]) { return concat([[0], signed_varint(values[0])]) }
+
+  half = values.size / 2
+  rise = List.filled_by(half, i => signed(values[i + half] - values[i])).sorted()[half / 2]
+  slope = floor_div(256 * rise, half)
+  whole = floor_div(slope, 256)
+  from_line = List.filled_by(values.size, i => values[i] - floor_div(slope * i, 256))
+  differences = List.filled_by(values.size - 1, i => values[i + 1] - values[i])
+
+  offsets = offers([1], values, values.size)
+  in_order = offsets.filter(offer => offer.width == 64)
+    + offsets
+    + offers(concat([[3], signed_varint(whole), [u8(slope - 256 * whole)]]), from_line, values.size)
+    + offers(concat([[2], signed_varint(values[0])]), differences, values.size)
+  least = in_order.map(offer => offer.size).min() else never
+  write(in_order.first_where(offer => offer.size == least) else never, values.size)
+}
+
+// Returns a form's offer at each width, with the usual width first.
+fn offers(start: [u8], items: [i128], count: Int) -> List<Offer> {
   bases = items.map(item => u64(unsigned(item))).sorted()
   held = bases.map(base => held_by_width(base, bases))
-  List.filled_by(65, width => {
+  by_width = List.filled_by(65, width => {
     var best = 0
     for i in 0..bases.size {
       if held[i][width] > held[best][width] { best = i }
     }
 
-    parameters_size + size_with(items, count, i128(bases[best]), width)
+    base = i128(bases[best])
+    Offer { start, items, base, width, size: start.size + size_with(items, count, base, width) }
   })
+
+  most = (7 * items.size).ceil_div(8)
+  var usual = 0
+  if not held.any(row => row[0] >= items.size - most + 2) {
+    while not held.any(row => row[usual] >= most) { usual += 1 }
+  }
+
+  by_width[usual..=usual] + by_width
 }
 
 // Returns how many items are within each width of the base.
@@ -67,9 +87,45 @@ fn held_by_width(base: u64, items: [u64]) -> [Int; 65] {
 
 fn size_with(items: [i128], count: Int, base: i128, width: Int) -> Int {
   outliers = items.filter(item => unsigned(item - base) >= i128(1) << width)
-  size = 1 + signed_size(base) + 2 + run_size(count, width)
+  size = signed_varint(base).size + 2 + run_size(count, width)
   largest = outliers.map(item => zigzag(signed(item - base) >> width)).max() else return size
   size + 1 + outliers.size + run_size(outliers.size, u64(largest).bit_width())
+}
+
+fn write(offer: Offer, count: Int) -> List<u8> {
+  var codes = List.filled(count - offer.items.size, i128(0))
+  var positions = List<u8>(), patches = List<i128>()
+  for item in offer.items {
+    distance = unsigned(item - offer.base)
+    if distance >= i128(1) << offer.width {
+      positions.push(u8(codes.size))
+      patches.push(zigzag(signed(distance) >> offer.width))
+    }
+
+    codes.push(distance)
+  }
+
+  var bytes = offer.start + signed_varint(offer.base) + [u8(offer.width), u8(patches.size)]
+  patch_width = u64(patches.max() else 0).bit_width()
+  if patches.size > 0 { bytes.push(u8(patch_width)) }
+  bytes + bytes_of_codes(codes, offer.width) + positions + bytes_of_run(patches, patch_width)
+}
+
+fn bytes_of_run(numbers: [i128], width: Int) -> List<u8> {
+  var bytes = List.filled(run_size(numbers.size, width), u8(0))
+  for bit in 0..numbers.size * width {
+    bytes[bit / 8] |= u8((numbers[bit / width] >> (bit % width)) & 1) << (bit % 8)
+  }
+
+  bytes
+}
+
+fn bytes_of_codes(codes: [i128], width: Int) -> List<u8> {
+  if codes.size < 256 { return bytes_of_run(codes, width) }
+
+  runs =
+    List.filled_by(4, lane => bytes_of_run(List.filled_by(64, i => codes[4 * i + lane]), width))
+  List.filled_by(32 * width, i => runs[i / 8 % 4][i / 32 * 8 + i % 8])
 }
 
 type Input { bytes: [u8], at: Int = 0 }
