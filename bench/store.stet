@@ -74,27 +74,29 @@ fn seconds(work: fn()) -> F64 {
   (Clock.monotonic() - start).float_seconds()
 }
 
+fn median(times: [F64]) -> F64 { times.sorted_by(time => time)[times.size / 2] }
+
 fn time_column<T: Word + Equal>(column: Column, count: Size, edit totals: Totals) {
   values = sample<T>(column, count)
   var buffer = List.filled(count, T.from_bits(1)), line = column.name.pad_end(10)
   for layout in Layout.all {
     arrays = cut(values, layout)
-    var encoded = List<List<u8>>(), into_buffer = 0.0, into_list = 0.0
+    var encoded = List<List<u8>>(), into_buffer = List<F64>(), into_list = List<F64>()
     encoding = seconds(() => { encoded = arrays.map(array => intblocks.encode(array)) })
     for round in 0..decode_count {
       if round % 10 == 9 {
-        into_list += seconds(() => {
+        into_list.push(seconds(() => {
           for i, bytes in encoded {
             decoded = intblocks.decode<T>(bytes) catch e { panic("can't decode: {e}") }
             if decoded.last() != arrays[i].last() { panic("the last value didn't come back") }
           }
-        })
+        }))
       } else {
-        into_buffer += seconds(() => {
+        into_buffer.push(seconds(() => {
           for bytes in encoded {
             _ = intblocks.decode_into(bytes, edit buffer) catch e { panic("can't decode: {e}") }
           }
-        })
+        }))
       }
     }
 
@@ -106,9 +108,9 @@ fn time_column<T: Word + Equal>(column: Column, count: Size, edit totals: Totals
     }
 
     totals.encoding += encoding
-    totals.decoding += into_buffer + into_list
+    totals.decoding += into_buffer.sum() + into_list.sum()
     scale = 1e9 / F64(arrays.sum(array => array.size))
-    times = [encoding, into_buffer / (0.9 * decode_count), into_list / (0.1 * decode_count)]
+    times = [encoding, median(into_buffer), median(into_list)]
     line.add("  " + times.map(time => (time * scale).to_fixed(2).pad_start(7)).join(""))
   }
 

@@ -2,8 +2,9 @@
 
 must not panic
 
+import cpu/simd512
 import ./fields { block_size }
-import ./lanes { lane_count, row_count }
+import ./rows { Row, row_count, row_size }
 import ./word { Word }
 
 pub type Form =
@@ -46,66 +47,88 @@ pub inline fn to_values<T: Word>(form: Form, edit items: [T]) {
     :constant | :offsets => {}
     :differences(first) => {
       items[0] = T.from_bits(first)
-      add_up(edit items)
+      if items.size == block_size { return add_up(edit items) }
+      for i in 1..items.size {
+        items[i] = T.from_bits(items[i - 1].to_bits() +% items[i].to_bits())
+      }
     }
-    :line(slope) => add_line(slope, edit items)
+    :line(slope) => {
+      if items.size == block_size { return add_line(slope, edit items) }
+      for i in 0..items.size {
+        items[i] = T.from_bits(items[i].to_bits() +% slope.height(u8(i)))
+      }
+    }
   }
 }
 
 // Replaces each item with the sum of the items up to and including it.
 simd fn add_up<T: Word>(edit items: [T]) {
-  require items.size <= block_size
+  require items.size == block_size
 
-  if items.size < block_size {
-    for i in 1..items.size {
-      items[i] = T.from_bits(items[i - 1].to_bits() +% items[i].to_bits())
-    }
+  simd512.enable()
+  var sums = RunningSums {}
+  for number in 0..row_count {
+    rows.store(sums.next(rows.load(items, number)), number, edit items)
+  }
+}
 
-    return
+// The last row's sums of the 1, 2 and 4 items that end at each place, and of all the items so far.
+type RunningSums {
+  ones: Row = [0; row_size],
+  twos: Row = [0; row_size],
+  fours: Row = [0; row_size],
+  totals: Row = [0; row_size],
+}
+
+// Each total is the one a row before it plus 8 items, so only one addition waits for the last row.
+inline fn RunningSums.next(edit self, items: Row) -> Row {
+  twos = add_earlier<1>(@ones, items)
+  fours = add_earlier<2>(@twos, twos)
+  eights = add_earlier<4>(@fours, fours)
+  for k in 0..row_size { @totals[k] +%= eights[k] }
+  @ones = items
+  @twos = twos
+  @fours = fours
+  @totals
+}
+
+// Adds to each number the one that's `gap` places before it, which may be in the row before.
+inline fn add_earlier<gap>(before: Row, row: Row) -> Row {
+  require 0 < gap < row_size
+
+  var sums = [u64(0); row_size]
+  for k in 0..row_size {
+    sums[k] = row[k] +% (if k < gap { before[k + row_size - gap] } else { row[k - gap] })
   }
 
-  // A row's own sums don't depend on earlier rows, so only one addition waits for the row before.
-  var before = [u64(0); lane_count]
-  for row in 0..row_count {
-    at = row * lane_count
-    var own = [u64(0); lane_count], pairs = [u64(0); lane_count], sums = [u64(0); lane_count]
-    for k in 0..lane_count { own[k] = items[at + k].to_bits() }
-    for k in 0..lane_count {
-      pairs[k] = own[k] +% (if k % 2 == 1 { own[k - 1] } else { 0 })
-    }
-
-    for k in 0..lane_count {
-      sums[k] = pairs[k] +% (if k >= 2 { pairs[1] } else { 0 })
-    }
-
-    for k in 0..lane_count { items[at + k] = T.from_bits(before[k] +% sums[k]) }
-    for k in 0..lane_count { before[k] +%= sums[3] }
-  }
+  sums
 }
 
 // Adds the line's height to each item.
 simd fn add_line<T: Word>(slope: Slope, edit items: [T]) {
-  require items.size <= block_size
+  require items.size == block_size
 
-  if items.size < block_size {
-    for i in 0..items.size {
-      items[i] = T.from_bits(items[i].to_bits() +% slope.height(u8(i)))
-    }
-
-    return
+  simd512.enable()
+  var heights = Heights.new(slope)
+  for number in 0..row_count {
+    rows.store(rows.add(rows.load(items, number), heights.next()), number, edit items)
   }
+}
 
-  // AVX2 can't multiply 64-bit numbers, so each lane steps along the line instead.
-  var wholes = [u64(0); lane_count], fractions = [u64(0); lane_count]
-  for k in 0..lane_count { wholes[k] = slope.whole *% u64(k) }
-  for k in 0..lane_count { fractions[k] = u64(slope.fraction) * u64(k) }
-  for row in 0..row_count {
-    at = row * lane_count
-    for k in 0..lane_count {
-      items[at + k] = T.from_bits(items[at + k].to_bits() +% wholes[k] +% (fractions[k] >> 8))
-    }
+// A line's heights, a row at a time. Multiplying 64-bit vectors is slow, so it steps along instead.
+type Heights { slope: Slope, wholes: Row, fractions: Row }
 
-    for k in 0..lane_count { wholes[k] +%= slope.whole *% lane_count }
-    for k in 0..lane_count { fractions[k] +%= u64(slope.fraction) * lane_count }
-  }
+inline fn Heights.new(slope: Slope) -> Heights {
+  var wholes = [u64(0); row_size], fractions = [u64(0); row_size]
+  for k in 0..row_size { wholes[k] = slope.whole *% u64(k) }
+  for k in 0..row_size { fractions[k] = u64(slope.fraction) * u64(k) }
+  Heights { slope, wholes, fractions }
+}
+
+inline fn Heights.next(edit self) -> Row {
+  var heights = [u64(0); row_size]
+  for k in 0..row_size { heights[k] = @wholes[k] +% (@fractions[k] >> 8) }
+  for k in 0..row_size { @wholes[k] +%= @slope.whole *% row_size }
+  for k in 0..row_size { @fractions[k] +%= u64(@slope.fraction) * row_size }
+  heights
 }

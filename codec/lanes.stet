@@ -7,11 +7,12 @@
 
 must not panic
 
+import cpu/simd512
 import ./fields { Width, block_size, packed_size }
+import ./rows { Row, row_count, row_size }
 import ./word { Word }
 
-pub const lane_count = 4
-pub const row_count = block_size / lane_count
+const lane_count = 4
 
 // The bytes that hold one word of each lane.
 const stripe_size = 8 * lane_count
@@ -35,7 +36,7 @@ simd fn pack_full(codes: [u64], width: Width, edit packed: [u8]) {
 
   mask = fields.largest(width)
   var pending = [u64(0); lane_count]
-  for row in 0..row_count {
+  for row in 0..block_size / lane_count {
     at = row * width / 64 * stripe_size
     shift = row * width % 64
     var next = [u64(0); lane_count]
@@ -64,31 +65,55 @@ pub fn unpack<T: Word>(packed: [u8], width: Width, base: u64, edit values: [T]) 
 }
 
 // The width is known when this is built, so the loop is unrolled into loads, shifts and stores with
-// constant offsets, and has no branches.
+// constant offsets, and has no branches. Each row of values takes two codes from each lane.
 simd fn unpack_width<T: Word, width>(packed: [u8], base: u64, edit values: [T]) {
   require 0 < width <= 64, packed.size >= stripe_size * width, values.size == block_size
 
-  for row in 0..row_count {
-    at = row * width / 64 * stripe_size
-    shift = row * width % 64
-    var codes = [u64(0); lane_count]
-    for k in 0..lane_count { codes[k] = packed.load_le64(at + 8 * k) >> shift }
-    if shift + width > 64 {
-      for k in 0..lane_count {
-        codes[k] |= packed.load_le64(at + stripe_size + 8 * k) <<% (64 - shift)
+  simd512.enable()
+  for line in 0..(width + 1) / 2 { packed.prefetch(input_lead + 64 * line) }
+  for number in 0..row_count {
+    first = 2 * number * width
+    second = first + width
+    low = load_stripes(packed, first / 64, second / 64)
+    var codes = [u64(0); row_size]
+    for k in 0..row_size { codes[k] = low[k] >> ((first + k / lane_count * width) % 64) }
+
+    // A code that doesn't straddle two words gets its own word again, which adds nothing.
+    if first % 64 + width > 64 or second % 64 + width > 64 {
+      high = load_stripes(packed, (second - 1) / 64, (second + width - 1) / 64)
+      for k in 0..row_size {
+        codes[k] |= high[k] <<% ((64 - (first + k / lane_count * width) % 64) % 64)
       }
     }
 
-    for k in 0..lane_count {
-      values[row * lane_count + k] = T.from_bits(base +% (codes[k] & fields.largest(width)))
-    }
+    for k in 0..row_size { codes[k] = base +% (codes[k] & fields.largest(width)) }
+    rows.store_first(codes, number, edit values)
   }
+}
+
+// How many bytes ahead the input is fetched into the cache.
+const input_lead = 1024
+
+inline fn load_stripes(packed: [u8], first: Size, second: Size) -> Row {
+  require first <= second <= first + 1, stripe_size * (second + 1) <= packed.size
+
+  var words = [u64(0); row_size]
+  if first < second {
+    for k in 0..row_size { words[k] = packed.load_le64(stripe_size * first + 8 * k) }
+  } else {
+    var stripe = [u64(0); lane_count]
+    for k in 0..lane_count { stripe[k] = packed.load_le64(stripe_size * first + 8 * k) }
+    for k in 0..row_size { words[k] = stripe[k % lane_count] }
+  }
+
+  words
 }
 
 simd fn fill<T: Word>(base: u64, edit values: [T]) {
   require values.size == block_size
 
-  for i in 0..block_size { values[i] = T.from_bits(base) }
+  simd512.enable()
+  for number in 0..row_count { rows.store_first([base; row_size], number, edit values) }
 }
 
 fn unpack_full<T: Word>(packed: [u8], width: Width, base: u64, edit values: [T]) {

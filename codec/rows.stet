@@ -1,0 +1,44 @@
+// Moves values in rows of eight, which fill a cache line, and a vector on the widest processors.
+
+must not panic
+
+import ./fields { block_size }
+import ./word { Word }
+
+pub const row_size = 8
+pub const row_count = block_size / row_size
+
+pub type Row = [u64; row_size]
+pub type RowNumber = Int where 0 <= it < row_count
+
+// How many values ahead the output is fetched into the cache.
+const output_lead = 2 * block_size
+
+pub inline fn load<T: Word>(values: [T], number: RowNumber) -> Row {
+  require row_size * (number + 1) <= values.size
+
+  var row = [u64(0); row_size]
+  for k in 0..row_size { row[k] = values[row_size * number + k].to_bits() }
+  row
+}
+
+pub inline fn store<T: Word>(row: Row, number: RowNumber, edit values: [T]) {
+  require row_size * (number + 1) <= values.size
+
+  for k in 0..row_size { values[row_size * number + k] = T.from_bits(row[k]) }
+}
+
+// Stores a row in the first pass over a block, and fetches the same row of a later block. A large
+// array takes twice as long if each store has to wait for its own cache line.
+pub inline fn store_first<T: Word>(row: Row, number: RowNumber, edit values: [T]) {
+  require row_size * (number + 1) <= values.size
+
+  values.prefetch(output_lead + row_size * number)
+  store(row, number, edit values)
+}
+
+pub inline fn add(a: Row, b: Row) -> Row {
+  var sums = [u64(0); row_size]
+  for k in 0..row_size { sums[k] = a[k] +% b[k] }
+  sums
+}
