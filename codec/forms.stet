@@ -4,7 +4,7 @@ must not panic
 
 import cpu/simd512
 import ./fields { block_size }
-import ./rows { Row, row_count, row_size }
+import ./rows { Row, RowNumber, row_count, row_size }
 import ./word { Word }
 
 pub type Form =
@@ -39,24 +39,34 @@ pub simd fn to_items(form: Form, values: [u64], edit items: [u64]) {
   }
 }
 
-// Replaces each item with its value.
+// Replaces each item of a full block with its value.
 pub inline fn to_values<T: Word>(form: Form, edit items: [T]) {
-  require 1 <= items.size <= block_size
+  require items.size == block_size
 
   match form {
     :constant | :offsets => {}
     :differences(first) => {
       items[0] = T.from_bits(first)
-      if items.size == block_size { return add_up(edit items) }
-      for i in 1..items.size {
-        items[i] = T.from_bits(items[i - 1].to_bits() +% items[i].to_bits())
-      }
+      add_up(edit items)
+    }
+    :line(slope) => add_line(slope, edit items)
+  }
+}
+
+// Sets the values of a block of any length, given a way to get each row of its items.
+pub inline fn write_values<T: Word>(form: Form, edit values: [T], items: fn(RowNumber) -> Row) {
+  require 1 <= values.size <= block_size
+
+  match form {
+    :constant | :offsets => rows.fill(edit values, number => items(number))
+    :differences(first) => {
+      // Item 0 doesn't count, so the totals start that much lower.
+      var sums = RunningSums { totals: [first -% items(0)[0]; row_size] }
+      rows.fill(edit values, number => sums.next(items(number)))
     }
     :line(slope) => {
-      if items.size == block_size { return add_line(slope, edit items) }
-      for i in 0..items.size {
-        items[i] = T.from_bits(items[i].to_bits() +% slope.height(u8(i)))
-      }
+      var heights = Heights.new(slope)
+      rows.fill(edit values, number => rows.add(items(number), heights.next()))
     }
   }
 }

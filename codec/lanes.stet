@@ -51,19 +51,6 @@ simd fn pack_full(codes: [u64], width: Width, edit packed: [u8]) {
   }
 }
 
-// Sets each value to the base plus its code. Any bytes after the codes are ignored.
-pub fn unpack<T: Word>(packed: [u8], width: Width, base: u64, edit values: [T]) {
-  require values.size <= block_size, packed.size >= packed_size(values.size, width)
-
-  if values.size == block_size {
-    unpack_full(packed, width, base, edit values)
-  } else {
-    for i in 0..values.size {
-      values[i] = T.from_bits(base +% fields.get(packed, i, width))
-    }
-  }
-}
-
 // The width is known when this is built, so the loop is unrolled into loads, shifts and stores with
 // constant offsets, and has no branches. Each row of values takes two codes from each lane.
 simd fn unpack_width<T: Word, width>(packed: [u8], base: u64, edit values: [T]) {
@@ -116,7 +103,8 @@ simd fn fill<T: Word>(base: u64, edit values: [T]) {
   for number in 0..row_count { rows.store_first([base; row_size], number, edit values) }
 }
 
-fn unpack_full<T: Word>(packed: [u8], width: Width, base: u64, edit values: [T]) {
+// Sets each value of a full block to the base plus its code. Any bytes after the codes are ignored.
+pub inline fn unpack<T: Word>(packed: [u8], width: Width, base: u64, edit values: [T]) {
   require packed.size >= stripe_size * width, values.size == block_size
 
   match width {

@@ -28,6 +28,8 @@ test "every width has the documented layout, and unpacks as either type" {
       pack(codes, width, edit packed)
       expect packed == plain_pack(codes, width)
 
+      if count < 256 { continue }  // reader.tests unpacks short blocks.
+
       base = rng.next()
       expected = codes.map(code => base +% u64(i128(code) % (i128(1) << width)))
       var unsigned = List.filled(count, u64(7)), signed = List.filled(count, 7)

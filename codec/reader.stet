@@ -3,10 +3,14 @@
 must not panic
 
 import leb128
-import ./block { Block, Length, from_patch, from_zigzag }
+import cpu/simd512
+import ./block { Block, Length, from_zigzag }
 import ./fields { Width, block_size, packed_size }
 import ./forms { Form, Slope }
 import ./lanes
+import ./patches
+import ./rows { row_size }
+import ./runs
 import ./word { Word }
 
 // The first three cases have the offset in the input of the part that's wrong.
@@ -54,35 +58,59 @@ pub fn Reader.read_preamble(edit self) -> Preamble fails DecodeError {
 
 // Decodes the rest of the input, which has as many values as there's room for.
 pub fn Reader.read_blocks<T: Word>(edit self, edit values: [T]) fails DecodeError {
-  for start in 0..values.size by block_size {
-    @read_block(edit values[start..min(start + block_size, values.size)])
-  }
-
+  full_size = values.size / block_size * block_size
+  if full_size > 0 { @read_full_blocks(edit values[..full_size]) }
+  if full_size < values.size { @read_short_block(edit values[full_size..]) }
   if @at < @input.size { fail :trailing_bytes(@at) }
 }
 
-fn Reader.read_block<T: Word>(edit self, edit values: [T]) fails DecodeError {
-  require 1 <= values.size <= block_size
+simd fn Reader.read_full_blocks<T: Word>(edit self, edit values: [T]) fails DecodeError {
+  simd512.enable()
+  var source = copy self
+  for number in 0..values.size / block_size {
+    edit items = values.chunk(number, block_size)
+    block = source.read_header(block_size)
+    packed = source.advance(packed_size(block_size, block.width))
+    patches_start = source.at
+    _ = source.advance(block.patches_size())
+    lanes.unpack(packed, block.width, block.base, edit items)
+    _ = patches.add(block, source.input, patches_start, edit items)
+    forms.to_values(block.form, edit items)
+  }
 
-  block = @read_header(values.size)
-  packed = @advance(packed_size(block.count, block.width))
-  lanes.unpack(packed, block.width, block.base, edit values)
-  if block.patch_count > 0 { @read_patches(block, edit values) }
-  forms.to_values(block.form, edit values)
+  @at = source.at
 }
 
-inline fn Reader.read_patches<T: Word>(edit self, block: Block, edit values: [T])
-    fails DecodeError {
-  require block.patch_count > 0
+// A short block is decoded in one pass, from its codes and a full block's worth of patches.
+simd fn Reader.read_short_block<T: Word>(edit self, edit values: [T]) fails DecodeError {
+  require 1 <= values.size < block_size
 
-  start = @at
-  rest = @advance(block.patches_size())
-  patches = rest[block.patch_count..]
-  for i, position in rest[..block.patch_count] {
-    if position >= values.size { fail :malformed(start + i) }
-    patch = fields.get(patches, i, block.patch_width)
-    values[position] = T.from_bits(values[position].to_bits() +% from_patch(patch, block.width))
+  simd512.enable()
+  block = @read_header(values.size)
+  codes_start = @at
+  packed = @advance(packed_size(block.count, block.width))
+  patches_start = @at
+  positions = @advance(block.patches_size())[..block.patch_count]
+
+  var extras = [u64(0); block_size]
+  if patches.add(block, @input, patches_start, edit extras) >= block.count {
+    fail :malformed(patches_start + (positions.find_where(at => at >= block.count) else 0))
   }
+
+  has_rows = runs.can_read(@input, block.width)
+  if not has_rows and block.width > 0 {
+    for i in 0..block.count { extras[i] +%= fields.get(packed, i, block.width) }
+  }
+
+  input = @input
+  forms.write_values(block.form, edit values, number => {
+    items = rows.add(rows.load(extras, number), [block.base; row_size])
+    if has_rows {
+      rows.add(items, runs.row(input, codes_start, block.width, number))
+    } else {
+      items
+    }
+  })
 }
 
 inline fn Reader.read_header(edit self, count: Length) -> Block fails DecodeError {

@@ -1,8 +1,9 @@
+import random
 import ./writer
 
 fn read(input: [u8], count: Length) -> List<Int> {
   var reader = Reader.new(input), values = List.filled(count, 99)
-  reader.read_block(edit values)
+  reader.read_blocks(edit values)
   expect reader.at == input.size
   values
 }
@@ -70,4 +71,27 @@ test "a header that can't be right is refused" {
 test "a patch beyond the end of its block is refused" {
   expect read([1, 0, 0, 1, 2, 2, 2], 3) == [0, 0, 1]
   expect read([1, 0, 0, 1, 2, 3, 2], 3) fails :malformed(5)
+}
+
+test "short blocks of every width, as either type, leave the rest of a buffer alone" {
+  var rng = random.new(2)
+  for width in 0..=64 {
+    for count in [1, 7, 8, 9, 255] {
+      block = Block { form: :offsets, count, base: rng.next(), width }
+      values = List.filled_by(count, _ => block.base +% (rng.next() & fields.largest(width)))
+      var bytes = List<u8>(), buffer = List.filled(count + 8, u64(7))
+      writer.write_block(block, values, edit bytes)
+      expect read(bytes, count) == values.map(bits => Int.wrap(bits))
+
+      var reader = Reader.new(bytes)
+      reader.read_blocks(edit buffer[..count])
+      expect buffer == values + [7, 7, 7, 7, 7, 7, 7, 7]
+    }
+  }
+}
+
+test "the first of many patches that's beyond the end of its block is the one that's named" {
+  bad = each(0, 7, 8, 49)
+  positions = List.filled_by(50, i => u8(if i == bad or i == 49 { 60 } else { i }))
+  expect read(concat([[1, 0, 0, 50, 8], positions, [u8(2); 50]]), 60) fails :malformed(5 + bad)
 }

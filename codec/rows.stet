@@ -2,6 +2,7 @@
 
 must not panic
 
+import lanes
 import ./fields { block_size }
 import ./word { Word }
 
@@ -35,6 +36,25 @@ pub inline fn store_first<T: Word>(row: Row, number: RowNumber, edit values: [T]
 
   values.prefetch(output_lead + row_size * number)
   store(row, number, edit values)
+}
+
+// Sets the values from each row in turn, and drops what doesn't fit of the last.
+pub inline fn fill<T: Word>(edit values: [T], row_at: fn(RowNumber) -> Row) {
+  require 1 <= values.size <= block_size
+
+  last = (values.size - 1) / row_size
+  for number in 0..last { store(row_at(number), number, edit values) }
+
+  row = row_at(last)
+  var typed = [T.from_bits(0); row_size]
+  for k in 0..row_size { typed[k] = T.from_bits(row[k]) }
+  lanes.store_partial(
+    edit values,
+    row_size * last,
+    values.size - row_size * last,
+    typed,
+    T.from_bits(0),
+  )
 }
 
 pub inline fn add(a: Row, b: Row) -> Row {
