@@ -39,20 +39,6 @@ pub simd fn to_items(form: Form, values: [u64], edit items: [u64]) {
   }
 }
 
-// Replaces each item of a full block with its value.
-pub inline fn to_values<T: Word>(form: Form, edit items: [T]) {
-  require items.size == block_size
-
-  match form {
-    :constant | :offsets => {}
-    :differences(first) => {
-      items[0] = T.from_bits(first)
-      add_up(edit items)
-    }
-    :line(slope) => add_line(slope, edit items)
-  }
-}
-
 // Sets the values of a block of any length, given a way to get each row of its items.
 pub inline fn write_values<T: Word>(form: Form, edit values: [T], items: fn(RowNumber) -> Row) {
   require 1 <= values.size <= block_size
@@ -60,8 +46,7 @@ pub inline fn write_values<T: Word>(form: Form, edit values: [T], items: fn(RowN
   match form {
     :constant | :offsets => rows.fill(edit values, number => items(number))
     :differences(first) => {
-      // Item 0 doesn't count, so the totals start that much lower.
-      var sums = RunningSums { totals: [first -% items(0)[0]; row_size] }
+      var sums = RunningSums.new(first, items(0)[0])
       rows.fill(edit values, number => sums.next(items(number)))
     }
     :line(slope) => {
@@ -71,12 +56,12 @@ pub inline fn write_values<T: Word>(form: Form, edit values: [T], items: fn(RowN
   }
 }
 
-// Replaces each item with the sum of the items up to and including it.
-simd fn add_up<T: Word>(edit items: [T]) {
+// Replaces each item of a full block of differences with its value.
+pub simd fn add_up<T: Word>(first: u64, edit items: [T]) {
   require items.size == block_size
 
   simd512.enable()
-  var sums = RunningSums {}
+  var sums = RunningSums.new(first, items[0].to_bits())
   for number in 0..row_count {
     rows.store(sums.next(rows.load(items, number)), number, edit items)
   }
@@ -87,7 +72,12 @@ type RunningSums {
   ones: Row = [0; row_size],
   twos: Row = [0; row_size],
   fours: Row = [0; row_size],
-  totals: Row = [0; row_size],
+  totals: Row,
+}
+
+// The item in the first place doesn't count, so the totals start that much lower.
+inline fn RunningSums.new(first_value: u64, first_item: u64) -> RunningSums {
+  RunningSums { totals: [first_value -% first_item; row_size] }
 }
 
 // Each total is the one a row before it plus 8 items, so only one addition waits for the last row.
@@ -114,8 +104,18 @@ inline fn add_earlier<gap>(before: Row, row: Row) -> Row {
   sums
 }
 
-// Adds the line's height to each item.
-simd fn add_line<T: Word>(slope: Slope, edit items: [T]) {
+// Sets each value of a full block to the base plus the line's height.
+pub simd fn draw_line<T: Word>(slope: Slope, base: u64, edit values: [T]) {
+  require values.size == block_size
+
+  simd512.enable()
+  var heights = Heights.new(slope)
+  heights.wholes = rows.add(heights.wholes, [base; row_size])
+  for number in 0..row_count { rows.store(heights.next(), number, edit values) }
+}
+
+// Adds the line's height to each item of a full block.
+pub simd fn add_line<T: Word>(slope: Slope, edit items: [T]) {
   require items.size == block_size
 
   simd512.enable()

@@ -74,7 +74,7 @@ simd fn unpack_width<T: Word, width>(packed: [u8], base: u64, edit values: [T]) 
     }
 
     for k in 0..row_size { codes[k] = base +% (codes[k] & fields.largest(width)) }
-    rows.store_first(codes, number, edit values)
+    rows.store(codes, number, edit values)
   }
 }
 
@@ -96,11 +96,10 @@ inline fn load_stripes(packed: [u8], first: Size, second: Size) -> Row {
   words
 }
 
-simd fn fill<T: Word>(base: u64, edit values: [T]) {
+inline fn fill<T: Word>(base: u64, edit values: [T]) {
   require values.size == block_size
 
-  simd512.enable()
-  for number in 0..row_count { rows.store_first([base; row_size], number, edit values) }
+  for number in 0..row_count { rows.store([base; row_size], number, edit values) }
 }
 
 // Sets each value of a full block to the base plus its code. Any bytes after the codes are ignored.

@@ -3,6 +3,7 @@
 must not panic
 
 import leb128
+import cpu/simd
 import cpu/simd512
 import ./block { Block, Length, from_zigzag }
 import ./fields { Width, block_size, packed_size }
@@ -68,17 +69,34 @@ simd fn Reader.read_full_blocks<T: Word>(edit self, edit values: [T]) fails Deco
   simd512.enable()
   var source = copy self
   for number in 0..values.size / block_size {
-    edit items = values.chunk(number, block_size)
     block = source.read_header(block_size)
     packed = source.advance(packed_size(block_size, block.width))
     patches_start = source.at
     _ = source.advance(block.patches_size())
-    lanes.unpack(packed, block.width, block.base, edit items)
+
+    // The fetches are split, so that neither lot has to queue for long.
+    rows.fetch_ahead(values, number, 0)
+    unpack(block, packed, edit values.chunk(number, block_size))
+    rows.fetch_ahead(values, number, 1)
+
+    edit items = values.chunk(number, block_size)
     _ = patches.add(block, source.input, patches_start, edit items)
-    forms.to_values(block.form, edit items)
+    if block.form is :differences(first) { forms.add_up(first, edit items) }
   }
 
   @at = source.at
+}
+
+// Sets each item of a full block. A line is added now, since patches can as well be added after it.
+inline fn unpack<T: Word>(block: Block, packed: [u8], edit items: [T]) {
+  require items.size == block_size, packed.size >= packed_size(block_size, block.width)
+
+  if block.form is :line(slope) and block.width == 0 {
+    return forms.draw_line(slope, block.base, edit items)
+  }
+
+  lanes.unpack(packed, block.width, block.base, edit items)
+  if block.form is :line(slope) { forms.add_line(slope, edit items) }
 }
 
 // A short block is decoded in one pass, from its codes and a full block's worth of patches.
@@ -138,6 +156,13 @@ inline fn Reader.read_header(edit self, count: Length) -> Block fails DecodeErro
 inline fn Reader.read_byte(edit self) -> u8 fails DecodeError { @advance(1)[0] }
 
 inline fn Reader.read_varint(edit self) -> u64 fails DecodeError {
+  // A number of up to 8 bytes is read without a branch on its length.
+  if @input.le64(@at) is some(word) and ~word & 0x8080_8080_8080_8080 != 0 {
+    last_bytes = ~word & 0x8080_8080_8080_8080
+    @at += last_bytes.trailing_zeros() / 8 + 1
+    return simd.extract_bits(word, (last_bytes ^ (last_bytes - 1)) & 0x7f7f_7f7f_7f7f_7f7f)
+  }
+
   var end: Int = @at
   number = leb128.read(@input, edit end) else {
     // It takes all of max_size bytes to make a number that's too large.

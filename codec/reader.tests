@@ -95,3 +95,16 @@ test "the first of many patches that's beyond the end of its block is the one th
   positions = List.filled_by(50, i => u8(if i == bad or i == 49 { 60 } else { i }))
   expect read(concat([[1, 0, 0, 50, 8], positions, [u8(2); 50]]), 60) fails :malformed(5 + bad)
 }
+
+test "a varint of each length is read, with or without bytes after it" {
+  filler = each(u8(0), 255)
+  for width in 0..=64 {
+    for spare in [0, 1, 9] {
+      var bytes = List<u8>()
+      leb128.put(edit bytes, fields.largest(width))
+      input = bytes + List.filled(spare, filler)
+      var reader = Reader.new(input)
+      expect reader.read_varint() == fields.largest(width) and reader.at == bytes.size
+    }
+  }
+}

@@ -12,8 +12,8 @@ pub const row_count = block_size / row_size
 pub type Row = [u64; row_size]
 pub type RowNumber = Int where 0 <= it < row_count
 
-// How many values ahead the output is fetched into the cache.
-const output_lead = 2 * block_size
+// The values in 4 KB.
+const page_size = 512
 
 pub inline fn load<T: Word>(values: [T], number: RowNumber) -> Row {
   require row_size * (number + 1) <= values.size
@@ -29,13 +29,19 @@ pub inline fn store<T: Word>(row: Row, number: RowNumber, edit values: [T]) {
   for k in 0..row_size { values[row_size * number + k] = T.from_bits(row[k]) }
 }
 
-// Stores a row in the first pass over a block, and fetches the same row of a later block. A large
-// array takes twice as long if each store has to wait for its own cache line.
-pub inline fn store_first<T: Word>(row: Row, number: RowNumber, edit values: [T]) {
-  require row_size * (number + 1) <= values.size
+// Fetches half a block's worth of the values ahead into the cache, since a large array takes twice
+// as long if each store has to wait for its own line. The processor's own prefetching works on each
+// page of 4 KB separately, so going through four pages side by side keeps more lines on their way.
+pub inline fn fetch_ahead<T: Word>(values: [T], block_number: Size, half: Int) {
+  require 0 <= half <= 1, block_number <= values.size / block_size
 
-  values.prefetch(output_lead + row_size * number)
-  store(row, number, edit values)
+  group_size = 4 * page_size
+  start =
+    (block_number / 8 + 1) * group_size + block_number % 8 * 8 * row_size + half * 4 * row_size
+  if start + 3 * page_size >= values.size { return }
+  for line in 0..4 {
+    for page in 0..4 { values.prefetch(start + page * page_size + line * row_size) }
+  }
 }
 
 // Sets the values from each row in turn, and drops what doesn't fit of the last.

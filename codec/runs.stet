@@ -10,10 +10,15 @@ import ./rows { Row, RowNumber, row_size }
 const window_size = 64
 
 // For each field of a row, the 8 bytes that start with its lowest bit, and where that bit is.
-type Layout { picks: [u8; window_size], shifts: [u64; row_size] }
+type Layout { picks: [u8; window_size], shifts: Row, mask: u64 }
 
 const layouts: List<Layout> = List.filled_by(65, width => {
-  var layout = Layout { picks: [0; window_size], shifts: [0; row_size] }
+  var layout = Layout {
+    picks: [0; window_size],
+    shifts: [0; row_size],
+    mask: fields.largest(width),
+  }
+
   for k in 0..window_size { layout.picks[k] = u8(k / 8 * width / 8 + k % 8) }
   for k in 0..row_size { layout.shifts[k] = u64(k * width % 8) }
   layout
@@ -39,7 +44,7 @@ pub inline fn row(input: [u8], start: Size, width: Width, number: RowNumber) -> 
   }
 
   for k in 0..row_size {
-    codes[k] = (picked.load_le64(8 * k) >> Int(layout.shifts[k] & 7)) & fields.largest(width)
+    codes[k] = (picked.load_le64(8 * k) >> Int(layout.shifts[k] & 7)) & layout.mask
   }
 
   codes
