@@ -99,7 +99,7 @@ pub fn decode<T: Word>(input: [u8], max_values: Size = system.default_decode_lim
 
   var source = Reader.new(input)
   var values = List.filled(read_count<T>(edit source, max_values), T.from_bits(0))
-  source.read_blocks(edit values)
+  source.read_in_parallel(edit values)
   values
 }
 
@@ -109,6 +109,14 @@ pub fn decode_into<T: Word>(input: [u8], edit buffer: [T]) -> Size fails DecodeE
   var source = Reader.new(input)
   count = read_count<T>(edit source, buffer.size)
   source.read_blocks(edit buffer[..count])
+  count
+}
+
+// Does what `decode_into` does, but shares a large array among the cores, which allocates a little.
+pub fn decode_into_in_parallel<T: Word>(input: [u8], edit buffer: [T]) -> Size fails DecodeError {
+  var source = Reader.new(input)
+  count = read_count<T>(edit source, buffer.size)
+  source.read_in_parallel(edit buffer[..count])
   count
 }
 

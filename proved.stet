@@ -24,6 +24,14 @@ pub fn decode_any_bytes_into(input: [u8], edit signed: [Int], edit unsigned: [u6
   _ = intblocks.decode_into(input, edit unsigned) catch _ { 0 }
 }
 
+pub fn decode_any_bytes_in_parallel(input: [u8], edit signed: [Int], edit unsigned: [u64]) {
+  claim never panics
+  claim terminates
+
+  _ = intblocks.decode_into_in_parallel(input, edit signed) catch _ { 0 }
+  _ = intblocks.decode_into_in_parallel(input, edit unsigned) catch _ { 0 }
+}
+
 pub fn sizes_are_as_predicted(signed: [Int], unsigned: [u64]) -> Bool {
   claim result
 

@@ -1,6 +1,6 @@
 // Times the package on the integer columns of a store of events and metrics. Each array is encoded
 // once and decoded fifty times, one time in ten into a new list. Its argument is how many values
-// each column has.
+// each column has, and a second one, `parallel`, has it call `decode_into_in_parallel`.
 
 import intblocks { Word }
 import random
@@ -76,7 +76,21 @@ fn seconds(work: fn()) -> F64 {
 
 fn median(times: [F64]) -> F64 { times.sorted_by(time => time)[times.size / 2] }
 
-fn time_column<T: Word + Equal>(column: Column, count: Size, edit totals: Totals) {
+fn decode_into<T: Word>(bytes: [u8], is_parallel: Bool, edit buffer: [T]) -> Size {
+  {
+    if is_parallel { return intblocks.decode_into_in_parallel(bytes, edit buffer) }
+    intblocks.decode_into(bytes, edit buffer)
+  } catch e {
+    panic("can't decode: {e}")
+  }
+}
+
+fn time_column<T: Word + Equal>(
+  column: Column,
+  count: Size,
+  is_parallel: Bool,
+  edit totals: Totals,
+) {
   values = sample<T>(column, count)
   var buffer = List.filled(count, T.from_bits(1)), line = column.name.pad_end(10)
   for layout in Layout.all {
@@ -93,15 +107,13 @@ fn time_column<T: Word + Equal>(column: Column, count: Size, edit totals: Totals
         }))
       } else {
         into_buffer.push(seconds(() => {
-          for bytes in encoded {
-            _ = intblocks.decode_into(bytes, edit buffer) catch e { panic("can't decode: {e}") }
-          }
+          for bytes in encoded { _ = decode_into(bytes, is_parallel, edit buffer) }
         }))
       }
     }
 
     for i, bytes in encoded {
-      size = intblocks.decode_into(bytes, edit buffer) catch e { panic("can't decode: {e}") }
+      size = decode_into(bytes, is_parallel, edit buffer)
       if buffer[..size] != arrays[i] { panic("the values didn't come back") }
       totals.bytes += bytes.size
       for byte in bytes { totals.digest = (totals.digest ^ byte) *% 0x100_0000_01b3 }
@@ -118,24 +130,26 @@ fn time_column<T: Word + Equal>(column: Column, count: Size, edit totals: Totals
 }
 
 fn main() -> u8 {
-  if Env.args() is [word] and word.to_int() is some(count) and 4 <= count <= 1 << 32 {
-    report(count)
+  args = Env.args()
+  is_parallel = args is [_, "parallel"]
+  if (args.size == 1 or is_parallel) and args[0].to_int() is some(count) and 4 <= count <= 1 << 32 {
+    report(count, is_parallel)
     return 0
   }
 
-  Log.line("usage: store COUNT")
+  Log.line("usage: store COUNT [parallel]")
   2
 }
 
-fn report(count: Size) {
+fn report(count: Size, is_parallel: Bool) {
   Console.print("ns a value" + Layout.all.map(layout => layout.name.pad_start(23)).join(""))
   Console.print(" ".repeat(10) + "   encode buffer   list".repeat(3))
   var totals = Totals {}
   for column in Column.all {
     if column is :times | :counters | :latencies | :outliers {
-      time_column<Int>(column, count, edit totals)
+      time_column<Int>(column, count, is_parallel, edit totals)
     } else {
-      time_column<u64>(column, count, edit totals)
+      time_column<u64>(column, count, is_parallel, edit totals)
     }
   }
 

@@ -65,6 +65,55 @@ pub fn Reader.read_blocks<T: Word>(edit self, edit values: [T]) fails DecodeErro
   if @at < @input.size { fail :trailing_bytes(@at) }
 }
 
+// A thread decodes this many blocks at a time.
+const blocks_per_part = 128
+
+// Does what `read_blocks` does, on several threads if there's enough work to pay for waking them.
+pub inline fn Reader.read_in_parallel<T: Word>(edit self, edit values: [T]) fails DecodeError {
+  if values.size < 4 * blocks_per_part * block_size {
+    @read_blocks(edit values)
+  } else {
+    @read_parts(edit values, blocks_per_part)
+  }
+}
+
+// The format has no index, so this goes through the headers first to find where each part starts.
+fn Reader.read_parts<T: Word>(edit self, edit values: [T], part_blocks: Size) fails DecodeError {
+  require 1 <= part_blocks <= blocks_per_part
+
+  part_size = part_blocks * block_size
+  var parts = List<Reader>()
+  for _ in 0..values.size / part_size {
+    parts.push(self)
+    @skip_full_blocks(part_blocks)
+  }
+
+  shared_size = parts.size * part_size
+  values[..shared_size].parallel_chunks(part_size, (start, edit part) => {
+    var source = copy parts[start / part_size]
+    source.read_full_blocks(edit part)
+  })
+
+  @read_blocks(edit values[shared_size..])
+}
+
+// Fails wherever `read_full_blocks` would, and in the same way.
+simd fn Reader.skip_full_blocks(edit self, count: Size) fails DecodeError {
+  var source = copy self
+  for _ in 0..count {
+    start = source.at
+    block = source.read_header(block_size)
+    _ = source.advance(packed_size(block_size, block.width))
+    _ = source.advance(block.patches_size())
+
+    // Neighboring blocks tend to be about the same size, so this is near a later header.
+    guess = source.at + 6 * (source.at - start)
+    for line in -1..=1 { source.input.prefetch(guess + 64 * line) }
+  }
+
+  @at = source.at
+}
+
 simd fn Reader.read_full_blocks<T: Word>(edit self, edit values: [T]) fails DecodeError {
   simd512.enable()
   var source = copy self

@@ -1,4 +1,5 @@
 import random
+import ./search
 import ./writer
 
 fn read(input: [u8], count: Length) -> List<Int> {
@@ -106,5 +107,34 @@ test "a varint of each length is read, with or without bytes after it" {
       var reader = Reader.new(input)
       expect reader.read_varint() == fields.largest(width) and reader.at == bytes.size
     }
+  }
+}
+
+fn outcome(input: [u8], part_blocks: Size?) -> (List<u64>, DecodeError?) {
+  var reader = Reader.new(input), values = List.filled(5 * 256 + 3, u64(9))
+  if part_blocks is some(count) {
+    reader.read_parts(edit values, count) catch e { return ([], e) }
+  } else {
+    reader.read_blocks(edit values) catch e { return ([], e) }
+  }
+
+  (values, none)
+}
+
+test "reading in parts gives the same values or the same failure, whatever the damage" {
+  values = List.filled_by(5 * 256 + 3, i => u64(if i % 50 == 7 { i } else { i / 256 * i / 200 }))
+  var bytes = List<u8>()
+  for chunk in values.chunks(256) {
+    writer.write_block(search.cheapest(chunk), chunk, edit bytes)
+  }
+
+  part_blocks = each(1, 2, 5)
+  expect outcome(bytes, part_blocks) == (values, none)
+  expect outcome(bytes + [0], part_blocks).1 == :trailing_bytes(bytes.size)
+  for at in 0..bytes.size {
+    expect outcome(bytes[..at], part_blocks) == outcome(bytes[..at], none)
+    var damaged = copy bytes
+    damaged[at] ^= 0xc1
+    expect outcome(damaged, part_blocks) == outcome(damaged, none)
   }
 }

@@ -33,6 +33,16 @@ fn main() {
   if bytes.size != plan.size { panic("predicted {plan.size} bytes, and wrote {bytes.size}") }
   if intblocks.decode<Int>(bytes) != values { panic("the values didn't come back") }
 
+  var buffer = List.filled(values.size, 1)
+  if intblocks.decode_into(bytes, edit buffer) != values.size or buffer != values {
+    panic("the values didn't come back into a buffer")
+  }
+
+  buffer.fill(1)
+  if intblocks.decode_into_in_parallel(bytes, edit buffer) != values.size or buffer != values {
+    panic("the values didn't come back in parallel")
+  }
+
   for width in 0..=64 {
     if not plan.blocks.any(block => block.width == width) { panic("no block has width {width}") }
   }
