@@ -5,11 +5,11 @@
 
 must only panic explicitly
 
-import sorted/numbers
 import ./block { Block, Length }
 import ./circle { Bounds, Circle, Window }
 import ./fields { Width, block_size }
 import ./forms { Form, Slope }
+import ./median
 
 pub fn cheapest(values: [u64]) -> Block {
   require 1 <= values.size <= block_size
@@ -39,8 +39,7 @@ fn fit_slope(values: [u64]) -> Slope {
   run = values.size / 2
   var rises = [0; block_size / 2]
   for i in 0..run { rises[i] = Int.wrap(values[i + run] -% values[i]) }
-  numbers.sort_ints(edit rises[..run])
-  rise = rises[run / 2]
+  rise = median.of(rises[..run])
   Slope { whole: u64.wrap(rise.floor_div(run)), fraction: u8(rise.floor_mod(run) * 256 / run) }
 }
 
