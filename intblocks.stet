@@ -58,7 +58,7 @@ pub fn plan<T: Word>(values: [T]) -> Plan<T> {
     invariant blocks.size == i and size <= 11 + 5000 * i  // So the total can't overflow.
 
     chunk = values.chunk_up_to(i, block_size)
-    chosen = search.cheapest(bits_of(chunk)[..chunk.size])
+    chosen = search.cheapest(chunk)
     size += chosen.size()
     blocks.push(chosen)
   }

@@ -17,10 +17,6 @@ pub type Form =
 // out by 128 at the end of a block.
 pub data Slope { whole: u64, fraction: u8 }
 
-inline fn Slope.height(self, position: u8) -> u64 {
-  @whole *% u64(position) +% u64(@fraction) * u64(position) / 256
-}
-
 // Returns how many values at the start of a block are in its header, and so have no item.
 pub fn Form.skipped(self) -> Size {
   claim result <= 1
@@ -29,13 +25,19 @@ pub fn Form.skipped(self) -> Size {
 }
 
 // Sets each value's item, and leaves the places of those that are skipped as they were.
-pub simd fn to_items(form: Form, values: [u64], edit items: [u64]) {
-  require items.size == values.size, values.size <= block_size
+pub inline fn to_items<T: Word>(form: Form, values: [T], edit items: [u64]) {
+  require items.size == values.size, 1 <= values.size <= block_size
 
   match form {
-    :constant | :offsets => items.copy_from(values)
-    :differences(_) => for i in 1..values.size { items[i] = values[i] -% values[i - 1] }
-    :line(slope) => for i in 0..values.size { items[i] = values[i] -% slope.height(u8(i)) }
+    :constant | :offsets => for i, value in values { items[i] = value.to_bits() }
+    :differences(_) => for i in 1..values.size {
+      items[i] = values[i].to_bits() -% values[i - 1].to_bits()
+    }
+    :line(slope) => {
+      var heights = Heights.new(slope)
+      rows.fill(edit items, _ => heights.next())
+      for i, value in values { items[i] = value.to_bits() -% items[i] }
+    }
   }
 }
 
