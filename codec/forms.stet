@@ -17,6 +17,12 @@ pub type Form =
 // out by 128 at the end of a block.
 pub data Slope { whole: u64, fraction: u8 }
 
+// Returns how much higher the line is `run` places after the position.
+pub inline fn Slope.rise(self, position: u8, run: u8) -> u64 {
+  left_over = (u64(@fraction) * u64(position)) & 255
+  @whole *% u64(run) +% ((left_over + u64(@fraction) * u64(run)) >> 8)
+}
+
 // Returns how many values at the start of a block are in its header, and so have no item.
 pub fn Form.skipped(self) -> Size {
   claim result <= 1

@@ -6,27 +6,31 @@
 must only panic explicitly
 
 import masks
-import cpu/simd512
 import ./fields { Count, Width, block_size }
 
+pub const max_count = block_size / 2
+
+pub type PairNumber = Int where 0 <= it < max_count
+
 pub type Pairs {
-  widths: [u8; block_size / 2],  // The bits in each pair's distance, the shorter way round.
+  widths: [u8; max_count],  // The bits in each pair's distance, the shorter way round.
   pub readonly count: Count,
   pub readonly total_width: Size,  // The form for which this is lowest is probably the cheapest.
   widest: Width,
 }
 
-pub inline fn Pairs.new(items: [u64]) -> Pairs {
-  require items.size <= block_size
+// No item may be in two pairs. Distances from `count` on are asked for too, and are ignored.
+pub inline fn Pairs.new(count: Count, distance_of: fn(PairNumber) -> u64) -> Pairs {
+  require count <= max_count
 
-  count = items.size / 2
-  var widths = [u8(0); block_size / 2]
-  simd512.enable()
-  lows = items[..count]
-  highs = items[count..2 * count]
-  for i in 0..count {
-    distance = highs[i] -% lows[i]
+  var widths = [u8(0); max_count]
+  for i in 0..max_count {
+    distance = distance_of(i)
     widths[i] = u8(min(distance, 0 -% distance).bit_width())
+  }
+
+  for i in 0..max_count {
+    widths[i] = if u8(i) < u8(count) { widths[i] } else { 0 }
   }
 
   var total_width = u16(0), widest = u8(0)

@@ -11,22 +11,28 @@ import ./pairs { Pairs }
 import ./sketch { Shift, Sketch }
 import ./thorough
 
+// Returns false if the pairs alone show that no width is under the limit.
+pub inline fn has_chance(form: Form, count: Length, pairs: Pairs, limit: Size) -> Bool {
+  require form is not :constant
+
+  var search = Search.new(form, count, pairs, limit)
+  search.next_width() is not none
+}
+
 // Returns what `thorough.cheapest` does.
 pub simd fn cheapest(form: Form, items: [u64], pairs: Pairs, limit: Size) -> Block? {
   require form is not :constant, 1 <= items.size <= block_size - form.skipped()
   claim if result is some(found) { found.count == items.size + form.skipped() }
 
   simd512.enable()
-  count = items.size + form.skipped()
-  least_header = Block { form, count, base: 0 }.header_size()
-  var search = Search { form, count, items, pairs, least_header, to_beat: limit }
+  var search = Search.new(form, items.size + form.skipped(), pairs, limit)
   _ = try search.next_width()
   center = middle_of(items[0], items[items.size / 2], items[items.size - 1])
 
   // If most items are the same, that one is the base at width 0, and often nothing else comes
   // close.
   if search.is_open(0) and 4 * pairs.least_patch_count(0) < 3 * pairs.count {
-    candidate = search.block_at(center, 0)
+    candidate = search.block_at(items, center, 0)
     if 2 * Int(candidate.patch_count) < items.size {
       search.consider(candidate)
       if search.next_width() is none { return search.best }
@@ -34,7 +40,7 @@ pub simd fn cheapest(form: Form, items: [u64], pairs: Pairs, limit: Size) -> Blo
   }
 
   keys = Sketch.new(items, center, shift_for(pairs))
-  search.try_widths(keys) catch _ { return thorough.cheapest(form, items, limit) }
+  search.try_widths(items, keys) catch _ { return thorough.cheapest(form, items, limit) }
   search.best
 }
 
@@ -64,7 +70,6 @@ type Unsettled {}
 type Search {
   form: Form,
   count: Length,
-  items: [u64],
   pairs: read Pairs,
   least_header: Size,
   to_beat: Size,
@@ -72,6 +77,11 @@ type Search {
   is_tied: Bool = false,
   open_widths: u64 = u64.max_value(),  // A bit for each width below 64 that's still to be tried.
   is_full_width_open: Bool = true,
+}
+
+inline fn Search.new(form: Form, count: Length, pairs: Pairs, limit: Size) -> Search {
+  least_header = Block { form, count, base: 0 }.header_size()
+  Search { form, count, pairs, least_header, to_beat: limit }
 }
 
 inline fn Search.is_open(self, width: Width) -> Bool {
@@ -97,15 +107,17 @@ inline fn Search.next_width(edit self) -> Width? {
 
 // Closes each width below `end` that's too costly with this many patches.
 inline fn Search.rule_out(edit self, end: Width, patch_count: Length) {
-  count = u16(@count)
+  (count, patches) = (u16(@count), u16(patch_count))
   widest = u16(@pairs.least_patch_width(0))
   room = u16(max(@room(0) - 1, 0))
-  too_costly = masks.bitmask_x64(k => {
+  var sizes = [u16(0); 64]
+  for k in 0..64 {
     width = u16(k)
     patch_bits = 8 + max(widest, width + 1) - width
-    (count * width + 7) / 8 + (u16(patch_count) * patch_bits + 7) / 8 > room
-  })
+    sizes[k] = ((count * width + 7) >> 3) + ((patches * patch_bits + 7) >> 3)
+  }
 
+  too_costly = masks.bitmask_x64(k => sizes[k] > room)
   @open_widths &= ~(too_costly & fields.largest(end))
 }
 
@@ -118,29 +130,29 @@ inline fn Search.room(self, width: Width) -> Int {
 inline fn Search.patch_bits(self, width: Width) -> Int { 8 + @pairs.least_patch_width(width) }
 
 // Returns how many items a window has to hold to have a chance.
-inline fn Search.least_held(self, width: Width) -> Length {
-  max(@items.size - 8 * max(@room(width) - 1, 0) / @patch_bits(width), 1)
+inline fn Search.least_held(self, items: [u64], width: Width) -> Length {
+  max(items.size - 8 * max(@room(width) - 1, 0) / @patch_bits(width), 1)
 }
 
-inline fn Search.try_widths(edit self, keys: Sketch) fails Unsettled {
+inline fn Search.try_widths(edit self, items: [u64], keys: Sketch) fails Unsettled {
   // Starting with the usual width rules out most of the others.
-  most = (7 * @items.size).ceil_div(8)
+  most = (7 * items.size).ceil_div(8)
   usual = keys.least_width(most)
-  @rule_out(usual, @items.size - most + 1)
+  @rule_out(usual, items.size - most + 1)
   var next: Width? = if @is_open(usual) and @room(usual) >= 0 { usual } else { @next_width() }
   while next is some(width) {
     @close(width)
-    at_least = @least_held(width)
-    at_most = @items.size - @pairs.least_patch_count(width)
+    at_least = @least_held(items, width)
+    at_most = items.size - @pairs.least_patch_count(width)
     if at_least <= at_most {
       needed = keys.least_width(at_least)
       if needed <= width {
         known = if width >= usual { most.clamp(at_least, at_most) } else { at_least }
         held = keys.most_held(width, known, at_most)
-        @try_width(keys, width, held)
-        if held < at_most { @rule_out(width, @items.size - held) }
+        @try_width(items, keys, width, held)
+        if held < at_most { @rule_out(width, items.size - held) }
       } else {
-        @rule_out(needed, @items.size - at_least + 1)
+        @rule_out(needed, items.size - at_least + 1)
       }
     }
 
@@ -150,17 +162,18 @@ inline fn Search.try_widths(edit self, keys: Sketch) fails Unsettled {
   if @is_tied { fail Unsettled {} }
 }
 
-inline fn Search.try_width(edit self, keys: Sketch, width: Width, held: Length) fails Unsettled {
+inline fn Search.try_width(edit self, items: [u64], keys: Sketch, width: Width, held: Length)
+    fails Unsettled {
   base = if width == 64 {
     var lowest = u64.max_value()
-    for item in @items { lowest = min(lowest, item) }
+    for item in items { lowest = min(lowest, item) }
     lowest
   } else {
-    keys.lowest_base(@items, width, held) else fail Unsettled {}
+    keys.lowest_base(items, width, held) else fail Unsettled {}
   }
 
-  candidate = @block_at(base, width)
-  if candidate.patch_count != @items.size - held { fail Unsettled {} }
+  candidate = @block_at(items, base, width)
+  if candidate.patch_count != items.size - held { fail Unsettled {} }
   @consider(candidate)
 }
 
@@ -175,10 +188,10 @@ inline fn Search.consider(edit self, candidate: Block) {
 }
 
 // Returns the block that has this base, which is one of the items.
-inline fn Search.block_at(self, base: u64, width: Width) -> Block {
+inline fn Search.block_at(self, items: [u64], base: u64, width: Width) -> Block {
   limit = fields.largest(width)
   var patch_count = 0, all_bits = u64(0)
-  for item in @items {
+  for item in items {
     patch_count += Int(item -% base > limit)
     all_bits |= to_zigzag(item -% base)
   }

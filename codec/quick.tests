@@ -27,10 +27,12 @@ test "the quick search gives the thorough one's block, at limits on both sides o
     items = any_items(edit rng, [255, 1 + rng.below(255), 1 + rng.below(12)][rng.below(3)])
     form: Form = if rng.chance(0.5) { :offsets } else { :differences(rng.next() >> rng.below(64)) }
     best = thorough.cheapest(form, items, 2100) else panic("the full width always fits")
+    half = items.size / 2
+    pairs = Pairs.new(half, i => if i < half { items[i + half] -% items[i] } else { 1 << 63 })
     for limit in [2100, best.size() + 1 + rng.below(40), best.size() + 1] {
-      expect cheapest(form, items, Pairs.new(items), limit) == best
+      expect cheapest(form, items, pairs, limit) == best
     }
 
-    expect cheapest(form, items, Pairs.new(items), best.size()) is none
+    expect cheapest(form, items, pairs, best.size()) is none
   }
 }

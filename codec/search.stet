@@ -22,58 +22,67 @@ pub simd fn cheapest<T: Word>(chunk: [T]) -> Block {
   simd512.enable()
   count = chunk.size
   first = chunk[0].to_bits()
-  var items = [[u64(0); block_size]; 3], lowest = first, unequal_bits = u64(0)
-  for i, value in chunk {
-    items[0][i] = value.to_bits()
-    lowest = min(lowest, value.to_bits())
-    unequal_bits |= value.to_bits() ^ first
-  }
 
   // Every other form would have to store this value too, and has a longer header.
-  if unequal_bits == 0 { return Block { form: :constant, count, base: first } }
-
-  slope = fit_slope(items[0][..count])
-  forms.to_items(:line(slope), chunk, edit items[1][..count])
-  forms.to_items(:differences(first), chunk, edit items[2][..count])
-
-  // A tie goes to the earlier form, which is the quicker to decode.
-  offered = [Form.offsets, :line(slope), :differences(first)]
-  pairs = [
-    Pairs.new(items[0][..count]),
-    Pairs.new(items[1][..count]),
-    Pairs.new(items[2][1..count]),
-  ]
-  var likeliest = 0
-  for rank in 1..3 {
-    if pairs[rank].total_width < pairs[likeliest].total_width { likeliest = rank }
+  if chunk.all(value => value.to_bits() == first) {
+    return Block { form: :constant, count, base: first }
   }
 
-  // This is what's offered for offsets at the full width.
-  var best = Block { form: :offsets, count, base: lowest, width: 64 }, best_rank = 0
+  // Each form's pairs follow from how much the values rise in half a block.
+  half = count / 2
+  var rises = [0; pairs.max_count + 1]
+  for i in 0..half {
+    rises[i] = Int.wrap(chunk[i + half].to_bits() -% chunk[i].to_bits())
+  }
+
+  slope = fit_slope(rises[..half])
+  pairs_by_rank = [
+    Pairs.new(half, i => u64.wrap(rises[i])),
+    Pairs.new(half, i => u64.wrap(rises[i]) -% slope.rise(u8(i), u8(half))),
+    Pairs.new(half - 1, i => u64.wrap(rises[i + 1] -% rises[i])),
+  ]
+
+  // A tie goes to the earlier form, which is the quicker to decode.
+  forms_by_rank = [Form.offsets, :line(slope), :differences(first)]
+  var likeliest = 0
+  for rank in 1..3 {
+    if pairs_by_rank[rank].total_width < pairs_by_rank[likeliest].total_width { likeliest = rank }
+  }
+
+  // No base has a longer code than this one, so offsets at the full width take no more than this.
+  var best = Block { form: :offsets, count, base: 1 << 63, width: 64 }, best_rank = 3
+  var best_size = best.size(), items = [u64(0); block_size]
   for turn in 0..3 {
     rank = (likeliest + turn) % 3
-    form = offered[rank]
+    form = forms_by_rank[rank]
+    limit = best_size + Int(rank < best_rank)
 
     // A level line has the same items as offsets, and a longer header.
     if form == :line(Slope { whole: 0, fraction: 0 }) { continue }
+    if not quick.has_chance(form, count, pairs_by_rank[rank], limit) { continue }
 
-    limit = best.size() + Int(rank < best_rank)
-    if quick.cheapest(form, items[rank][form.skipped()..count], pairs[rank], limit) is some(found) {
-      (best, best_rank) = (found, rank)
+    forms.to_items(form, chunk, edit items[..count])
+    if quick.cheapest(form, items[form.skipped()..count], pairs_by_rank[rank], limit)
+        is some(found) {
+      (best, best_size, best_rank) = (found, found.size(), rank)
     }
   }
 
-  best
+  if best_size < 8 * count { return best }
+
+  // Offsets at the full width win any tie.
+  var lowest = first
+  for value in chunk { lowest = min(lowest, value.to_bits()) }
+  unpacked = Block { form: :offsets, count, base: lowest, width: 64 }
+  if unpacked.size() <= best_size { unpacked } else { best }
 }
 
 // Returns the median of the slopes between values that are half a block apart. Outliers hardly move
 // it, where one would tilt a least-squares line, or a line through the two ends.
-inline fn fit_slope(values: [u64]) -> Slope {
-  require 2 <= values.size <= block_size
+inline fn fit_slope(rises: [Int]) -> Slope {
+  require 1 <= rises.size <= pairs.max_count
 
-  run = values.size / 2
-  var rises = [0; block_size / 2]
-  for i in 0..run { rises[i] = Int.wrap(values[i + run] -% values[i]) }
-  rise = median.of(rises[..run])
+  run = rises.size
+  rise = median.of(rises)
   Slope { whole: u64.wrap(rise.floor_div(run)), fraction: u8(rise.floor_mod(run) * 256 / run) }
 }
