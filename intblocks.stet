@@ -72,21 +72,13 @@ pub fn Plan.write(self, edit output: List<u8>) {
 
   output.reserve(@size)
   writer.write_preamble(T.is_signed, @values.size, edit output)
+  var at = output.size
+  output.grow_by(@size - writer.preamble_size(@values.size), 0)
   for i, chosen in @blocks {
-    invariant output.size
-      == old output.size
-        + writer.preamble_size(@values.size)
-        + @blocks[..i].sum(each => each.size())
-
-    chunk = @values.chunk_up_to(i, block_size)
-    writer.write_block(chosen, bits_of(chunk)[..chunk.size], edit output)
+    end = at + chosen.size()
+    writer.write_block(chosen, @values.chunk_up_to(i, block_size), edit output[at..end])
+    at = end
   }
-}
-
-inline fn bits_of<T: Word>(chunk: [T]) -> [u64; block_size] {
-  var bits = [u64(0); block_size]
-  for i, value in chunk { bits[i] = value.to_bits() }
-  bits
 }
 
 // Returns the values that were encoded. They can take 1,024 times as much memory as the input, so

@@ -15,27 +15,32 @@ pub inline fn largest(width: Width) -> u64 {
 
 pub fn packed_size(count: Count, width: Width) -> Size { (count * width + 7) / 8 }
 
-// Appends the low bits of each number, and pads the last byte with zeros.
-pub fn pack(numbers: [u64], width: Width, edit output: List<u8>) {
-  require numbers.size <= block_size
-  claim output.size == old output.size + packed_size(numbers.size, width)
+// Fills the output with the low bits of each number, and pads the last byte with zeros.
+pub simd fn pack(numbers: [u64], width: Width, edit output: [u8]) {
+  require numbers.size <= block_size, output.size == packed_size(numbers.size, width)
 
-  var pending = u64(0), pending_bits = 0
+  if width == 0 { return }
+
+  mask = largest(width)
+  var pending = u64(0), pending_bits = 0, at: Size = 0
   for i, number in numbers {
-    invariant 8 * (output.size - old output.size) + pending_bits == i * width
+    invariant 8 * at + pending_bits == i * width
 
-    field = number & largest(width)
+    field = number & mask
     pending |= field <<% pending_bits
     if pending_bits + width < 64 {
       pending_bits += width
     } else {
-      output.put_le64(pending)
-      pending = if pending_bits == 0 { 0 } else { field >> (64 - pending_bits) }
+      output.store_le64(at, pending)
+      at += 8
+
+      // This takes two shifts, since the total may be 64.
+      pending = (field >> 1) >> (63 - pending_bits)
       pending_bits = pending_bits + width - 64
     }
   }
 
-  output.extend(pending.le_bytes()[..(pending_bits + 7) / 8])
+  output[at..].copy_from(pending.le_bytes()[..(pending_bits + 7) / 8])
 }
 
 // Returns the number at the index. It's quickest if `packed` goes on for 8 bytes past that number.

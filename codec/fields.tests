@@ -1,7 +1,7 @@
 import random
 
 fn packed(numbers: [u64], width: Width) -> List<u8> {
-  var output = List<u8>()
+  var output = List.filled(packed_size(numbers.size, width), u8(0xff))
   pack(numbers, width, edit output)
   output
 }

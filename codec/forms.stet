@@ -30,17 +30,18 @@ pub fn Form.skipped(self) -> Size {
   if self is :differences(_) { 1 } else { 0 }
 }
 
-// Sets each value's item, and leaves the places of those that are skipped as they were.
-pub inline fn to_items<T: Word>(form: Form, values: [T], edit items: [u64]) {
+// Sets each value's item, less the base, and leaves the places of those that are skipped as they
+// were.
+pub inline fn to_items<T: Word>(form: Form, values: [T], base: u64, edit items: [u64]) {
   require items.size == values.size, 1 <= values.size <= block_size
 
   match form {
-    :constant | :offsets => for i, value in values { items[i] = value.to_bits() }
+    :constant | :offsets => for i, value in values { items[i] = value.to_bits() -% base }
     :differences(_) => for i in 1..values.size {
-      items[i] = values[i].to_bits() -% values[i - 1].to_bits()
+      items[i] = values[i].to_bits() -% values[i - 1].to_bits() -% base
     }
     :line(slope) => {
-      var heights = Heights.new(slope)
+      var heights = Heights.new(slope, base)
       rows.fill(edit items, _ => heights.next())
       for i, value in values { items[i] = value.to_bits() -% items[i] }
     }
@@ -58,7 +59,7 @@ pub inline fn write_values<T: Word>(form: Form, edit values: [T], items: fn(RowN
       rows.fill(edit values, number => sums.next(items(number)))
     }
     :line(slope) => {
-      var heights = Heights.new(slope)
+      var heights = Heights.new(slope, 0)
       rows.fill(edit values, number => rows.add(items(number), heights.next()))
     }
   }
@@ -117,8 +118,7 @@ pub simd fn draw_line<T: Word>(slope: Slope, base: u64, edit values: [T]) {
   require values.size == block_size
 
   simd512.enable()
-  var heights = Heights.new(slope)
-  heights.wholes = rows.add(heights.wholes, [base; row_size])
+  var heights = Heights.new(slope, base)
   for number in 0..row_count { rows.store(heights.next(), number, edit values) }
 }
 
@@ -127,7 +127,7 @@ pub simd fn add_line<T: Word>(slope: Slope, edit items: [T]) {
   require items.size == block_size
 
   simd512.enable()
-  var heights = Heights.new(slope)
+  var heights = Heights.new(slope, 0)
   for number in 0..row_count {
     rows.store(rows.add(rows.load(items, number), heights.next()), number, edit items)
   }
@@ -136,9 +136,9 @@ pub simd fn add_line<T: Word>(slope: Slope, edit items: [T]) {
 // A line's heights, a row at a time. Multiplying 64-bit vectors is slow, so it steps along instead.
 type Heights { slope: Slope, wholes: Row, fractions: Row }
 
-inline fn Heights.new(slope: Slope) -> Heights {
+inline fn Heights.new(slope: Slope, start: u64) -> Heights {
   var wholes = [u64(0); row_size], fractions = [u64(0); row_size]
-  for k in 0..row_size { wholes[k] = slope.whole *% u64(k) }
+  for k in 0..row_size { wholes[k] = start +% slope.whole *% u64(k) }
   for k in 0..row_size { fractions[k] = u64(slope.fraction) * u64(k) }
   Heights { slope, wholes, fractions }
 }

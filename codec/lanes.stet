@@ -17,17 +17,14 @@ const lane_count = 4
 // The bytes that hold one word of each lane.
 const stripe_size = 8 * lane_count
 
-// Appends the low bits of each code.
-pub fn pack(codes: [u64], width: Width, edit output: List<u8>) {
-  require codes.size <= block_size
-  claim output.size == old output.size + packed_size(codes.size, width)
+// Fills the output with the low bits of each code.
+pub inline fn pack(codes: [u64], width: Width, edit output: [u8]) {
+  require codes.size <= block_size, output.size == packed_size(codes.size, width)
 
   if codes.size < block_size {
     fields.pack(codes, width, edit output)
   } else if width > 0 {
-    start = output.size
-    output.grow_by(stripe_size * width, 0)
-    pack_full(codes, width, edit output[start..])
+    pack_full(codes, width, edit output)
   }
 }
 

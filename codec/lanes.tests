@@ -24,7 +24,7 @@ test "every width has the documented layout, and unpacks as either type" {
   for width in 0..=64 {
     for count in [1, 255, 256] {
       codes = List.filled_by(count, _ => rng.next())
-      var packed = List<u8>()
+      var packed = List.filled(packed_size(count, width), u8(0xff))
       pack(codes, width, edit packed)
       expect packed == plain_pack(codes, width)
 

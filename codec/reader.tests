@@ -9,11 +9,15 @@ fn read(input: [u8], count: Length) -> List<Int> {
   values
 }
 
+fn written<T: Word>(block: Block, values: [T]) -> List<u8> {
+  var output = List.filled(block.size(), u8(0xff))
+  writer.write_block(block, values, edit output)
+  output
+}
+
 // Expects that the block and the bytes each give the other, and that no shorter input is accepted.
 fn expect_stored_as(block: Block, values: [Int], bytes: [u8]) {
-  var output = List<u8>()
-  writer.write_block(block, values.map(value => u64.wrap(value)), edit output)
-  expect output == bytes
+  expect written(block, values) == bytes
   expect block.size() == bytes.size
   expect read(bytes, values.size) == values
   for size in 0..bytes.size { expect read(bytes[..size], values.size) fails :truncated(_) }
@@ -80,11 +84,10 @@ test "short blocks of every width, as either type, leave the rest of a buffer al
     for count in [1, 7, 8, 9, 255] {
       block = Block { form: :offsets, count, base: rng.next(), width }
       values = List.filled_by(count, _ => block.base +% (rng.next() & fields.largest(width)))
-      var bytes = List<u8>(), buffer = List.filled(count + 8, u64(7))
-      writer.write_block(block, values, edit bytes)
+      bytes = written(block, values)
       expect read(bytes, count) == values.map(bits => Int.wrap(bits))
 
-      var reader = Reader.new(bytes)
+      var reader = Reader.new(bytes), buffer = List.filled(count + 8, u64(7))
       reader.read_blocks(edit buffer[..count])
       expect buffer == values + [7, 7, 7, 7, 7, 7, 7, 7]
     }
@@ -123,11 +126,7 @@ fn outcome(input: [u8], part_blocks: Size?) -> (List<u64>, DecodeError?) {
 
 test "reading in parts gives the same values or the same failure, whatever the damage" {
   values = List.filled_by(5 * 256 + 3, i => u64(if i % 50 == 7 { i } else { i / 256 * i / 200 }))
-  var bytes = List<u8>()
-  for chunk in values.chunks(256) {
-    writer.write_block(search.cheapest(chunk), chunk, edit bytes)
-  }
-
+  bytes = values.chunks(256).map(chunk => written(search.cheapest(chunk), chunk)).flatten()
   part_blocks = each(1, 2, 5)
   expect outcome(bytes, part_blocks) == (values, none)
   expect outcome(bytes + [0], part_blocks).1 == :trailing_bytes(bytes.size)

@@ -61,7 +61,7 @@ pub simd fn cheapest<T: Word>(chunk: [T]) -> Block {
     if form == :line(Slope { whole: 0, fraction: 0 }) { continue }
     if not quick.has_chance(form, count, pairs_by_rank[rank], limit) { continue }
 
-    forms.to_items(form, chunk, edit items[..count])
+    forms.to_items(form, chunk, 0, edit items[..count])
     if quick.cheapest(form, items[form.skipped()..count], pairs_by_rank[rank], limit)
         is some(found) {
       (best, best_size, best_rank) = (found, found.size(), rank)

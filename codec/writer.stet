@@ -3,10 +3,14 @@
 must only panic explicitly
 
 import leb128
+import masks
+import cpu/filters
+import cpu/simd512
 import ./block { Block, to_patch, to_zigzag, varint_size }
-import ./fields { block_size }
+import ./fields { block_size, packed_size }
 import ./forms
 import ./lanes
+import ./word { Word }
 
 pub fn preamble_size(count: Size) -> Size { 1 + varint_size(u64(count)) }
 
@@ -14,37 +18,42 @@ pub fn write_preamble(is_signed: Bool, count: Size, edit output: List<u8>) {
   claim output.size == old output.size + preamble_size(count)
 
   output.push(if is_signed { 1 } else { 0 })
-  write_varint(u64(count), edit output)
+  prove leb128.encoding(u64(count)).size == varint_size(u64(count))
+  leb128.put(edit output, u64(count))
 }
 
-// Appends the values, which have to be the ones that the block was chosen for.
-pub fn write_block(block: Block, values: [u64], edit output: List<u8>) {
-  require values.size == block.count
-  claim output.size == old output.size + block.size()
+// Fills the output with the values, which have to be the ones that the block was chosen for.
+pub simd fn write_block<T: Word>(block: Block, values: [T], edit output: [u8]) {
+  require values.size == block.count, output.size == block.size()
 
-  write_header(block, edit output)
+  simd512.enable()
+  codes_start = write_header(block, edit output)
   if block.form is :constant { return }
 
   var distances = [u64(0); block_size]
-  forms.to_items(block.form, values, edit distances[..block.count])
-  for i in block.form.skipped()..block.count { distances[i] -%= block.base }
-  lanes.pack(distances[..block.count], block.width, edit output)
-  write_patches(block, distances[..block.count], edit output)
+  forms.to_items(block.form, values, block.base, edit distances[..block.count])
+  patches_start = codes_start + packed_size(block.count, block.width)
+  lanes.pack(distances[..block.count], block.width, edit output[codes_start..patches_start])
+  write_patches(block, edit distances, edit output[patches_start..])
 }
 
-fn write_patches(block: Block, distances: [u64], edit output: List<u8>) {
-  require distances.size <= block_size
-  claim output.size == old output.size + block.patches_size()
+// The patches take the place of the first distances.
+inline fn write_patches(block: Block, edit distances: [u64; block_size], edit output: [u8]) {
+  require output.size == block.patches_size()
 
-  var positions = [u8(0); block_size], patches = [u64(0); block_size]
-  var count = 0, all_bits = u64(0)
-  for i, distance in distances {
-    if distance > fields.largest(block.width) {
-      positions[count] = u8(i)
-      patches[count] = to_patch(distance, block.width)
-      all_bits |= patches[count]
-      count += 1
-    }
+  limit = fields.largest(block.width)
+  var positions = [u8(0); block_size + 64], count = 0
+  for start in 0..block_size by 64 {
+    var numbers = [u8(0); 64]
+    for k in 0..64 { numbers[k] = u8(start + k) }
+    too_far = masks.bitmask_x64(k => distances[start + k] > limit)
+    count = filters.append_selected_u8(numbers, too_far, edit positions, count)
+  }
+
+  var all_bits = u64(0)
+  for i, position in positions[..count] {
+    distances[i] = to_patch(distances[position], block.width)
+    all_bits |= distances[i]
   }
 
   // The search works these out in another way. If it were wrong, values would be lost silently.
@@ -52,36 +61,46 @@ fn write_patches(block: Block, distances: [u64], edit output: List<u8>) {
     panic("a block's patches aren't the ones that were priced")
   }
 
-  output.extend(positions[..count])
-  fields.pack(patches[..count], block.patch_width, edit output)
+  output[..count].copy_from(positions[..count])
+  fields.pack(distances[..count], block.patch_width, edit output[count..])
 }
 
-fn write_header(block: Block, edit output: List<u8>) {
-  claim output.size == old output.size + block.header_size()
+// Returns how many bytes it wrote.
+inline fn write_header(block: Block, edit output: [u8]) -> Size {
+  require output.size >= block.header_size()
+  claim result == block.header_size()
 
+  var at: Size = 1
   match block.form {
-    :constant => output.push(0)
-    :offsets => output.push(1)
+    :constant => output[0] = 0
+    :offsets => output[0] = 1
     :differences(first) => {
-      output.push(2)
-      write_varint(to_zigzag(first), edit output)
+      output[0] = 2
+      at += write_varint(to_zigzag(first), edit output[at..])
     }
     :line(slope) => {
-      output.push(3)
-      write_varint(to_zigzag(slope.whole), edit output)
-      output.push(slope.fraction)
+      output[0] = 3
+      at += write_varint(to_zigzag(slope.whole), edit output[at..])
+      output[at] = slope.fraction
+      at += 1
     }
   }
 
-  write_varint(to_zigzag(block.base), edit output)
-  if block.form is :constant { return }
-  output.extend([u8(block.width), block.patch_count])
-  if block.patch_count > 0 { output.push(u8(block.patch_width)) }
+  at += write_varint(to_zigzag(block.base), edit output[at..])
+  if block.form is :constant { return at }
+  output[at] = u8(block.width)
+  output[at + 1] = block.patch_count
+  if block.patch_count == 0 { return at + 2 }
+  output[at + 2] = u8(block.patch_width)
+  at + 3
 }
 
-inline fn write_varint(number: u64, edit output: List<u8>) {
-  claim output.size == old output.size + varint_size(number)
+inline fn write_varint(number: u64, edit output: [u8]) -> Size {
+  require output.size >= varint_size(number)
+  claim result == varint_size(number)
 
-  prove leb128.encoding(number).size == varint_size(number)
-  leb128.put(edit output, number)
+  size = varint_size(number)
+  for i in 0..size { output[i] = u8.wrap(number >> (7 * i)) | 0x80 }
+  output[size - 1] &= 0x7f
+  size
 }
