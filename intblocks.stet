@@ -10,6 +10,7 @@ pub module
 
 must only panic explicitly
 
+import parallel
 import system
 import ./codec/block
 import ./codec/fields
@@ -51,19 +52,30 @@ pub type Plan<T: Word> {
   }
   claim @size == writer.preamble_size(@values.size) + @blocks.sum(chosen => chosen.size())
 
+// Waking threads takes as long as choosing a few blocks, or writing a few dozen.
+const min_blocks_to_share = 8
+const blocks_per_part = 32
+
 // Chooses how to store each block, which is most of the work of encoding, and writes nothing.
 pub fn plan<T: Word>(values: [T]) -> Plan<T> {
-  var blocks = List<Block>(), size = writer.preamble_size(values.size)
-  for i in 0..values.size.ceil_div(block_size) {
-    invariant blocks.size == i and size <= 11 + 5000 * i  // So the total can't overflow.
-
-    chunk = values.chunk_up_to(i, block_size)
-    chosen = search.cheapest(chunk)
-    size += chosen.size()
-    blocks.push(chosen)
+  count = values.size.ceil_div(block_size)
+  var blocks = List.filled(count, Block { form: :constant, count: 1, base: 0 })
+  if count < min_blocks_to_share {
+    choose_blocks(values, edit blocks)
+  } else {
+    blocks.parallel_chunks(min(count.ceil_div(4), blocks_per_part), (start, edit part) => {
+      choose_blocks(values[start * block_size..], edit part)
+    })
   }
 
+  size = writer.preamble_size(values.size) + blocks.sum(chosen => chosen.size())
   Plan { values, blocks, size }
+}
+
+fn choose_blocks<T: Word>(values: [T], edit blocks: [Block]) {
+  for i in 0..blocks.size {
+    blocks[i] = search.cheapest(values.chunk_up_to(i, block_size))
+  }
 }
 
 // Appends the bytes that `encode` would return.
@@ -72,11 +84,31 @@ pub fn Plan.write(self, edit output: List<u8>) {
 
   output.reserve(@size)
   writer.write_preamble(T.is_signed, @values.size, edit output)
-  var at = output.size
+  start = output.size
   output.grow_by(@size - writer.preamble_size(@values.size), 0)
-  for i, chosen in @blocks {
+  if @blocks.size < 2 * blocks_per_part {
+    return write_blocks(@blocks, @values, edit output[start..])
+  }
+
+  var bounds: List<Int> = [start]
+  for i in 0..@blocks.size.ceil_div(blocks_per_part) {
+    bounds.push(bounds[i] + @blocks.chunk_up_to(i, blocks_per_part).sum(chosen => chosen.size()))
+  }
+
+  parallel.parts(edit output, bounds, (i, edit part) => {
+    write_blocks(
+      @blocks.chunk_up_to(i, blocks_per_part),
+      @values[i * blocks_per_part * block_size..],
+      edit part,
+    )
+  })
+}
+
+fn write_blocks<T: Word>(blocks: [Block], values: [T], edit output: [u8]) {
+  var at = 0
+  for i, chosen in blocks {
     end = at + chosen.size()
-    writer.write_block(chosen, @values.chunk_up_to(i, block_size), edit output[at..end])
+    writer.write_block(chosen, values.chunk_up_to(i, block_size), edit output[at..end])
     at = end
   }
 }

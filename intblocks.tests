@@ -144,3 +144,16 @@ test "a failure says what's wrong" {
   expect "{DecodeError.truncated(4)}" == "the input ends inside the part that starts at byte 4"
   expect "{DecodeError.too_many_values(9)}".contains("9 values, which is over max_values")
 }
+
+test "an array that's shared among threads is stored as its blocks would be alone" {
+  count = each(7 * 256, 7 * 256 + 1, 63 * 256 + 1, 65 * 256 + 9)
+  values = List.filled_by(count, i => if i % 100 == 50 { i } else { i / 1000 })
+  alone = values.chunks(256).map(chunk => {
+    bytes = encode(chunk)
+    bytes[writer.preamble_size(chunk.size)..].list()
+  })
+
+  bytes = encode(values)
+  expect bytes[writer.preamble_size(count)..] == alone.flatten()
+  expect decode<Int>(bytes) == values
+}
