@@ -59,6 +59,11 @@ pub fn Reader.read_preamble(edit self) -> Preamble fails DecodeError {
 
 // Decodes the rest of the input, which has as many values as there's room for.
 pub fn Reader.read_blocks<T: Word>(edit self, edit values: [T]) fails DecodeError {
+  // The loops fetch their input ahead, which doesn't cover its start.
+  if @input.size > 128 {
+    for line in 1..16 { @input.prefetch(@at + 64 * line) }
+  }
+
   full_size = values.size / block_size * block_size
   if full_size > 0 { @read_full_blocks(edit values[..full_size]) }
   if full_size < values.size { @read_short_block(edit values[full_size..]) }

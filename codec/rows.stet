@@ -68,3 +68,9 @@ pub inline fn add(a: Row, b: Row) -> Row {
   for k in 0..row_size { sums[k] = a[k] +% b[k] }
   sums
 }
+
+// Fetches the block after this one into the cache.
+pub inline fn fetch_next_block<T: Word>(values: [T]) {
+  if values.size < block_size { return }
+  for number in 0..row_count { values.prefetch(block_size + row_size * number) }
+}

@@ -13,6 +13,7 @@ import ./forms { Form, Slope }
 import ./median
 import ./pairs { Pairs }
 import ./quick
+import ./rows
 import ./word { Word }
 
 pub simd fn cheapest<T: Word>(chunk: [T]) -> Block {
@@ -20,6 +21,7 @@ pub simd fn cheapest<T: Word>(chunk: [T]) -> Block {
   claim result.count == chunk.size
 
   simd512.enable()
+  rows.fetch_next_block(chunk)
   count = chunk.size
   first = chunk[0].to_bits()
 

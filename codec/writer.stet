@@ -10,6 +10,7 @@ import ./block { Block, to_patch, to_zigzag, varint_size }
 import ./fields { block_size, packed_size }
 import ./forms
 import ./lanes
+import ./rows
 import ./word { Word }
 
 pub fn preamble_size(count: Size) -> Size { 1 + varint_size(u64(count)) }
@@ -27,6 +28,7 @@ pub simd fn write_block<T: Word>(block: Block, values: [T], edit output: [u8]) {
   require values.size == block.count, output.size == block.size()
 
   simd512.enable()
+  rows.fetch_next_block(values)
   codes_start = write_header(block, edit output)
   if block.form is :constant { return }
 
