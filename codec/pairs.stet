@@ -19,14 +19,16 @@ pub type Pairs {
   widest: Width,
 }
 
-// No item may be in two pairs. Distances from `count` on are asked for too, and are ignored.
+// No item may be in two pairs. A few distances from `count` on are asked for too, and are ignored.
 pub inline fn Pairs.new(count: Count, distance_of: fn(PairNumber) -> u64) -> Pairs {
   require count <= max_count
 
   var widths = [u8(0); max_count]
-  for i in 0..max_count {
-    distance = distance_of(i)
-    widths[i] = u8(min(distance, 0 -% distance).bit_width())
+  for group in 0..count.ceil_div(32) {
+    for k in 0..32 {
+      distance = distance_of(32 * group + k)
+      widths[32 * group + k] = u8(min(distance, 0 -% distance).bit_width())
+    }
   }
 
   for i in 0..max_count {

@@ -164,6 +164,14 @@ simd fn Reader.read_short_block<T: Word>(edit self, edit values: [T]) fails Deco
   patches_start = @at
   positions = @advance(block.patches_size())[..block.patch_count]
 
+  if block.patch_count == 0 and block.form is :constant | :offsets and block.count <= 2 * row_size {
+    for i in 0..block.count {
+      values[i] = T.from_bits(block.base +% fields.get(packed, i, block.width))
+    }
+
+    return
+  }
+
   var extras = [u64(0); block_size]
   if patches.add(block, @input, patches_start, edit extras) >= block.count {
     fail :malformed(patches_start + (positions.find_where(at => at >= block.count) else 0))

@@ -14,6 +14,7 @@ import ./median
 import ./pairs { Pairs }
 import ./quick
 import ./rows
+import ./thorough
 import ./word { Word }
 
 pub simd fn cheapest<T: Word>(chunk: [T]) -> Block {
@@ -38,14 +39,17 @@ pub simd fn cheapest<T: Word>(chunk: [T]) -> Block {
   }
 
   slope = fit_slope(rises[..half])
+
+  // A tie goes to the earlier form, which is the quicker to decode.
+  forms_by_rank = [Form.offsets, :line(slope), :differences(first)]
+  if count <= max_tiny_count { return cheapest_of_few(chunk, forms_by_rank) }
+
   pairs_by_rank = [
     Pairs.new(half, i => u64.wrap(rises[i])),
     Pairs.new(half, i => u64.wrap(rises[i]) -% slope.rise(u8(i), u8(half))),
     Pairs.new(half - 1, i => u64.wrap(rises[i + 1] -% rises[i])),
   ]
 
-  // A tie goes to the earlier form, which is the quicker to decode.
-  forms_by_rank = [Form.offsets, :line(slope), :differences(first)]
   var likeliest = 0
   for rank in 1..3 {
     if pairs_by_rank[rank].total_width < pairs_by_rank[likeliest].total_width { likeliest = rank }
@@ -73,10 +77,34 @@ pub simd fn cheapest<T: Word>(chunk: [T]) -> Block {
   if best_size < 8 * count { return best }
 
   // Offsets at the full width win any tie.
-  var lowest = first
-  for value in chunk { lowest = min(lowest, value.to_bits()) }
-  unpacked = Block { form: :offsets, count, base: lowest, width: 64 }
+  unpacked = at_full_width(chunk)
   if unpacked.size() <= best_size { unpacked } else { best }
+}
+
+// So few items are sorted sooner than their pairs and keys are worked out.
+const max_tiny_count = 8
+
+inline fn cheapest_of_few<T: Word>(chunk: [T], forms_by_rank: [Form; 3]) -> Block {
+  require 2 <= chunk.size <= max_tiny_count
+  claim result.count == chunk.size
+
+  var best = at_full_width(chunk), items = [u64(0); max_tiny_count]
+  for form in forms_by_rank {
+    if Block { form, count: chunk.size, base: 0 }.size() >= best.size() { continue }
+
+    forms.to_items(form, chunk, 0, edit items[..chunk.size])
+    best = thorough.cheapest(form, items[form.skipped()..chunk.size], best.size()) else best
+  }
+
+  best
+}
+
+inline fn at_full_width<T: Word>(chunk: [T]) -> Block {
+  require 1 <= chunk.size <= block_size
+
+  var lowest = u64.max_value()
+  for value in chunk { lowest = min(lowest, value.to_bits()) }
+  Block { form: :offsets, count: chunk.size, base: lowest, width: 64 }
 }
 
 // Returns the median of the slopes between values that are half a block apart. Outliers hardly move
