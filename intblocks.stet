@@ -61,20 +61,37 @@ pub fn plan<T: Word>(values: [T]) -> Plan<T> {
   count = values.size.ceil_div(block_size)
   var blocks = List.filled(count, Block { form: :constant, count: 1, base: 0 })
   if count < min_blocks_to_share {
-    choose_blocks(values, edit blocks)
+    choose_blocks(values, 0, edit blocks)
   } else {
-    blocks.parallel_chunks(min(count.ceil_div(4), blocks_per_part), (start, edit part) => {
-      choose_blocks(values[start * block_size..], edit part)
+    blocks.parallel_chunks(min(count.ceil_div(4), blocks_per_part), (first, edit part) => {
+      invariant blocks.size == count
+      invariant every i in 0..min(first, blocks.size) { blocks[i].count == length_of(values, i) }
+
+      choose_blocks(values, first, edit part)
     })
   }
 
-  size = writer.preamble_size(values.size) + blocks.sum(chosen => chosen.size())
+  var size = writer.preamble_size(values.size)
+  for i, chosen in blocks {
+    invariant size <= 11 + 5000 * i  // So the total can't overflow.
+
+    size += chosen.size()
+  }
+
   Plan { values, blocks, size }
 }
 
-fn choose_blocks<T: Word>(values: [T], edit blocks: [Block]) {
+spec fn length_of<T: Word>(values: [T], block_number: Int) -> Int {
+  min(block_size, values.size - block_number * block_size)
+}
+
+// Chooses the blocks from the one that's numbered `first` on.
+fn choose_blocks<T: Word>(values: [T], first: Size, edit blocks: [Block]) {
+  require first + blocks.size <= values.size.ceil_div(block_size)
+  claim every i in 0..blocks.size { blocks[i].count == length_of(values, first + i) }
+
   for i in 0..blocks.size {
-    blocks[i] = search.cheapest(values.chunk_up_to(i, block_size))
+    blocks[i] = search.cheapest(values.chunk_up_to(first + i, block_size))
   }
 }
 
@@ -87,29 +104,48 @@ pub fn Plan.write(self, edit output: List<u8>) {
   start = output.size
   output.grow_by(@size - writer.preamble_size(@values.size), 0)
   if @blocks.size < 2 * blocks_per_part {
-    return write_blocks(@blocks, @values, edit output[start..])
+    return @write_blocks(0, @blocks.size, edit output[start..])
   }
 
   var bounds: List<Int> = [start]
-  for i in 0..@blocks.size.ceil_div(blocks_per_part) {
-    bounds.push(bounds[i] + @blocks.chunk_up_to(i, blocks_per_part).sum(chosen => chosen.size()))
+  for number in 0..@blocks.size.ceil_div(blocks_per_part) {
+    invariant bounds.size == number + 1
+    invariant every k in 0..=number { bounds[k] == start + @offset_of(@part_start(k)) }
+
+    var end = bounds[number]
+    for i in @part_start(number)..@part_start(number + 1) {
+      invariant end == start + @offset_of(i)
+
+      end += @blocks[i].size()
+    }
+
+    bounds.push(end)
   }
 
-  parallel.parts(edit output, bounds, (i, edit part) => {
-    write_blocks(
-      @blocks.chunk_up_to(i, blocks_per_part),
-      @values[i * blocks_per_part * block_size..],
-      edit part,
-    )
+  parallel.parts(edit output, bounds, (number, edit part) => {
+    @write_blocks(@part_start(number), @part_start(number + 1), edit part)
   })
 }
 
-fn write_blocks<T: Word>(blocks: [Block], values: [T], edit output: [u8]) {
+// Returns the number of the first block of a part that a thread writes.
+fn Plan.part_start(self, number: Size) -> Size { min(number * blocks_per_part, @blocks.size) }
+
+spec fn Plan.offset_of(self, block_number: Int) -> Int {
+  @blocks[..block_number].sum(chosen => chosen.size())
+}
+
+fn Plan.write_blocks(self, first: Size, end: Size, edit output: [u8]) {
+  require first <= end <= @blocks.size
+  proved require output.size == @offset_of(end) - @offset_of(first)
+
   var at = 0
-  for i, chosen in blocks {
-    end = at + chosen.size()
-    writer.write_block(chosen, values.chunk_up_to(i, block_size), edit output[at..end])
-    at = end
+  for i in first..end {
+    invariant at == @offset_of(i) - @offset_of(first)
+
+    chosen = @blocks[i]
+    next = at + chosen.size()
+    writer.write_block(chosen, @values.chunk_up_to(i, block_size), edit output[at..next])
+    at = next
   }
 }
 

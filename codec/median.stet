@@ -47,15 +47,19 @@ pub simd fn of(items: [Int]) -> Int {
   // Several numbers can share the middle key, so those are sorted in full.
   var sharing = [0; max_count], count = 0, below = 0
   for start in 0..max_count by 64 {
+    invariant 0 <= count <= start
+
     below += masks.bitmask_x64(k => keys[start + k] < middle).count_ones()
     var found = masks.bitmask_x64(k => keys[start + k] == middle)
-    while found != 0 and start + masks.first_set_bit(found) < items.size {
-      sharing[count] = items[start + masks.first_set_bit(found)]
+    for _ in 0..64 {
+      at = start + masks.first_set_bit(found)
+      if found == 0 or at >= items.size { break }
+      sharing[count] = items[at]
       count += 1
       found = masks.clear_first_set_bit(found)
     }
   }
 
   if count > 1 { numbers.sort_ints(edit sharing[..count]) }
-  sharing[rank - below]
+  sharing[..count].get(rank - below) else panic("the keys weren't sorted")
 }

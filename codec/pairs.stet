@@ -36,7 +36,7 @@ pub inline fn Pairs.new(count: Count, distance_of: fn(PairNumber) -> u64) -> Pai
   }
 
   var total_width = u16(0), widest = u8(0)
-  for width in widths { total_width +%= u16(width) }
+  for width in widths { total_width += u16(width) }
   for width in widths { widest = max(widest, width) }
   Pairs { widths, count, total_width, widest }
 }

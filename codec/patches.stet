@@ -10,7 +10,7 @@ import ./word { Word }
 
 // Adds the patches whose positions begin at `start`, and returns the highest position. There's room
 // for a full block's items, so that any byte is a safe position.
-pub inline fn add<T: Word>(block: Block, input: [u8], start: Size, edit items: [T]) -> u8 {
+pub inline fn add<T: Word>(block: Block, input: [u8], start: Size, edit items: [T]) -> u64 {
   require items.size == block_size, start + block.patches_size() <= input.size
 
   count = Int(block.patch_count)
@@ -31,7 +31,7 @@ pub inline fn add<T: Word>(block: Block, input: [u8], start: Size, edit items: [
 
 // The last row is filled up with patches of 0, which is quicker than a branch that's hard to
 // predict.
-inline fn add_rows<T: Word>(block: Block, input: [u8], start: Size, edit items: [T]) -> u8 {
+inline fn add_rows<T: Word>(block: Block, input: [u8], start: Size, edit items: [T]) -> u64 {
   require items.size == block_size, block.patch_count > 0, runs.can_read(input, block.patch_width)
   require start + Int(block.patch_count).round_up(row_size) <= input.size
 
@@ -56,5 +56,5 @@ inline fn add_rows<T: Word>(block: Block, input: [u8], start: Size, edit items: 
 
   var most = u64(0)
   for k in 0..row_size { most = max(most, highest[k]) }
-  u8.wrap(most)
+  most
 }

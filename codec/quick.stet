@@ -11,8 +11,11 @@ import ./pairs { Pairs }
 import ./sketch { Shift, Sketch }
 import ./thorough
 
+// A size in bytes. No block comes near this limit, even with a patch for every item.
+pub type Limit = Int where 0 <= it <= 32 * block_size
+
 // Returns false if the pairs alone show that no width is under the limit.
-pub inline fn has_chance(form: Form, count: Length, pairs: Pairs, limit: Size) -> Bool {
+pub inline fn has_chance(form: Form, count: Length, pairs: Pairs, limit: Limit) -> Bool {
   require form is not :constant
 
   var search = Search.new(form, count, pairs, limit)
@@ -20,7 +23,7 @@ pub inline fn has_chance(form: Form, count: Length, pairs: Pairs, limit: Size) -
 }
 
 // Returns what `thorough.cheapest` does.
-pub simd fn cheapest(form: Form, items: [u64], pairs: Pairs, limit: Size) -> Block? {
+pub simd fn cheapest(form: Form, items: [u64], pairs: Pairs, limit: Limit) -> Block? {
   require form is not :constant, 1 <= items.size <= block_size - form.skipped()
   claim if result is some(found) { found.count == items.size + form.skipped() }
 
@@ -72,14 +75,14 @@ type Search {
   count: Length,
   pairs: read Pairs,
   least_header: Size,
-  to_beat: Size,
+  to_beat: Limit,
   best: Block? = none,
   is_tied: Bool = false,
   open_widths: u64 = u64.max_value(),  // A bit for each width below 64 that's still to be tried.
   is_full_width_open: Bool = true,
-}
+} where best is none or best?.count == count
 
-inline fn Search.new(form: Form, count: Length, pairs: Pairs, limit: Size) -> Search {
+inline fn Search.new(form: Form, count: Length, pairs: Pairs, limit: Limit) -> Search {
   least_header = Block { form, count, base: 0 }.header_size()
   Search { form, count, pairs, least_header, to_beat: limit }
 }
@@ -94,7 +97,8 @@ inline fn Search.close(edit self, width: Width) {
 
 // Returns the narrowest open width that the pairs don't rule out.
 inline fn Search.next_width(edit self) -> Width? {
-  loop {
+  // Each pass closes a width.
+  for _ in 0..=64 {
     width = @open_widths.trailing_zeros()
     room = @room(width)
     if room < 0 or not @is_open(width) { return none }
@@ -103,6 +107,8 @@ inline fn Search.next_width(edit self) -> Width? {
     if patch_count * @patch_bits(width) <= 8 * max(room - 1, 0) { return width }
     @close(width)
   }
+
+  none
 }
 
 // Closes each width below `end` that's too costly with this many patches.
@@ -140,7 +146,8 @@ inline fn Search.try_widths(edit self, items: [u64], keys: Sketch) fails Unsettl
   usual = keys.least_width(most)
   @rule_out(usual, items.size - most + 1)
   var next: Width? = if @is_open(usual) and @room(usual) >= 0 { usual } else { @next_width() }
-  while next is some(width) {
+  for _ in 0..=64 {
+    width = next else break
     @close(width)
     at_least = @least_held(items, width)
     at_most = items.size - @pairs.least_patch_count(width)
@@ -178,6 +185,8 @@ inline fn Search.try_width(edit self, items: [u64], keys: Sketch, width: Width, 
 }
 
 inline fn Search.consider(edit self, candidate: Block) {
+  require candidate.count == @count
+
   @close(candidate.width)
   size = candidate.size()
   if size < @to_beat {
@@ -198,5 +207,12 @@ inline fn Search.block_at(self, items: [u64], base: u64, width: Width) -> Block 
 
   // A patch for an item just below the base is -1, which still takes a bit.
   patch_width = if patch_count == 0 { 0 } else { max(all_bits.bit_width() - width, 1) }
-  Block { form: @form, count: @count, base, width, patch_count: u8(patch_count), patch_width }
+  Block {
+    form: @form,
+    count: @count,
+    base,
+    width,
+    patch_count: u8.of(patch_count) else panic("a base isn't one of its block's items"),
+    patch_width,
+  }
 }

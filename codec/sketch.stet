@@ -57,7 +57,11 @@ pub inline fn Sketch.least_width(self, held: Length) -> Width {
   require held <= @count
 
   span = u64(@least_of_windows(held, (first, last) => last -% first))
-  if span == 0 { 0 } else { (((span - 1) << @shift) + 1).bit_width() }
+
+  // Items whose keys are `span` apart are more than `span - 1` steps apart.
+  if span <= 1 { return Int(span) }
+  if @shift == 0 { return span.bit_width() }
+  Width.of((span - 1).bit_width() + @shift) else panic("two keys are more than a lap apart")
 }
 
 // Returns the most items that a window could hold, if that's known to be within these limits.
