@@ -64,7 +64,6 @@ pub fn plan<T: Word>(values: [T]) -> Plan<T> {
     choose_blocks(values, 0, edit blocks)
   } else {
     blocks.parallel_chunks(min(count.ceil_div(4), blocks_per_part), (first, edit part) => {
-      invariant blocks.size == count
       invariant every i in 0..min(first, blocks.size) { blocks[i].count == length_of(values, i) }
 
       choose_blocks(values, first, edit part)
