@@ -33,6 +33,11 @@ fn main() {
   if bytes.size != plan.size { panic("predicted {plan.size} bytes, and wrote {bytes.size}") }
   if intblocks.decode<Int>(bytes) != values { panic("the values didn't come back") }
 
+  // This is what the first version wrote, on one thread and with a full sort of every form.
+  var digest = u64(0)
+  for byte in bytes { digest = (digest ^ byte) *% 0x100_0000_01b3 }
+  if digest != 0x84a1_1f09_c0ff_b092 { panic("the bytes have changed") }
+
   var buffer = List.filled(values.size, 1)
   if intblocks.decode_into(bytes, edit buffer) != values.size or buffer != values {
     panic("the values didn't come back into a buffer")
