@@ -3,6 +3,7 @@
 ## Open questions about the spec
 - **Which bases and lines are "offered"?** The spec doesn't say. Here every form is offered at every width from 0 to 64, each with one base: the one that leaves the fewest patches. One line is offered for each block. A base or a slope that isn't offered can now and then be a little cheaper.
 - **Must the bytes match another library's?** The spec gives no format, so this package has its own.
+- **May `decode_into` use threads?** It would decode a large array over twice as fast on four cores. But it's promised never to allocate, and starting threads does, so it stays on one, and callers who don't need that promise have `decode_into_in_parallel`.
 
 ## What must always hold
 1. I get back exactly the values that I put in, even when their differences overflow.
@@ -13,5 +14,5 @@
 6. Decoding takes not much longer than copying the values would.
 
 ## Other rules
-- A failed `decode_into` may have overwritten part of the buffer, unless it failed with `:wrong_type` or `:too_many_values`.
+- A failed `decode_into` or `decode_into_in_parallel` may have overwritten part of the buffer, unless it failed with `:wrong_type` or `:too_many_values`.
 - The decoder accepts bytes that the encoder wouldn't write if they have one meaning, such as a padded varint or a width that's larger than needed.
