@@ -1,9 +1,16 @@
-// Runs a large array through the built package, with blocks of every form and width.
+// Runs a large array through the built package, with blocks of every form and width, and then short
+// arrays of every length. builds.sh runs it again on other builds.
 
 import intblocks
 import random
 
 fn main() {
+  values = every_form_and_width()
+  check_large_array(values)
+  check_short_arrays(values)
+}
+
+fn every_form_and_width() -> List<Int> {
   var rng = random.new(1), values = List<Int>(), level = 0
   for number in 0..8000 {
     width = number % 65
@@ -26,7 +33,16 @@ fn main() {
     }
   }
 
-  values.extend([1, 2, 3])
+  values + [1, 2, 3]
+}
+
+fn digest_of(bytes: [u8]) -> u64 {
+  var digest = u64(0)
+  for byte in bytes { digest = (digest ^ byte) *% 0x100_0000_01b3 }
+  digest
+}
+
+fn check_large_array(values: [Int]) {
   plan = intblocks.plan(values)
   var bytes = List<u8>()
   plan.write(edit bytes)
@@ -34,9 +50,7 @@ fn main() {
   if intblocks.decode<Int>(bytes) != values { panic("the values didn't come back") }
 
   // This is what the first version wrote, on one thread and with a full sort of every form.
-  var digest = u64(0)
-  for byte in bytes { digest = (digest ^ byte) *% 0x100_0000_01b3 }
-  if digest != 0x84a1_1f09_c0ff_b092 { panic("the bytes have changed") }
+  if digest_of(bytes) != 0x84a1_1f09_c0ff_b092 { panic("the bytes have changed") }
 
   var buffer = List.filled(values.size, 1)
   if intblocks.decode_into(bytes, edit buffer) != values.size or buffer != values {
@@ -53,4 +67,18 @@ fn main() {
   }
 
   Console.print("{values.size} values came back from {bytes.size} bytes")
+}
+
+// A block of under 256 values has its own code for packing, unpacking and sorting.
+fn check_short_arrays(values: [Int]) {
+  var all_bytes = List<u8>()
+  for number in 0..values.size / intblocks.block_size {
+    array = values.chunk(number, intblocks.block_size)[..1 + number % 251 + number / 251 % 5]
+    bytes = intblocks.encode(array)
+    if intblocks.decode<Int>(bytes) != array { panic("short array {number} didn't come back") }
+    all_bytes.extend(bytes)
+  }
+
+  // The first version wrote these too.
+  if digest_of(all_bytes) != 0x6555_e59d_df79_5ecf { panic("the short arrays' bytes have changed") }
 }
