@@ -2,28 +2,7 @@
 // array has.
 
 import intblocks
-import random
-
-type Shape = constant | small | outliers | offsets | timestamps | noise
-
-fn sample(shape: Shape, count: Size) -> List<u64> {
-  var rng = random.new(1), total = 0
-  List.filled_by(count, i => match shape {
-    :constant => 42
-    :small => u64(rng.below(1000))
-    :outliers => if rng.chance(0.02) {
-      rng.next() >> rng.between(24, 48)
-    } else {
-      u64(rng.below(1000))
-    }
-    :offsets => {
-      total += rng.below(200)
-      u64(total)
-    }
-    :timestamps => u64(1_800_000_000_000_000 + i * 100_000 / 3 + rng.below(50))
-    :noise => rng.next()
-  })
-}
+import ./shapes { Shape, sample }
 
 // Returns the nanoseconds for each value in the fastest round, which is the least disturbed. A
 // round repeats the work until it has handled about `round_size` values.

@@ -1,0 +1,61 @@
+// Fails if decoding takes too many times as long as copying. test/speed.sh runs it.
+
+import intblocks
+import ./shapes { Shape, sample }
+
+// These fit in the L2 cache, so that memory's speed doesn't hide the decoder's.
+const value_count = 1 << 15
+
+// A busy machine only adds time, so the fastest rounds are compared, and a shape that's too slow
+// gets more rounds.
+const min_rounds = 200
+const patience = 30s
+
+fn seconds(work: fn()) -> F64 {
+  start = Clock.monotonic()
+  work()
+  (Clock.monotonic() - start).float_seconds()
+}
+
+// Returns decoding's time over copying's, for values that are cut into arrays of this size.
+fn slowdown(values: [u64], array_size: Size, limit: F64) -> F64 {
+  encoded = values.chunks(array_size).map(array => intblocks.encode(array))
+  var buffer = List.filled(values.size, u64(1))
+  var copying = F64.infinity(), decoding = F64.infinity(), rounds = 0
+  deadline = Clock.monotonic() + patience
+  while rounds < min_rounds or (decoding > limit * copying and Clock.monotonic() < deadline) {
+    copying = min(copying, seconds(() => buffer.copy_from(values)))
+    buffer.fill(1)
+    decoding = min(decoding, seconds(() => {
+      for i, bytes in encoded {
+        _ = intblocks.decode_into(bytes, edit buffer[i * array_size..]) catch e {
+          panic("can't decode: {e}")
+        }
+      }
+    }))
+
+    if buffer != values { panic("the values didn't come back") }
+    rounds += 1
+  }
+
+  decoding / copying
+}
+
+fn main() -> u8 {
+  // Each limit is about twice what the slowest shape takes.
+  (long_limit, short_limit) = if Chip.vector_width() is :bytes64 { (2.8, 4.5) } else { (3.8, 14.0) }
+  for (array_size, limit) in [(value_count, long_limit), (200, short_limit)] {
+    for shape in Shape.all {
+      times = slowdown(sample(shape, value_count), array_size, limit)
+      Console.print(
+        "{shape.name}, in arrays of {array_size}: {times.to_fixed(1)} times a copy, of {limit}"
+      )
+      if times > limit {
+        Log.line("decoding should take at most {limit} times as long as copying")
+        return 1
+      }
+    }
+  }
+
+  0
+}

@@ -1,0 +1,11 @@
+#!/bin/sh
+# Checks that decoding keeps up with copying, with and without AVX-512.
+set -eu
+
+folder=$(mktemp -d)
+trap 'rm -rf "$folder"' EXIT
+
+for flag in "" --no-avx512; do
+  stet build bench/limits.stet $flag -o "$folder/limits"
+  "$folder/limits"
+done
