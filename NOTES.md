@@ -2,6 +2,7 @@
 
 ## Open questions about the spec
 - **Which bases and lines are "offered"?** The spec doesn't say. Here every form is offered at every width from 0 to 64, each with one base: the one that leaves the fewest patches. One line is offered for each block. A base or a slope that isn't offered can now and then be a little cheaper.
+- **Which wins if keeping a block narrow would make it larger?** The spec asks both that outliers don't widen a block and that it takes the fewest bytes. Here the fewest bytes win. All of a block's patches have one width, so one huge outlier and four that only just miss the width can widen it by a bit. And an outlier in a running total spoils two differences, so a wider form with half the patches can win.
 - **Must the bytes match another library's?** The spec gives no format, so this package has its own.
 - **May `decode_into` use threads?** It would decode a large array over twice as fast on four cores. But it's promised never to allocate, and starting threads does, so it stays on one, and callers who don't need that promise have `decode_into_in_parallel`.
 
