@@ -1,0 +1,48 @@
+// Says what FORMAT.md does, in functions that only proofs use. The writer is proved to produce
+// these bytes, and the reader to give these values, and proofs/ shows that one undoes the other.
+
+part proofs/bits
+
+import ./fields { Width, largest }
+
+// ## Runs
+
+// The number whose bits are those from `start` on, lowest first. Any past the end count as 0.
+pub spec fn number(bits: [Bool], start: Int, width: Int) -> u64 {
+  opaque
+
+  decreases width
+  claim every k in 0..64 {
+    has_bit(result, k) == (k < width and 0 <= start + k < bits.size and bits[start + k])
+  }
+
+  if width <= 0 { return 0 }
+  lower = number(bits, start, width - 1)
+  if width > 64 { return lower }
+  is_set = 0 <= start + width - 1 < bits.size and bits[start + width - 1]
+  set_bit_if(lower, width - 1, is_set)
+  lower | (if is_set { u64(1) <<% (width - 1) } else { 0 })
+}
+
+pub spec fn bits_of_bytes(bytes: [u8]) -> [Bool] {
+  range_list(0, 8 * bytes.size).map(at => has_bit(bytes[at / 8], at % 8))
+}
+
+pub spec fn bits_of_numbers(numbers: [u64], width: Width) -> [Bool] {
+  opaque
+
+  claim result.size == numbers.size * width
+
+  range_list(0, numbers.size * width).map(at => has_bit(numbers[at / width], at % width))
+}
+
+// The low bits of each number, end to end, and padded with zeros to a whole byte.
+pub spec fn run(numbers: [u64], width: Width) -> [u8] {
+  range_list(0, (numbers.size * width + 7) / 8)
+    .map(at => u8.wrap(number(bits_of_numbers(numbers, width), 8 * at, 8)))
+}
+
+// Number `i` of the run that the bytes start with.
+pub spec fn field(bytes: [u8], i: Int, width: Int) -> u64 {
+  number(bits_of_bytes(bytes), i * width, width)
+}
