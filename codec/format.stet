@@ -1,9 +1,9 @@
 // Says what FORMAT.md does, in functions that only proofs use. The writer is proved to produce
 // these bytes, and the reader to give these values, and proofs/ shows that one undoes the other.
 
-part proofs/bits
+part proofs/bits, proofs/codes
 
-import ./fields { Width, largest }
+import ./fields { Width, block_size, largest }
 
 // ## Runs
 
@@ -45,4 +45,44 @@ pub spec fn run(numbers: [u64], width: Width) -> [u8] {
 // Number `i` of the run that the bytes start with.
 pub spec fn field(bytes: [u8], i: Int, width: Int) -> u64 {
   number(bits_of_bytes(bytes), i * width, width)
+}
+
+// ## Codes
+
+// A full block has four runs, with code i in run i % 4.
+pub spec fn lane(codes: [u64], k: Int) -> [u64] {
+  require codes.size == block_size, 0 <= k < 4
+
+  range_list(0, 64).map(j => codes[4 * j + k])
+}
+
+// The runs of a full block are interleaved 8 bytes at a time.
+pub spec fn code_bytes(codes: [u64], width: Width) -> [u8] {
+  opaque
+
+  claim result.size == (codes.size * width + 7) / 8
+
+  if codes.size != block_size { return run(codes, width) }
+  range_list(0, 32 * width).map(at => run(lane(codes, at / 8 % 4), width)[at / 32 * 8 + at % 8])
+}
+
+pub spec fn lane_bytes(bytes: [u8], k: Int) -> [u8] {
+  require 0 <= k < 4
+
+  range_list(0, bytes.size / 32 * 8).map(j => bytes[j / 8 * 32 + 8 * k + j % 8])
+}
+
+pub spec fn code_in_lanes(bytes: [u8], i: Int, width: Int) -> u64 {
+  opaque
+
+  require i >= 0
+
+  field(lane_bytes(bytes, i % 4), i / 4, width)
+}
+
+// Code `i` of a block that has `count`, given just the bytes of its codes.
+pub spec fn code(bytes: [u8], count: Int, i: Int, width: Int) -> u64 {
+  require i >= 0
+
+  if count == block_size { code_in_lanes(bytes, i, width) } else { field(bytes, i, width) }
 }

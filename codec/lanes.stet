@@ -9,7 +9,8 @@ must not panic
 
 import cpu/simd512
 import ./fields { Width, block_size, packed_size }
-import ./rows { Row, row_count, row_size }
+import ./format
+import ./rows { Row, RowNumber, row_count, row_size }
 import ./word { Word }
 
 const lane_count = 4
@@ -20,6 +21,7 @@ const stripe_size = 8 * lane_count
 // Fills the output with the low bits of each code.
 pub inline fn pack(codes: [u64], width: Width, edit output: [u8]) {
   require codes.size <= block_size, output.size == packed_size(codes.size, width)
+  claim output == format.code_bytes(codes, width) by { unfold format.code_bytes(codes, width) }
 
   if codes.size < block_size {
     fields.pack(codes, width, edit output)
@@ -30,17 +32,40 @@ pub inline fn pack(codes: [u64], width: Width, edit output: [u8]) {
 
 simd fn pack_full(codes: [u64], width: Width, edit packed: [u8]) {
   require codes.size == block_size, width > 0, packed.size == stripe_size * width
+  claim packed == format.code_bytes(codes, width)
 
   mask = fields.largest(width)
   var pending = [u64(0); lane_count]
   for row in 0..block_size / lane_count {
+    invariant every k in 0..lane_count {
+      pending[k] == lane_word(codes, width, k, row * width / 64, row * width % 64)
+    }
+
+    invariant every j in 0..row * width / 64 * stripe_size {
+      packed[j] == format.code_bytes(codes, width)[j]
+    }
+
     at = row * width / 64 * stripe_size
     shift = row * width % 64
     var next = [u64(0); lane_count]
     for k in 0..lane_count { next[k] = codes[row * lane_count + k] & mask }
     for k in 0..lane_count { pending[k] |= next[k] <<% shift }
+    prove every k in 0..lane_count {
+      pending[k] == lane_word(codes, width, k, at / stripe_size, min(shift + width, 64))
+        and (shift + width < 64
+          or (next[k] >> 1) >> (63 - shift)
+            == lane_word(codes, width, k, at / stripe_size + 1, shift + width - 64))
+    } by {
+      format.packing_step(format.lane(codes, k), row, width, 2 * at, shift)
+    }
+
     if shift + width >= 64 {
-      for k in 0..lane_count { packed.store_le64(at + 8 * k, pending[k]) }
+      for k in 0..lane_count {
+        invariant every j in 0..at + 8 * k { packed[j] == format.code_bytes(codes, width)[j] }
+
+        proof format.bytes_of_stripe(codes, width, at / stripe_size, k)
+        packed.store_le64(at + 8 * k, pending[k])
+      }
 
       // This takes two shifts, since the total may be 64.
       for k in 0..lane_count { pending[k] = (next[k] >> 1) >> (63 - shift) }
@@ -48,31 +73,74 @@ simd fn pack_full(codes: [u64], width: Width, edit packed: [u8]) {
   }
 }
 
+// The first bits of one of a lane's words.
+spec fn lane_word(codes: [u64], width: Width, k: Int, stripe: Int, size: Int) -> u64 {
+  require codes.size == block_size, 0 <= k < lane_count
+
+  format.number(format.bits_of_numbers(format.lane(codes, k), width), 64 * stripe, size)
+}
+
+// Whether each of the first `count` values is the base plus its code.
+pub spec fn are_unpacked<T: Word>(
+  values: [T],
+  count: Int,
+  packed: [u8],
+  width: Width,
+  base: u64,
+) -> Bool {
+  require count <= values.size, stripe_size * width <= packed.size
+
+  every i in 0..count {
+    values[i].to_bits() == base +% format.code_in_lanes(packed[..stripe_size * width], i, width)
+  }
+}
+
 // The width is known when this is built, so the loop is unrolled into loads, shifts and stores with
-// constant offsets, and has no branches. Each row of values takes two codes from each lane.
+// constant offsets, and has no branches.
 simd fn unpack_width<T: Word, width>(packed: [u8], base: u64, edit values: [T]) {
   require 0 < width <= 64, packed.size >= stripe_size * width, values.size == block_size
+  claim are_unpacked(values, block_size, packed, width, base)
 
   simd512.enable()
   for line in 0..(width + 1) / 2 { packed.prefetch(input_lead + 64 * line) }
   for number in 0..row_count {
-    first = 2 * number * width
-    second = first + width
-    low = load_stripes(packed, first / 64, second / 64)
-    var codes = [u64(0); row_size]
-    for k in 0..row_size { codes[k] = low[k] >> ((first + k / lane_count * width) % 64) }
+    invariant are_unpacked(values, row_size * number, packed, width, base)
 
-    // A code that doesn't straddle two words gets its own word again, which adds nothing.
-    if first % 64 + width > 64 or second % 64 + width > 64 {
-      high = load_stripes(packed, (second - 1) / 64, (second + width - 1) / 64)
-      for k in 0..row_size {
-        codes[k] |= high[k] <<% ((64 - (first + k / lane_count * width) % 64) % 64)
-      }
-    }
-
-    for k in 0..row_size { codes[k] = base +% (codes[k] & fields.largest(width)) }
-    rows.store(codes, number, edit values)
+    rows.store(unpack_row(packed, width, base, number), number, edit values)
   }
+}
+
+// Each row of values takes two codes from each lane.
+inline fn unpack_row(packed: [u8], width: Width, base: u64, number: RowNumber) -> Row {
+  require width > 0, packed.size >= stripe_size * width
+  claim every k in 0..row_size {
+    result[k]
+      == base +% format.code_in_lanes(packed[..stripe_size * width], row_size * number + k, width)
+  } by {
+    format.code_in_words(
+      packed,
+      width,
+      row_size * number + k,
+      2 * number * width + k / lane_count * width,
+    )
+  }
+
+  first = 2 * number * width
+  second = first + width
+  low = load_stripes(packed, first / 64, second / 64)
+  var codes = [u64(0); row_size]
+  for k in 0..row_size { codes[k] = low[k] >> ((first + k / lane_count * width) % 64) }
+
+  // A code that doesn't straddle two words gets its own word again, which adds nothing.
+  if first % 64 + width > 64 or second % 64 + width > 64 {
+    high = load_stripes(packed, (second - 1) / 64, (second + width - 1) / 64)
+    for k in 0..row_size {
+      codes[k] |= high[k] <<% ((64 - (first + k / lane_count * width) % 64) % 64)
+    }
+  }
+
+  for k in 0..row_size { codes[k] = base +% (codes[k] & fields.largest(width)) }
+  codes
 }
 
 // How many bytes ahead the input is fetched into the cache.
@@ -80,6 +148,11 @@ const input_lead = 1024
 
 inline fn load_stripes(packed: [u8], first: Size, second: Size) -> Row {
   require first <= second <= first + 1, stripe_size * (second + 1) <= packed.size
+  claim every k in 0..row_size {
+    result[k] == packed.load_le64(
+      stripe_size * (if k < lane_count { first } else { second }) + 8 * (k % lane_count)
+    )
+  }
 
   var words = [u64(0); row_size]
   if first < second {
@@ -95,6 +168,7 @@ inline fn load_stripes(packed: [u8], first: Size, second: Size) -> Row {
 
 inline fn fill<T: Word>(base: u64, edit values: [T]) {
   require values.size == block_size
+  claim every i in 0..block_size { values[i].to_bits() == base }
 
   for number in 0..row_count { rows.store([base; row_size], number, edit values) }
 }
@@ -102,6 +176,11 @@ inline fn fill<T: Word>(base: u64, edit values: [T]) {
 // Sets each value of a full block to the base plus its code. Any bytes after the codes are ignored.
 pub inline fn unpack<T: Word>(packed: [u8], width: Width, base: u64, edit values: [T]) {
   require packed.size >= stripe_size * width, values.size == block_size
+  claim are_unpacked(values, block_size, packed, width, base)
+
+  prove every i in 0..block_size { format.code_in_lanes(packed[..0], i, 0) == 0 } by {
+    format.no_bits(packed[..0], block_size, i)
+  }
 
   match width {
     0 => fill(base, edit values)

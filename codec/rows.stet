@@ -17,6 +17,7 @@ const page_size = 512
 
 pub inline fn load<T: Word>(values: [T], number: RowNumber) -> Row {
   require row_size * (number + 1) <= values.size
+  claim every k in 0..row_size { result[k] == values[row_size * number + k].to_bits() }
 
   var row = [u64(0); row_size]
   for k in 0..row_size { row[k] = values[row_size * number + k].to_bits() }
@@ -25,6 +26,10 @@ pub inline fn load<T: Word>(values: [T], number: RowNumber) -> Row {
 
 pub inline fn store<T: Word>(row: Row, number: RowNumber, edit values: [T]) {
   require row_size * (number + 1) <= values.size
+  claim every i in 0..values.size {
+    values[i].to_bits()
+      == if i / row_size == number { row[i % row_size] } else { (old values)[i].to_bits() }
+  }
 
   for k in 0..row_size { values[row_size * number + k] = T.from_bits(row[k]) }
 }

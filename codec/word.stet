@@ -7,6 +7,7 @@ pub trait Word: Plain {
   const is_signed: Bool
   to_bits(self) -> u64 uses nothing
   from_bits(bits: u64) -> Self uses nothing
+    claim result.to_bits() == bits
 }
 
 pub u64 is Word {
