@@ -4,6 +4,7 @@
 part proofs/bits, proofs/codes
 
 import ./fields { Width, block_size, largest }
+import ./forms { Form, Slope }
 
 // ## Runs
 
@@ -85,4 +86,33 @@ pub spec fn code(bytes: [u8], count: Int, i: Int, width: Int) -> u64 {
   require i >= 0
 
   if count == block_size { code_in_lanes(bytes, i, width) } else { field(bytes, i, width) }
+}
+
+// ## Forms
+
+// The slope times `i`, rounded down.
+pub spec fn height(slope: Slope, i: Int) -> u64 {
+  u64.wrap(slope.whole * i) +% u64.wrap(slope.fraction * i / 256)
+}
+
+// Item `i` of these values. Differences have no item 0.
+pub spec fn item(form: Form, values: [u64], i: Int) -> u64 {
+  require form.skipped() <= i < values.size
+
+  match form {
+    :constant | :offsets => values[i]
+    :differences(_) => values[i] -% values[i - 1]
+    :line(slope) => values[i] -% height(slope, i)
+  }
+}
+
+// Value `i`, given the items.
+pub spec fn value(form: Form, items: [u64], i: Int) -> u64 {
+  require 0 <= i < items.size
+
+  match form {
+    :constant | :offsets => items[i]
+    :differences(first) => if i == 0 { first } else { value(form, items, i - 1) +% items[i] }
+    :line(slope) => items[i] +% height(slope, i)
+  }
 }

@@ -50,25 +50,35 @@ pub inline fn fetch_ahead<T: Word>(values: [T], block_number: Size, half: Int) {
 }
 
 // Sets the values from each row in turn, and drops what doesn't fit of the last.
-pub inline fn fill<T: Word>(edit values: [T], row_at: fn(RowNumber) -> Row) {
+pub inline fn fill<T: Word>(edit values: [T], row_at: fn(Int) -> Row) {
   require 1 <= values.size <= block_size
 
   last = (values.size - 1) / row_size
   for number in 0..last { store(row_at(number), number, edit values) }
+  store_last(row_at(last), last, edit values)
+}
 
-  row = row_at(last)
+inline fn store_last<T: Word>(row: Row, number: RowNumber, edit values: [T]) {
+  require row_size * number < values.size <= row_size * (number + 1)
+  claim every i in 0..values.size {
+    values[i].to_bits()
+      == if i / row_size == number { row[i % row_size] } else { (old values)[i].to_bits() }
+  }
+
   var typed = [T.from_bits(0); row_size]
   for k in 0..row_size { typed[k] = T.from_bits(row[k]) }
   lanes.store_partial(
     edit values,
-    row_size * last,
-    values.size - row_size * last,
+    row_size * number,
+    values.size - row_size * number,
     typed,
     T.from_bits(0),
   )
 }
 
 pub inline fn add(a: Row, b: Row) -> Row {
+  claim every k in 0..row_size { result[k] == a[k] +% b[k] }
+
   var sums = [u64(0); row_size]
   for k in 0..row_size { sums[k] = a[k] +% b[k] }
   sums

@@ -21,3 +21,5 @@ pub Int is Word {
   fn to_bits(self) -> u64 { u64.wrap(self) }
   fn from_bits(bits: u64) -> Int { Int.wrap(bits) }
 }
+
+pub spec fn bits_of<T: Word>(values: [T]) -> [u64] { values.map(value => value.to_bits()) }
