@@ -1,8 +1,11 @@
 // Says what FORMAT.md does, in functions that only proofs use. The writer is proved to produce
 // these bytes, and the reader to give these values, and proofs/ shows that one undoes the other.
 
-part proofs/bits, proofs/codes
+part proofs/bits, proofs/codes, proofs/headers
 
+import leb128
+import cpu/simd
+import ./block { Block, Length, from_zigzag, to_zigzag, varint_size }
 import ./fields { Width, block_size, largest }
 import ./forms { Form, Slope }
 
@@ -115,4 +118,66 @@ pub spec fn value(form: Form, items: [u64], i: Int) -> u64 {
     :differences(first) => if i == 0 { first } else { value(form, items, i - 1) +% items[i] }
     :line(slope) => items[i] +% height(slope, i)
   }
+}
+
+// ## Headers
+
+pub spec fn signed_varint(bits: u64) -> [u8] { leb128.encoding(Int(to_zigzag(bits))) }
+
+pub spec fn form_bytes(form: Form) -> [u8] {
+  match form {
+    :constant => [u8(0)]
+    :offsets => [u8(1)]
+    :differences(first) => [u8(2)] + signed_varint(first)
+    :line(slope) => [u8(3)] + signed_varint(slope.whole) + [slope.fraction]
+  }
+}
+
+pub spec fn width_bytes(block: Block) -> [u8] {
+  if block.form is :constant { return [] }
+  if block.patch_count == 0 { return [u8(block.width), 0] }
+  [u8(block.width), block.patch_count, u8(block.patch_width)]
+}
+
+pub spec fn header_bytes(block: Block) -> [u8] {
+  form_bytes(block.form) + signed_varint(block.base) + width_bytes(block)
+}
+
+// Each of these gives what's at a place in the input and where it ends, or none if it's cut short
+// or can't be right.
+
+pub spec fn varint_at(input: [u8], at: Int) -> (u64, Int)? {
+  claim if result is some((_, end)) { 0 <= at < end <= input.size }
+
+  if at < 0 or at > input.size or leb128.end(input[at..], 0) == 0 { return none }
+  (leb128.first(input[at..]), at + leb128.end(input[at..], 0))
+}
+
+pub spec fn form_at(input: [u8], at: Int) -> (Form, Int)? {
+  claim if result is some((_, end)) { 0 <= at < end <= input.size }
+
+  kind = try input.get(at)
+  if kind == 0 { return (Form.constant, at + 1) }
+  if kind == 1 { return (Form.offsets, at + 1) }
+  (code, end) = try varint_at(input, at + 1)
+  if kind == 2 { return (Form.differences(from_zigzag(code)), end) }
+  if kind > 3 { return none }
+  (Form.line(Slope { whole: from_zigzag(code), fraction: try input.get(end) }), end + 1)
+}
+
+pub spec fn header_at(input: [u8], at: Int, count: Length) -> (Block, Int)? {
+  claim if result is some((block, end)) { block.count == count and 0 <= at < end <= input.size }
+
+  (form, base_start) = try form_at(input, at)
+  (base_code, end) = try varint_at(input, base_start)
+  base = from_zigzag(base_code)
+  if form is :constant { return (Block { form, count, base }, end) }
+
+  (width, patch_count) = (Int(try input.get(end)), try input.get(end + 1))
+  if width > 64 { return none }
+  if patch_count == 0 { return (Block { form, count, base, width }, end + 2) }
+
+  patch_width = Int(try input.get(end + 2))
+  if patch_width == 0 or width + patch_width > 64 { return none }
+  (Block { form, count, base, width, patch_count, patch_width }, end + 3)
 }

@@ -7,6 +7,7 @@ import cpu/simd
 import cpu/simd512
 import ./block { Block, Length, from_zigzag }
 import ./fields { Width, block_size, packed_size }
+import ./format
 import ./forms { Form, Slope }
 import ./lanes
 import ./patches
@@ -194,6 +195,10 @@ simd fn Reader.read_short_block<T: Word>(edit self, edit values: [T]) fails Deco
 }
 
 inline fn Reader.read_header(edit self, count: Length) -> Block fails DecodeError {
+  claim @input == old @input
+  claim format.header_at(@input, old @at, count)
+    == if succeeds { some((result, Int(@at))) } else { none }
+
   start = @at
   form: Form = match @read_byte() {
     0 => :constant
@@ -218,9 +223,13 @@ inline fn Reader.read_header(edit self, count: Length) -> Block fails DecodeErro
 inline fn Reader.read_byte(edit self) -> u8 fails DecodeError { @advance(1)[0] }
 
 inline fn Reader.read_varint(edit self) -> u64 fails DecodeError {
+  claim @input == old @input
+  claim format.varint_at(@input, old @at) == if succeeds { some((result, Int(@at))) } else { none }
+
   // A number of up to 8 bytes is read without a branch on its length.
   if @input.le64(@at) is some(word) and ~word & 0x8080_8080_8080_8080 != 0 {
     last_bytes = ~word & 0x8080_8080_8080_8080
+    proof format.varint_in_word(@input[@at..], word, last_bytes.trailing_zeros() / 8 + 1)
     @at += last_bytes.trailing_zeros() / 8 + 1
     return simd.extract_bits(word, (last_bytes ^ (last_bytes - 1)) & 0x7f7f_7f7f_7f7f_7f7f)
   }

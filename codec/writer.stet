@@ -8,6 +8,7 @@ import cpu/filters
 import cpu/simd512
 import ./block { Block, to_patch, to_zigzag, varint_size }
 import ./fields { block_size, packed_size }
+import ./format
 import ./forms
 import ./lanes
 import ./rows
@@ -17,6 +18,7 @@ pub fn preamble_size(count: Size) -> Size { 1 + varint_size(u64(count)) }
 
 pub fn write_preamble(is_signed: Bool, count: Size, edit output: List<u8>) {
   claim output.size == old output.size + preamble_size(count)
+  claim output == old output + [u8(Int(is_signed))] + leb128.encoding(count)
 
   output.push(if is_signed { 1 } else { 0 })
   prove leb128.encoding(u64(count)).size == varint_size(u64(count))
@@ -70,7 +72,7 @@ inline fn write_patches(block: Block, edit distances: [u64; block_size], edit ou
 // Returns how many bytes it wrote.
 inline fn write_header(block: Block, edit output: [u8]) -> Size {
   require output.size >= block.header_size()
-  claim result == block.header_size()
+  claim result == block.header_size() and output[..result] == format.header_bytes(block)
 
   var at: Size = 1
   match block.form {
@@ -88,7 +90,9 @@ inline fn write_header(block: Block, edit output: [u8]) -> Size {
     }
   }
 
+  prove output[..at] == format.form_bytes(block.form)
   at += write_varint(to_zigzag(block.base), edit output[at..])
+  prove output[..at] == format.form_bytes(block.form) + format.signed_varint(block.base)
   if block.form is :constant { return at }
   output[at] = u8(block.width)
   output[at + 1] = block.patch_count
@@ -99,8 +103,9 @@ inline fn write_header(block: Block, edit output: [u8]) -> Size {
 
 inline fn write_varint(number: u64, edit output: [u8]) -> Size {
   require output.size >= varint_size(number)
-  claim result == varint_size(number)
+  claim result == varint_size(number) and output[..result] == leb128.encoding(Int(number))
 
+  proof format.bytes_of_varint(number)
   size = varint_size(number)
   for i in 0..size { output[i] = u8.wrap(number >> (7 * i)) | 0x80 }
   output[size - 1] &= 0x7f

@@ -1,0 +1,124 @@
+// Lemmas about varints and headers.
+
+part of format
+
+// Each byte has the next seven bits, and its top bit says whether another follows.
+pub proof fn bytes_of_varint(n: u64) {
+  decreases n
+
+  spec bytes = leb128.encoding(Int(n))
+  claim bytes.size == varint_size(n)
+  claim every i in 0..varint_size(n) {
+    bytes[i] == (u8.wrap(n >> (7 * i)) & 0x7f) | (if i < varint_size(n) - 1 { 0x80 } else { 0 })
+  }
+
+  if n >= 128 {
+    bytes_of_varint(n >> 7)
+    prove varint_size(n) == 1 + varint_size(n >> 7)
+    prove every i in 1..10 { n >> (7 * i) == (n >> 7) >> (7 * (i - 1)) }
+  }
+}
+
+pub proof fn varint_reads_back(input: [u8], at: Int, n: u64) {
+  require appears_at(input, leb128.encoding(Int(n)), at)
+  claim varint_at(input, at) == (n, at + leb128.encoding(Int(n)).size)
+
+  leb128.reads_back(input[at..], n)
+}
+
+proof fn parts_appear(input: [u8], a: [u8], b: [u8], at: Int) {
+  require appears_at(input, a + b, at)
+  claim appears_at(input, a, at) and appears_at(input, b, at + a.size)
+
+  prove every k in 0..b.size { input[at + a.size + k] == (a + b)[a.size + k] }
+}
+
+proof fn form_reads_back(input: [u8], at: Int, form: Form) {
+  require appears_at(input, form_bytes(form), at)
+  claim form_at(input, at) == (form, at + form_bytes(form).size)
+
+  prove input[at] == form_bytes(form)[0]
+
+  if form is :differences(first) {
+    parts_appear(input, [2], signed_varint(first), at)
+    varint_reads_back(input, at + 1, to_zigzag(first))
+  }
+
+  if form is :line(slope) {
+    parts_appear(input, [u8(3)] + signed_varint(slope.whole), [slope.fraction], at)
+    parts_appear(input, [3], signed_varint(slope.whole), at)
+    varint_reads_back(input, at + 1, to_zigzag(slope.whole))
+  }
+}
+
+pub proof fn size_of_header(block: Block) {
+  claim header_bytes(block).size == block.header_size()
+
+  bytes_of_varint(to_zigzag(block.base))
+  if block.form is :differences(first) { bytes_of_varint(to_zigzag(first)) }
+  if block.form is :line(slope) { bytes_of_varint(to_zigzag(slope.whole)) }
+}
+
+pub proof fn header_reads_back(input: [u8], at: Int, block: Block) {
+  require appears_at(input, header_bytes(block), at)
+  claim header_at(input, at, block.count) == (block, at + header_bytes(block).size)
+
+  parts_appear(input, form_bytes(block.form) + signed_varint(block.base), width_bytes(block), at)
+  parts_appear(input, form_bytes(block.form), signed_varint(block.base), at)
+  form_reads_back(input, at, block.form)
+  varint_reads_back(input, at + form_bytes(block.form).size, to_zigzag(block.base))
+
+  spec end = at + form_bytes(block.form).size + signed_varint(block.base).size
+  prove every k in 0..width_bytes(block).size { input[end + k] == width_bytes(block)[k] }
+}
+
+// A varint that ends in its first eight bytes is the low seven bits of each byte up to there.
+pub proof fn varint_in_word(bytes: [u8], word: u64, size: Int) {
+  require bytes.size >= 8, every k in 0..8 { bytes[k] == u8.wrap(word >> (8 * k)) }
+
+  spec last_bytes = ~word & 0x8080_8080_8080_8080
+
+  require last_bytes != 0, size == last_bytes.trailing_zeros() / 8 + 1
+
+  claim leb128.end(bytes, 0) == size by {
+    prove every k in 0..8 {
+      k >= size or (u8.wrap(word >> (8 * k)) < 128) == (k == size - 1)
+    } by bits
+
+    unfold leb128.end(bytes, 0) 9
+  }
+
+  claim leb128.value(bytes, size)
+      == simd.extract_bits(word, (last_bytes ^ (last_bytes - 1)) & 0x7f7f_7f7f_7f7f_7f7f) by {
+    spec mask = u64(0x7f7f_7f7f_7f7f_7f7f) >> (64 - 8 * size)
+    prove (last_bytes ^ (last_bytes - 1)) & 0x7f7f_7f7f_7f7f_7f7f == mask by bits
+    extracted_groups(word, size)
+    value_of_groups(bytes, word, size)
+  }
+}
+
+// The low seven bits of each of the first bytes, side by side.
+spec fn groups(word: u64, size: Int) -> u64 {
+  require 0 <= size <= 8
+
+  var all = u64(0)
+  for k in 0..8 { all |= ((word >> (8 * k)) & 0x7f) <<% (7 * k) }
+  all & largest(7 * size)
+}
+
+proof fn extracted_groups(word: u64, size: Int) {
+  require 1 <= size <= 8
+  claim simd.extract_bits(word, u64(0x7f7f_7f7f_7f7f_7f7f) >> (64 - 8 * size))
+    == groups(word, size) by bits
+}
+
+proof fn value_of_groups(bytes: [u8], word: u64, size: Int) {
+  require 0 <= size <= 8 <= bytes.size, every k in 0..8 { bytes[k] == u8.wrap(word >> (8 * k)) }
+  claim leb128.value(bytes, size) == groups(word, size)
+
+  if size > 0 {
+    value_of_groups(bytes, word, size - 1)
+    spec group = u64(u8.wrap(word >> (8 * (size - 1))) & 127) <<% (7 * (size - 1))
+    prove groups(word, size) == groups(word, size - 1) | group by bits
+  }
+}
