@@ -5,7 +5,7 @@ part proofs/bits, proofs/codes, proofs/headers
 
 import leb128
 import cpu/simd
-import ./block { Block, Length, from_zigzag, to_zigzag, varint_size }
+import ./block { Block, Length, from_patch, from_zigzag, to_zigzag, varint_size }
 import ./fields { Width, block_size, largest }
 import ./forms { Form, Slope }
 
@@ -180,4 +180,17 @@ pub spec fn header_at(input: [u8], at: Int, count: Length) -> (Block, Int)? {
   patch_width = Int(try input.get(end + 2))
   if patch_width == 0 or width + patch_width > 64 { return none }
   (Block { form, count, base, width, patch_count, patch_width }, end + 3)
+}
+
+// ## Patches
+
+// What the first `n` patches add to the item at a position, given the positions and then the run.
+pub spec fn added(block: Block, patches: [u8], position: Int, n: Int) -> u64 {
+  require n <= block.patch_count <= patches.size
+  decreases n
+
+  if n <= 0 { return 0 }
+  earlier = added(block, patches, position, n - 1)
+  if patches[n - 1] != position { return earlier }
+  earlier +% from_patch(field(patches[block.patch_count..], n - 1, block.patch_width), block.width)
 }
