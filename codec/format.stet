@@ -1,12 +1,12 @@
 // Says what FORMAT.md does, in functions that only proofs use. The writer is proved to produce
 // these bytes, and the reader to give these values, and proofs/ shows that one undoes the other.
 
-part proofs/bits, proofs/codes, proofs/headers
+part proofs/bits, proofs/codes, proofs/headers, proofs/blocks
 
 import leb128
 import cpu/simd
-import ./block { Block, Length, from_patch, from_zigzag, to_zigzag, varint_size }
-import ./fields { Width, block_size, largest }
+import ./block { Block, Length, from_patch, from_zigzag, min_size, to_zigzag, varint_size }
+import ./fields { Width, block_size, largest, packed_size }
 import ./forms { Form, Slope }
 
 // ## Runs
@@ -166,7 +166,9 @@ pub spec fn form_at(input: [u8], at: Int) -> (Form, Int)? {
 }
 
 pub spec fn header_at(input: [u8], at: Int, count: Length) -> (Block, Int)? {
-  claim if result is some((block, end)) { block.count == count and 0 <= at < end <= input.size }
+  claim if result is some((block, end)) {
+    block.count == count and 0 <= at and at + min_size <= end <= input.size
+  }
 
   (form, base_start) = try form_at(input, at)
   (base_code, end) = try varint_at(input, base_start)
@@ -193,4 +195,56 @@ pub spec fn added(block: Block, patches: [u8], position: Int, n: Int) -> u64 {
   earlier = added(block, patches, position, n - 1)
   if patches[n - 1] != position { return earlier }
   earlier +% from_patch(field(patches[block.patch_count..], n - 1, block.patch_width), block.width)
+}
+
+// ## Blocks
+
+// A block's items, given the bytes of its codes and of its patches.
+pub spec fn items(block: Block, codes: [u8], patches: [u8]) -> [u64] {
+  require block.patch_count <= patches.size
+
+  range_list(0, block.count).map(i => {
+    block.base
+      +% code(codes, block.count, i, block.width)
+      +% added(block, patches, i, block.patch_count)
+  })
+}
+
+pub spec fn values(block: Block, codes: [u8], patches: [u8]) -> [u64] {
+  require block.patch_count <= patches.size
+
+  range_list(0, block.count).map(i => value(block.form, items(block, codes, patches), i))
+}
+
+// The values of the block that starts at `at`, and where it ends.
+pub spec fn block_at(input: [u8], at: Int, count: Length) -> ([u64], Int)? {
+  opaque
+
+  claim if result is some((found, end)) {
+    found.size == count and 0 <= at and at + min_size <= end <= input.size
+  }
+
+  (block, codes_start) = try header_at(input, at, count)
+  patches_start = codes_start + packed_size(count, block.width)
+  end = patches_start + block.patches_size()
+  if end > input.size { return none }
+  if any k in 0..block.patch_count { input[patches_start + k] >= count } { return none }
+  (values(block, input[codes_start..patches_start], input[patches_start..end]), end)
+}
+
+// The same for as many blocks as it takes to hold `count` values. Only the last may be short.
+pub spec fn blocks_at(input: [u8], at: Int, count: Int) -> ([u64], Int)? {
+  opaque
+
+  require count >= 0
+  decreases count
+  claim if result is some((found, end)) {
+    found.size == count and at + min_size * count.ceil_div(block_size) <= end <= max(at, input.size)
+  }
+
+  if count == 0 { return ([], at) }
+  last_count = (count - 1) % block_size + 1
+  (earlier, last_start) = try blocks_at(input, at, count - last_count)
+  (last, end) = try block_at(input, last_start, last_count)
+  (earlier + last, end)
 }

@@ -89,7 +89,18 @@ pub inline fn write_values<T: Word>(form: Form, edit values: [T], items: fn(RowN
   require 1 <= values.size <= block_size
 
   spec all_items = range_list(0, block_size).map(i => items(i / row_size)[i % row_size])
-  claim has_values(values, values.size, form, all_items)
+  claim every wanted: List<u64> {
+    if wanted.size == values.size
+        and every i in 0..values.size { items(i / row_size)[i % row_size] == wanted[i] } {
+      has_values(values, values.size, form, wanted)
+    }
+  } by {
+    prove every i in 0..values.size {
+      format.value(form, all_items, i) == format.value(form, wanted, i)
+    } by {
+      format.same_items_give_same_value(form, all_items, wanted, i)
+    }
+  }
 
   match form {
     :constant | :offsets => rows.fill(edit values, number => {
@@ -117,6 +128,8 @@ pub inline fn write_values<T: Word>(form: Form, edit values: [T], items: fn(RowN
       })
     }
   }
+
+  prove has_values(values, values.size, form, all_items)
 }
 
 // Replaces each item of a full block of differences with its value.

@@ -11,9 +11,9 @@ import ./format
 import ./forms { Form, Slope }
 import ./lanes
 import ./patches
-import ./rows { row_size }
+import ./rows { Row, RowNumber, row_size }
 import ./runs
-import ./word { Word }
+import ./word { Word, bits_of }
 
 // The first three cases have the offset in the input of the part that's wrong.
 pub type DecodeError =
@@ -36,7 +36,7 @@ DecodeError is Shown {
   }
 }
 
-pub type Reader { pub readonly input: [u8], at: Size } where at <= input.size
+pub type Reader { pub readonly input: [u8], pub readonly at: Size } where at <= input.size
 
 pub fn Reader.new(input: [u8]) -> Reader { Reader { input, at: 0 } }
 
@@ -58,16 +58,39 @@ pub fn Reader.read_preamble(edit self) -> Preamble fails DecodeError {
   Preamble { is_signed, count: Size(count) }
 }
 
+// The values that the rest of the input has, if it's exactly the blocks for this many.
+pub spec fn Reader.rest(self, count: Int) -> [u64]? {
+  require count >= 0
+
+  (values, end) = try format.blocks_at(@input, @at, count)
+  if end == @input.size { values } else { none }
+}
+
 // Decodes the rest of the input, which has as many values as there's room for.
 pub fn Reader.read_blocks<T: Word>(edit self, edit values: [T]) fails DecodeError {
+  claim (old self).rest(values.size) == if succeeds { some(bits_of(values)) } else { none }
+
   // The loops fetch their input ahead, which doesn't cover its start.
   if @input.size > 128 {
     for line in 1..16 { @input.prefetch(@at + 64 * line) }
   }
 
   full_size = values.size / block_size * block_size
+  proof {
+    format.blocks_in_turn(@input, @at, full_size, values.size - full_size)
+    format.no_blocks(@input, @at)
+  }
+
   if full_size > 0 { @read_full_blocks(edit values[..full_size]) }
+  proof if full_size < values.size {
+    format.one_block(@input, @at, values.size - full_size)
+  } else {
+    format.no_blocks(@input, @at)
+  }
+
+  spec full = bits_of(values[..full_size])
   if full_size < values.size { @read_short_block(edit values[full_size..]) }
+  prove bits_of(values) == full + bits_of(values[full_size..])
   if @at < @input.size { fail :trailing_bytes(@at) }
 }
 
@@ -121,30 +144,86 @@ simd fn Reader.skip_full_blocks(edit self, count: Size) fails DecodeError {
 }
 
 simd fn Reader.read_full_blocks<T: Word>(edit self, edit values: [T]) fails DecodeError {
+  proved require values.size % block_size == 0
+  claim @input == old @input
+  claim format.blocks_at(@input, old @at, values.size)
+    == if succeeds { some((bits_of(values), Int(@at))) } else { none }
+
   simd512.enable()
   var source = copy self
+  proof format.no_blocks(@input, @at)
   for number in 0..values.size / block_size {
-    block = source.read_header(block_size)
-    packed = source.advance(packed_size(block_size, block.width))
-    patches_start = source.at
-    _ = source.advance(block.patches_size())
+    invariant source.input == @input
+    invariant format.blocks_at(@input, @at, block_size * number)
+      == (bits_of(values[..block_size * number]), Int(source.at))
 
-    // The fetches are split, so that neither lot has to queue for long.
-    rows.fetch_ahead(values, number, 0)
-    unpack(block, packed, edit values.chunk(number, block_size))
-    rows.fetch_ahead(values, number, 1)
+    spec done = bits_of(values[..block_size * number])
+    proof {
+      format.one_block(@input, source.at, block_size)
+      format.blocks_in_turn(@input, @at, block_size * number, block_size)
+      format.blocks_in_turn(
+        @input,
+        @at,
+        block_size * (number + 1),
+        values.size - block_size * (number + 1),
+      )
+    }
 
-    edit items = values.chunk(number, block_size)
-    _ = patches.add(block, source.input, patches_start, edit items)
-    if block.form is :differences(first) { forms.add_up(first, edit items) }
+    source.read_full_block(edit values, number)
+    prove bits_of(values[..block_size * (number + 1)])
+      == done + bits_of(values.chunk(number, block_size))
   }
 
   @at = source.at
 }
 
+// Sets just one block's values. It's given them all so that it can fetch the later ones.
+inline fn Reader.read_full_block<T: Word>(edit self, edit values: [T], number: Size)
+    fails DecodeError {
+  require number < values.size / block_size
+  claim @input == old @input
+  claim every i in 0..block_size * number { values[i].to_bits() == (old values)[i].to_bits() }
+  claim format.block_at(@input, old @at, block_size)
+    == if succeeds { some((bits_of(values.chunk(number, block_size)), Int(@at))) } else { none }
+
+  proof unfold format.block_at(@input, @at, block_size)
+  block = @read_header(block_size)
+  spec codes_start = @at
+  packed = @advance(packed_size(block_size, block.width))
+  patches_start = @at
+  _ = @advance(block.patches_size())
+  spec (codes, patch_bytes) = (@input[codes_start..patches_start], @input[patches_start..@at])
+  prove packed[..packed_size(block_size, block.width)] == codes
+
+  // The fetches are split, so that neither lot has to queue for long.
+  rows.fetch_ahead(values, number, 0)
+  unpack(block, packed, edit values.chunk(number, block_size))
+  rows.fetch_ahead(values, number, 1)
+
+  edit items = values.chunk(number, block_size)
+  _ = patches.add(block, @input, patches_start, edit items)
+  if block.form is :differences(first) {
+    prove bits_of(items) == format.items(block, codes, patch_bytes)
+    forms.add_up(first, edit items)
+  }
+
+  prove bits_of(items) == format.values(block, codes, patch_bytes)
+}
+
 // Sets each item of a full block. A line is added now, since patches can as well be added after it.
 inline fn unpack<T: Word>(block: Block, packed: [u8], edit items: [T]) {
   require items.size == block_size, packed.size >= packed_size(block_size, block.width)
+  proved require block.count == block_size
+
+  spec codes = packed[..packed_size(block_size, block.width)]
+  claim every i in 0..block_size {
+    items[i].to_bits()
+      == block.base
+        +% format.code(codes, block_size, i, block.width)
+        +% (if block.form is :line(slope) { format.height(slope, i) } else { 0 })
+  } by {
+    format.no_bits(codes, block_size, i)
+  }
 
   if block.form is :line(slope) and block.width == 0 {
     return forms.draw_line(slope, block.base, edit items)
@@ -157,19 +236,36 @@ inline fn unpack<T: Word>(block: Block, packed: [u8], edit items: [T]) {
 // A short block is decoded in one pass, from its codes and a full block's worth of patches.
 simd fn Reader.read_short_block<T: Word>(edit self, edit values: [T]) fails DecodeError {
   require 1 <= values.size < block_size
+  claim @input == old @input
+  claim format.block_at(@input, old @at, values.size)
+    == if succeeds { some((bits_of(values), Int(@at))) } else { none }
 
   simd512.enable()
+  proof unfold format.block_at(@input, @at, values.size)
   block = @read_header(values.size)
   codes_start = @at
   packed = @advance(packed_size(block.count, block.width))
   patches_start = @at
   positions = @advance(block.patches_size())[..block.patch_count]
+  spec (codes, patch_bytes) = (@input[codes_start..patches_start], @input[patches_start..@at])
+  spec items = format.items(block, codes, patch_bytes)
+  prove every i in 0..block.count {
+    (i + 1) * block.width <= 8 * codes.size
+      and format.field(packed, i, block.width) == format.field(codes, i, block.width)
+  } by {
+    prove (i + 1) * block.width <= block.count * block.width
+    format.field_in_slice(@input, codes_start, patches_start, i, block.width)
+    format.field_in_slice(@input, codes_start, @input.size, i, block.width)
+  }
 
   if block.patch_count == 0 and block.form is :constant | :offsets and block.count <= 2 * row_size {
     for i in 0..block.count {
+      invariant forms.has_values(values, i, block.form, items)
+
       values[i] = T.from_bits(block.base +% fields.get(packed, i, block.width))
     }
 
+    prove bits_of(values) == format.values(block, codes, patch_bytes)
     return
   }
 
@@ -180,18 +276,50 @@ simd fn Reader.read_short_block<T: Word>(edit self, edit values: [T]) fails Deco
 
   has_rows = runs.can_read(@input, block.width)
   if not has_rows and block.width > 0 {
-    for i in 0..block.count { extras[i] +%= fields.get(packed, i, block.width) }
+    spec patched = extras
+    for i in 0..block.count {
+      invariant every j in 0..block_size {
+        extras[j] == patched[j] +% (if j < i { format.field(codes, j, block.width) } else { 0 })
+      }
+
+      extras[i] +%= fields.get(packed, i, block.width)
+    }
   }
 
   input = @input
+  prove every i in 0..block.count {
+    row_of_items(block, input, codes_start, has_rows, extras, i / row_size)[i % row_size]
+      == items[i]
+  } by {
+    format.field_in_slice(input, codes_start, patches_start, i, block.width)
+    format.no_bits(codes, block.count, i)
+  }
+
   forms.write_values(block.form, edit values, number => {
-    items = rows.add(rows.load(extras, number), [block.base; row_size])
-    if has_rows {
-      rows.add(items, runs.row(input, codes_start, block.width, number))
-    } else {
-      items
-    }
+    row_of_items(block, input, codes_start, has_rows, extras, number)
   })
+
+  prove forms.has_values(values, block.count, block.form, items)
+  prove bits_of(values) == format.values(block, codes, patch_bytes)
+}
+
+// `extras` has what the patches add, and the codes too if they can't be read in rows.
+inline fn row_of_items(
+  block: Block,
+  input: [u8],
+  codes_start: Size,
+  has_rows: Bool,
+  extras: [u64; block_size],
+  number: RowNumber,
+) -> Row {
+  require not has_rows or runs.can_read(input, block.width)
+
+  items = rows.add(rows.load(extras, number), [block.base; row_size])
+  if has_rows {
+    rows.add(items, runs.row(input, codes_start, block.width, number))
+  } else {
+    items
+  }
 }
 
 inline fn Reader.read_header(edit self, count: Length) -> Block fails DecodeError {

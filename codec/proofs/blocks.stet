@@ -1,0 +1,46 @@
+// Lemmas about whole blocks, and series of them.
+
+part of format
+
+pub proof fn same_items_give_same_value(form: Form, a: [u64], b: [u64], i: Int) {
+  require 0 <= i < a.size, i < b.size, every j in 0..=i { a[j] == b[j] }
+  claim value(form, a, i) == value(form, b, i)
+
+  if i > 0 { same_items_give_same_value(form, a, b, i - 1) }
+}
+
+pub proof fn no_blocks(input: [u8], at: Int) {
+  claim blocks_at(input, at, 0) is some((found, end)) and found.size == 0 and end == at
+
+  unfold blocks_at(input, at, 0)
+}
+
+pub proof fn one_block(input: [u8], at: Int, count: Length) {
+  claim blocks_at(input, at, count) == block_at(input, at, count)
+
+  no_blocks(input, at)
+  unfold blocks_at(input, at, count)
+}
+
+// Values can be read in two lots, if the first is whole blocks.
+pub proof fn blocks_in_turn(input: [u8], at: Int, first_count: Int, rest_count: Int) {
+  require first_count >= 0, first_count % block_size == 0, rest_count >= 0
+  decreases rest_count
+
+  spec whole = blocks_at(input, at, first_count + rest_count)
+  claim if blocks_at(input, at, first_count) is some((first, middle))
+      and blocks_at(input, middle, rest_count) is some((rest, end)) {
+    whole == (first + rest, end)
+  } else {
+    whole is none
+  }
+
+  if rest_count > 0 {
+    blocks_in_turn(input, at, first_count, (rest_count - 1) / block_size * block_size)
+    unfold blocks_at(input, at, first_count + rest_count)
+  }
+
+  if blocks_at(input, at, first_count) is some((_, middle)) {
+    unfold blocks_at(input, middle, rest_count)
+  }
+}
