@@ -14,10 +14,11 @@ import parallel
 import system
 import ./codec/block
 import ./codec/fields
+import ./codec/format
 import ./codec/forms
 import ./codec/reader { Reader }
 import ./codec/search
-import ./codec/word
+import ./codec/word { bits_of }
 import ./codec/writer
 
 pub const block_size = fields.block_size
@@ -148,6 +149,11 @@ fn Plan.write_blocks(self, first: Size, end: Size, edit output: [u8]) {
   }
 }
 
+// Whether the input is an array of this type, as FORMAT.md describes, and has few enough values.
+spec fn can_decode<T: Word>(input: [u8], max_values: Int) -> Bool {
+  format.decoded(input, T.is_signed) is some(values) and values.size <= max_values
+}
+
 // Returns the values that were encoded. They can take 1,024 times as much memory as the input, so
 // pass `max_values` if you don't trust it.
 pub fn decode<T: Word>(input: [u8], max_values: Size = system.default_decode_limit) -> List<T>
@@ -155,6 +161,9 @@ pub fn decode<T: Word>(input: [u8], max_values: Size = system.default_decode_lim
   claim if succeeds {
     result.size <= max_values and result.size <= 128 * input.size
   }
+
+  claim succeeds == can_decode<T>(input, max_values)
+  claim if succeeds { format.decoded(input, T.is_signed) == bits_of(result) }
 
   var source = Reader.new(input)
   var values = List.filled(read_count<T>(edit source, max_values), T.from_bits(0))
@@ -165,6 +174,13 @@ pub fn decode<T: Word>(input: [u8], max_values: Size = system.default_decode_lim
 // Decodes into the start of the buffer, without allocating, and returns how many values there were.
 // If the input is damaged, some of the buffer may have been overwritten when the call fails.
 pub fn decode_into<T: Word>(input: [u8], edit buffer: [T]) -> Size fails DecodeError {
+  claim succeeds == can_decode<T>(input, buffer.size)
+  claim if succeeds {
+    result <= buffer.size
+      and format.decoded(input, T.is_signed) == bits_of(buffer[..result])
+      and identical(buffer[result..], (old buffer)[result..])
+  }
+
   var source = Reader.new(input)
   count = read_count<T>(edit source, buffer.size)
   source.read_blocks(edit buffer[..count])
@@ -173,6 +189,13 @@ pub fn decode_into<T: Word>(input: [u8], edit buffer: [T]) -> Size fails DecodeE
 
 // Does what `decode_into` does, but shares a large array among the cores, which allocates a little.
 pub fn decode_into_in_parallel<T: Word>(input: [u8], edit buffer: [T]) -> Size fails DecodeError {
+  claim succeeds == can_decode<T>(input, buffer.size)
+  claim if succeeds {
+    result <= buffer.size
+      and format.decoded(input, T.is_signed) == bits_of(buffer[..result])
+      and identical(buffer[result..], (old buffer)[result..])
+  }
+
   var source = Reader.new(input)
   count = read_count<T>(edit source, buffer.size)
   source.read_in_parallel(edit buffer[..count])
@@ -181,14 +204,25 @@ pub fn decode_into_in_parallel<T: Word>(input: [u8], edit buffer: [T]) -> Size f
 
 // Returns how many values the input says that it has, without reading its blocks.
 pub fn value_count(input: [u8]) -> Size fails DecodeError {
+  claim every is_signed: Bool {
+    if format.decoded(input, is_signed) is some(values) { succeeds and result == values.size }
+  }
+
   var source = Reader.new(input)
   source.read_preamble().count
 }
 
 fn read_count<T: Word>(edit source: Reader, max_values: Size) -> Size fails DecodeError {
+  proved require source.at == 0
   claim if succeeds {
     result <= max_values and result <= 128 * (old source).input.size
   }
+
+  claim if succeeds {
+    source.rest(result) == format.decoded((old source).input, T.is_signed)
+  }
+
+  claim if fails { not can_decode<T>((old source).input, max_values) }
 
   preamble = source.read_preamble()
   if preamble.is_signed != T.is_signed { fail :wrong_type }

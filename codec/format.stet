@@ -248,3 +248,19 @@ pub spec fn blocks_at(input: [u8], at: Int, count: Int) -> ([u64], Int)? {
   (last, end) = try block_at(input, last_start, last_count)
   (earlier + last, end)
 }
+
+// ## Arrays
+
+pub spec fn preamble_bytes(is_signed: Bool, count: Int) -> [u8] {
+  require count >= 0
+
+  [u8(Int(is_signed))] + leb128.encoding(count)
+}
+
+// The values of an input that's exactly one array of this type.
+pub spec fn decoded(input: [u8], is_signed: Bool) -> [u64]? {
+  if input.first() != u8(Int(is_signed)) { return none }
+  (count, start) = try varint_at(input, 1)
+  (found, end) = try blocks_at(input, start, Int(count))
+  if end == input.size { found } else { none }
+}

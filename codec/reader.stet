@@ -44,6 +44,16 @@ pub fn Reader.new(input: [u8]) -> Reader { Reader { input, at: 0 } }
 pub data Preamble { is_signed: Bool, count: Size }
 
 pub fn Reader.read_preamble(edit self) -> Preamble fails DecodeError {
+  claim @input == old @input
+  claim if succeeds {
+    @input.get(old @at) == u8(Int(result.is_signed))
+      and format.varint_at(@input, old @at + 1) == (u64(result.count), Int(@at))
+  }
+
+  claim if fails and old @at == 0 {
+    format.decoded(@input, true) is none and format.decoded(@input, false) is none
+  }
+
   start = @at
   is_signed = match @read_byte() {
     0 => false
@@ -99,6 +109,8 @@ const blocks_per_part = 128
 
 // Does what `read_blocks` does, on several threads if there's enough work to pay for waking them.
 pub inline fn Reader.read_in_parallel<T: Word>(edit self, edit values: [T]) fails DecodeError {
+  claim (old self).rest(values.size) == if succeeds { some(bits_of(values)) } else { none }
+
   if values.size < 4 * blocks_per_part * block_size {
     @read_blocks(edit values)
   } else {
@@ -109,27 +121,94 @@ pub inline fn Reader.read_in_parallel<T: Word>(edit self, edit values: [T]) fail
 // The format has no index, so this goes through the headers first to find where each part starts.
 fn Reader.read_parts<T: Word>(edit self, edit values: [T], part_blocks: Size) fails DecodeError {
   require 1 <= part_blocks <= blocks_per_part
+  claim (old self).rest(values.size) == if succeeds { some(bits_of(values)) } else { none }
 
   part_size = part_blocks * block_size
   var parts = List<Reader>()
-  for _ in 0..values.size / part_size {
+  proof format.no_blocks(@input, @at)
+  for number in 0..values.size / part_size {
+    invariant @input == old @input
+      and parts.size == number
+      and @is_after(old self, number * part_size)
+    invariant every k, source in parts { source.is_after(old self, k * part_size) }
+
+    proof {
+      prove (number + 1) * part_size <= values.size
+      prove number * part_size == block_size * (number * part_blocks)
+      format.blocks_in_turn(@input, old @at, number * part_size, part_size)
+      format.blocks_in_turn(
+        @input,
+        old @at,
+        (number + 1) * part_size,
+        values.size - (number + 1) * part_size,
+      )
+    }
+
     parts.push(self)
     @skip_full_blocks(part_blocks)
   }
 
   shared_size = parts.size * part_size
   values[..shared_size].parallel_chunks(part_size, (start, edit part) => {
+    invariant format.blocks_at(@input, old @at, min(start, shared_size)) is some((found, _))
+      and found == bits_of(values[..min(start, shared_size)])
+
+    proof {
+      prove start == start / part_size * part_size and start + part_size <= shared_size
+      prove start == block_size * (start / part_size * part_blocks)
+      format.blocks_in_turn(@input, old @at, start, part_size)
+      format.blocks_in_turn(@input, old @at, start + part_size, shared_size - start - part_size)
+    }
+
     var source = copy parts[start / part_size]
-    source.read_full_blocks(edit part)
+
+    // Any failure was found while the blocks were skipped.
+    prove source.input == @input
+      and format.blocks_at(source.input, source.at, part.size) is not none
+    source.read_full_blocks(edit part) catch _ { never }
   })
 
+  prove shared_size == block_size * (parts.size * part_blocks)
+  proof format.blocks_in_turn(@input, old @at, shared_size, values.size - shared_size)
+  spec first_values = bits_of(values[..shared_size])
   @read_blocks(edit values[shared_size..])
+  prove bits_of(values) == first_values + bits_of(values[shared_size..])
+}
+
+// Whether this is where the other reader would be after reading this many values.
+spec fn Reader.is_after(self, other: Reader, count: Int) -> Bool {
+  count >= 0
+    and @input == other.input
+    and format.blocks_at(@input, other.at, count) is some((_, end))
+    and end == @at
 }
 
 // Fails wherever `read_full_blocks` would, and in the same way.
 simd fn Reader.skip_full_blocks(edit self, count: Size) fails DecodeError {
+  claim @input == old @input
+  claim if succeeds {
+    @is_after(old self, block_size * count)
+  } else {
+    format.blocks_at(@input, old @at, block_size * count) is none
+  }
+
   var source = copy self
-  for _ in 0..count {
+  proof format.no_blocks(@input, @at)
+  for number in 0..count {
+    invariant source.is_after(self, block_size * number)
+
+    proof {
+      format.one_block(@input, source.at, block_size)
+      format.blocks_in_turn(@input, @at, block_size * number, block_size)
+      format.blocks_in_turn(
+        @input,
+        @at,
+        block_size * (number + 1),
+        block_size * (count - number - 1),
+      )
+      unfold format.block_at(@input, source.at, block_size)
+    }
+
     start = source.at
     block = source.read_header(block_size)
     _ = source.advance(packed_size(block_size, block.width))

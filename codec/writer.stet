@@ -18,7 +18,7 @@ pub fn preamble_size(count: Size) -> Size { 1 + varint_size(u64(count)) }
 
 pub fn write_preamble(is_signed: Bool, count: Size, edit output: List<u8>) {
   claim output.size == old output.size + preamble_size(count)
-  claim output == old output + [u8(Int(is_signed))] + leb128.encoding(count)
+  claim output == old output + format.preamble_bytes(is_signed, count)
 
   output.push(if is_signed { 1 } else { 0 })
   prove leb128.encoding(u64(count)).size == varint_size(u64(count))
