@@ -11,6 +11,7 @@ import sorted/numbers
 import ./block { Length, to_zigzag }
 import ./fields { Count, Width, block_size }
 import ./offers
+import ./proofs/counts
 
 // The items in order, twice over, so that a window can pass the largest and go on to the smallest.
 pub type Circle {

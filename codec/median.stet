@@ -1,20 +1,26 @@
 // Finds the middle one of up to half a block of numbers, without sorting all 64 bits of them.
 
-must only panic explicitly
+must not panic
+
+part proofs/median
 
 import masks
 import cpu/simd512
 import sorted/numbers
 import ./fields { block_size }
 import ./network
+import ./proofs/counts
 
 pub const max_count = block_size / 2
 
 const top_key = 0xffff
 
+type Shift = Int where 0 <= it <= 47
+
 // Returns the number that sorting would put at `size / 2`.
 pub simd fn of(items: [Int]) -> Int {
   require 1 <= items.size <= max_count
+  claim counts.has_rank(items, result, items.size / 2)
 
   simd512.enable()
   rank = items.size / 2
@@ -22,7 +28,10 @@ pub simd fn of(items: [Int]) -> Int {
   guess = max(min(a, b), min(max(a, b), c))
   if a == b or b == c or a == c {
     var below = 0, above = 0
-    for item in items {
+    for i, item in items {
+      invariant below == items[..i].count(other => other < guess)
+      invariant above == i - items[..i].count(other => other <= guess)
+
       below += Int(item < guess)
       above += Int(item > guess)
     }
@@ -35,31 +44,114 @@ pub simd fn of(items: [Int]) -> Int {
   shift = if gap < 1 << 13 { 0 } else { min(gap.bit_width() - 9, 47) }
   lowest = guess.saturating_sub(1 << (15 + shift))
   var keys = [u16(top_key); max_count], in_order = [u16(top_key); block_size]
-  for i, item in items {
-    keys[i] = u16(min(u64.wrap(max(item, lowest) -% lowest) >> shift, top_key))
-  }
+  for i, item in items { keys[i] = key_of(item, lowest, shift) }
 
   in_order[..max_count].copy_from(keys)
+  prove in_order[..items.size].map(key => Int(key)) == keys_of(items, lowest, shift)
+  spec unsorted = in_order[..items.size]
   network.sort(edit in_order, items.size)
   middle = in_order[rank]
-  if shift == 0 and 0 < middle < top_key { return lowest +% Int(middle) }
-
-  // Several numbers can share the middle key, so those are sorted in full.
-  var sharing = [0; max_count], count = 0, below = 0
-  for start in 0..max_count by 64 {
-    invariant 0 <= count <= start
-
-    below += masks.bitmask_x64(k => keys[start + k] < middle).count_ones()
-    var found = masks.bitmask_x64(k => keys[start + k] == middle)
-    for _ in 0..64 {
-      at = start + masks.first_set_bit(found)
-      if found == 0 or at >= items.size { break }
-      sharing[count] = items[at]
-      count += 1
-      found = masks.clear_first_set_bit(found)
-    }
+  proof rank_of_key(in_order[..items.size], unsorted, rank)
+  if shift == 0 and 0 < middle < top_key {
+    proof exact_key(items, lowest, middle, rank)
+    return lowest +% Int(middle)
   }
 
+  // Several numbers can share the middle key, so those are sorted in full.
+  var sharing = [0; max_count]
+  count = gather(items, keys, middle, edit sharing)
+  below = count_below(keys, middle)
+  spec all_keys = keys_of(items, lowest, shift)
+  spec gathered = sharing[..count]
+  prove keys[..items.size].map(key => Int(key)) == all_keys
+  prove below == all_keys.count(key => key < middle) by {
+    prove keys[..] == keys[..items.size] + keys[items.size..]
+    prove keys[items.size..].count(key => key < middle) == 0
+  }
+
+  proof count_of_sharers(items, all_keys, middle, items.size)
+  prove 0 <= rank - below < count
   if count > 1 { numbers.sort_ints(edit sharing[..count]) }
-  sharing[..count].get(rank - below) else panic("the keys weren't sorted")
+  proof {
+    counts.rank_in_sorted(sharing[..count], gathered, rank - below)
+    rank_among_sharers(items, lowest, shift, middle, sharing[rank - below], rank)
+  }
+
+  sharing[rank - below]
+}
+
+inline fn key_of(item: Int, lowest: Int, shift: Shift) -> u16 {
+  u16(min(u64.wrap(max(item, lowest) -% lowest) >> shift, top_key))
+}
+
+inline fn count_below(keys: [u16; max_count], middle: u16) -> Size {
+  claim result == keys[..].count(key => key < middle)
+
+  first = masks.bitmask_x64(k => keys[k] < middle)
+  second = masks.bitmask_x64(k => keys[64 + k] < middle)
+  proof {
+    counts.ones_are_counted(first, keys[..64].map(key => key < middle))
+    counts.ones_are_counted(second, keys[64..].map(key => key < middle))
+    prove keys[..] == keys[..64] + keys[64..]
+  }
+
+  first.count_ones() + second.count_ones()
+}
+
+// Copies out the items that have this key, and returns how many there are.
+inline fn gather(
+  items: [Int],
+  keys: [u16; max_count],
+  middle: u16,
+  edit sharing: [Int; max_count],
+) -> Size {
+  require items.size <= max_count
+
+  spec own_keys = keys[..items.size].map(key => Int(key))
+  claim result <= max_count and sharing[..result] == sharers(items, own_keys, middle, items.size)
+
+  var count = 0
+  for half in 0..2 {
+    invariant 0 <= count <= 64 * half
+    invariant sharing[..count] == sharers(items, own_keys, middle, min(64 * half, items.size))
+
+    start = 64 * half
+    var found = masks.bitmask_x64(k => keys[start + k] == middle)
+    spec var from = 0
+    while found != 0 {
+      decreases found
+      invariant 0 <= from <= 64 and 0 <= count <= start + from
+      invariant every k in 0..64 {
+        has_bit(found, k) == (k >= from and keys[start + k] == middle)
+      }
+
+      invariant sharing[..count] == sharers(items, own_keys, middle, min(start + from, items.size))
+
+      at = start + masks.first_set_bit(found)
+      prove every i in start + from..at { keys[i] != middle } by {
+        prove not has_bit(found, i - start)
+      }
+
+      if at >= items.size { break }
+      proof no_more_sharers(items, own_keys, middle, start + from, at)
+      sharing[count] = items[at]
+      count += 1
+      spec from = at - start + 1
+      found = masks.clear_first_set_bit(found)
+    }
+
+    prove every i in start + from..min(start + 64, items.size) { keys[i] != middle } by {
+      prove not has_bit(found, i - start)
+    }
+
+    proof no_more_sharers(
+      items,
+      own_keys,
+      middle,
+      min(start + from, items.size),
+      min(start + 64, items.size),
+    )
+  }
+
+  count
 }

@@ -29,7 +29,7 @@ proof fn window_is_a_run(circle: Circle, start: Int, width: Width) {
     (is_inside[start..] + is_inside[..start])[k] == (turned[k] -% base <= fields.largest(width))
   }
 
-  offers.inside_come_first(is_inside, start)
+  counts.inside_come_first(is_inside, start)
   offers.order_is_ignored(lap, circle.given, base, width)
 }
 

@@ -111,31 +111,6 @@ pub proof fn size_is_at_least(block: Block, patch_count: Int, patch_width: Int) 
   prove patch_count * patch_width <= block.patch_count * block.patch_width
 }
 
-// Going round from `start`, if the items that are inside a window come first, each place says
-// whether there are that many.
-pub proof fn inside_come_first(is_inside: [Bool], start: Int) {
-  require 0 <= start < is_inside.size
-
-  spec turned = is_inside[start..] + is_inside[..start]
-
-  require every k in 1..turned.size { turned[k - 1] or not turned[k] }
-
-  claim every k in 0..turned.size { turned[k] == (k < is_inside.count(flag => flag)) }
-
-  count_join(is_inside[start..], is_inside[..start], flag => flag)
-  count_join(is_inside[..start], is_inside[start..], flag => flag)
-  prove is_inside[..start] + is_inside[start..] == is_inside
-  count_of_prefix(turned)
-}
-
-proof fn count_of_prefix(flags: [Bool]) {
-  require every k in 1..flags.size { flags[k - 1] or not flags[k] }
-  decreases flags.size
-  claim every k in 0..flags.size { flags[k] == (k < flags.count(flag => flag)) }
-
-  if flags.size > 0 { count_of_prefix(flags[..flags.size - 1]) }
-}
-
 // The first place that has the same number as this one, in a sorted list.
 pub spec fn first_twin<T: Exact>(xs: [T], at: Int) -> Int {
   require 0 <= at < xs.size
