@@ -5,8 +5,14 @@
 
 must only panic explicitly
 
+part proofs/pairs
+
 import masks
-import ./fields { Count, Width, block_size }
+import ./block { Block }
+import ./fields { Count, Width, block_size, largest }
+import ./forms { Form }
+import ./offers
+import ./proofs/counts
 
 pub const max_count = block_size / 2
 
@@ -16,18 +22,51 @@ pub type Pairs {
   widths: [u8; max_count],  // The bits in each pair's distance, the shorter way round.
   pub readonly count: Count,
   pub readonly total_width: Size,  // The form for which this is lowest is probably the cheapest.
-  widest: Width,
+  pub readonly widest: Width,
 }
+  claim @count <= max_count and every i in @count..max_count { @widths[i] == 0 }
+  claim @widest == 0 or @widths[..].has(u8(@widest))
+
+pub spec fn Pairs.width_of(self, i: PairNumber) -> Int { @widths[i] }
+
+pub spec fn Pairs.wider_than(self, width: Int) -> Int {
+  claim 0 <= result <= max_count
+
+  @widths[..].count(own => own > width)
+}
+
+// Whether each pair is an item and the one `gap` places after it, and no item is in two.
+pub spec fn Pairs.are_of(self, items: [u64], gap: Int) -> Bool {
+  @count <= gap
+    and @count + gap <= items.size
+    and every i in 0..@count { @width_of(i) == gap_width(items[i + gap] -% items[i]) }
+}
+
+// Whether the block has at least the patches that the pairs say.
+pub spec fn Pairs.are_under(self, block: Block) -> Bool {
+  block.patch_count >= @wider_than(block.width)
+    and (block.patch_count == 0 or block.patch_width >= @widest - block.width)
+}
+
+pub spec fn Pairs.are_a_floor(self, form: Form, items: [u64]) -> Bool {
+  offers.can_offer(form, items)
+    and every width in 0..=64 { @are_under(offers.offer(form, items, width)) }
+}
+
+pub inline fn gap_width(distance: u64) -> Width { min(distance, 0 -% distance).bit_width() }
 
 // No item may be in two pairs. A few distances from `count` on are asked for too, and are ignored.
 pub inline fn Pairs.new(count: Count, distance_of: fn(PairNumber) -> u64) -> Pairs {
   require count <= max_count
+  claim result.count == count
+  claim every i in 0..count { result.width_of(i) == gap_width(distance_of(i)) }
 
   var widths = [u8(0); max_count]
   for group in 0..count.ceil_div(32) {
+    invariant every i in 0..32 * group { widths[i] == gap_width(distance_of(i)) }
+
     for k in 0..32 {
-      distance = distance_of(32 * group + k)
-      widths[32 * group + k] = u8(min(distance, 0 -% distance).bit_width())
+      widths[32 * group + k] = u8(gap_width(distance_of(32 * group + k)))
     }
   }
 
@@ -42,9 +81,18 @@ pub inline fn Pairs.new(count: Count, distance_of: fn(PairNumber) -> u64) -> Pai
 }
 
 pub inline fn Pairs.least_patch_count(self, width: Width) -> Count {
+  claim result == @wider_than(width)
+
   limit = u8(width)
-  masks.bitmask_x64(k => @widths[k] > limit).count_ones()
-    + masks.bitmask_x64(k => @widths[64 + k] > limit).count_ones()
+  first = masks.bitmask_x64(k => @widths[k] > limit)
+  second = masks.bitmask_x64(k => @widths[64 + k] > limit)
+  proof {
+    counts.ones_are_counted(first, @widths[..64].map(own => own > width))
+    counts.ones_are_counted(second, @widths[64..].map(own => own > width))
+    prove @widths[..] == @widths[..64] + @widths[64..]
+  }
+
+  first.count_ones() + second.count_ones()
 }
 
 // An item's low bits and its patch make a signed distance from the base, and two such distances
