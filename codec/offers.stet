@@ -3,9 +3,11 @@
 
 part proofs/offers
 
+import sorted/numbers
 import ./block { Block, to_patch, to_zigzag }
 import ./fields { Width, block_size, largest, packed_size }
-import ./forms { Form }
+import ./format
+import ./forms { Form, Slope }
 
 // How many items are less than 2^width from the base, going up and wrapping round.
 pub spec fn held(items: [u64], base: u64, width: Width) -> Int {
@@ -100,4 +102,50 @@ pub spec fn is_cheapest_under(limit: Int, best: Block?, form: Form, items: [u64]
 
   size = if best is some(found) { Int(found.size()) } else { limit }
   is_best_so_far(limit, best, size, form, items) and is_unbeaten(size, form, items)
+}
+
+pub spec fn items_of(form: Form, values: [u64]) -> [u64] {
+  range_list(form.skipped(), values.size).map(i => format.item(form, values, i))
+}
+
+// Whether these values can be written as this block.
+pub spec fn suits(block: Block, values: [u64]) -> Bool {
+  values.size == block.count
+    and is_priced_for(block, items_of(block.form, values))
+    and if block.form is :differences(first) { first == values[0] } else { true }
+}
+
+// How much the values rise in half a block, from each place in the first half.
+pub spec fn rises(values: [u64]) -> [Int] {
+  range_list(0, values.size / 2).map(i => Int.wrap(values[i + values.size / 2] -% values[i]))
+}
+
+// The line that's offered has the median rise.
+pub spec fn line(values: [u64]) -> Form {
+  opaque
+
+  require 2 <= values.size <= block_size
+  claim result is :line(_)
+
+  run = values.size / 2
+  rise = numbers.sorted_copy(rises(values))[run / 2]
+  :line(Slope {
+    whole: u64.wrap(rise.floor_div(run)),
+    fraction: u8(rise.floor_mod(run) * 256 / run),
+  })
+}
+
+// Whether nothing that's offered for these values takes fewer bytes than the block.
+pub spec fn is_cheapest(block: Block, values: [u64]) -> Bool {
+  require 1 <= values.size <= block_size
+
+  size = block.size()
+  constant = Block { form: :constant, count: values.size, base: values[0] }
+  if values.all(value => value == values[0]) and constant.size() < size { return false }
+  if values.size == 1 { return true }
+
+  differences = Form.differences(values[0])
+  is_unbeaten(size, :offsets, items_of(:offsets, values))
+    and is_unbeaten(size, line(values), items_of(line(values), values))
+    and is_unbeaten(size, differences, items_of(differences, values))
 }
