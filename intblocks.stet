@@ -16,6 +16,7 @@ import ./codec/block
 import ./codec/fields
 import ./codec/format
 import ./codec/forms
+import ./codec/offers
 import ./codec/reader { Reader }
 import ./codec/search
 import ./codec/word { bits_of }
@@ -35,6 +36,7 @@ pub type DecodeError = reader.DecodeError
 
 pub fn encode<T: Word>(values: [T]) -> List<u8> {
   claim result.size == plan(values).size
+  claim format.decoded(result, T.is_signed) == bits_of(values)
 
   var output = List<u8>()
   plan(values).write(edit output)
@@ -51,6 +53,7 @@ pub type Plan<T: Word> {
   claim every i, chosen in @blocks {
     chosen.count == min(block_size, @values.size - i * block_size)
   }
+  claim every i, chosen in @blocks { is_chosen_for(chosen, bits_of(@values), i) }
   claim @size == writer.preamble_size(@values.size) + @blocks.sum(chosen => chosen.size())
 
 // Waking threads takes as long as choosing a few blocks, or writing a few dozen.
@@ -59,13 +62,17 @@ const blocks_per_part = 32
 
 // Chooses how to store each block, which is most of the work of encoding, and writes nothing.
 pub fn plan<T: Word>(values: [T]) -> Plan<T> {
+  claim identical(result.values, values)
+
   count = values.size.ceil_div(block_size)
   var blocks = List.filled(count, Block { form: :constant, count: 1, base: 0 })
   if count < min_blocks_to_share {
     choose_blocks(values, 0, edit blocks)
   } else {
     blocks.parallel_chunks(min(count.ceil_div(4), blocks_per_part), (first, edit part) => {
-      invariant every i in 0..min(first, blocks.size) { blocks[i].count == length_of(values, i) }
+      invariant every i in 0..min(first, blocks.size) {
+        is_chosen_for(blocks[i], bits_of(values), i)
+      }
 
       choose_blocks(values, first, edit part)
     })
@@ -81,40 +88,82 @@ pub fn plan<T: Word>(values: [T]) -> Plan<T> {
   Plan { values, blocks, size }
 }
 
-spec fn length_of<T: Word>(values: [T], block_number: Int) -> Int {
-  min(block_size, values.size - block_number * block_size)
+// Whether a block can hold the values that have its number, and no offer for them is smaller.
+spec fn is_chosen_for(chosen: Block, values: [u64], number: Int) -> Bool {
+  own = format.chunk(values, number)
+  offers.suits(chosen, own) and offers.is_cheapest(chosen, own)
 }
 
 // Chooses the blocks from the one that's numbered `first` on.
 fn choose_blocks<T: Word>(values: [T], first: Size, edit blocks: [Block]) {
   require first + blocks.size <= values.size.ceil_div(block_size)
-  claim every i in 0..blocks.size { blocks[i].count == length_of(values, first + i) }
+  claim every i in 0..blocks.size { is_chosen_for(blocks[i], bits_of(values), first + i) }
 
   for i in 0..blocks.size {
+    invariant every k in 0..i { is_chosen_for(blocks[k], bits_of(values), first + k) }
+
+    prove bits_of(values.chunk_up_to(first + i, block_size))
+      == format.chunk(bits_of(values), first + i)
     blocks[i] = search.cheapest(values.chunk_up_to(first + i, block_size))
   }
+}
+
+// The type, the count, and then each block as it was chosen.
+spec fn Plan.bytes(self) -> [u8] {
+  claim format.decoded(result, T.is_signed) == bits_of(@values) by {
+    format.array_reads_back(T.is_signed, @blocks, bits_of(@values))
+  }
+
+  format.preamble_bytes(T.is_signed, @values.size) + @bytes_of(0, @blocks.size)
 }
 
 // Appends the bytes that `encode` would return.
 pub fn Plan.write(self, edit output: List<u8>) {
   claim output.size == old output.size + @size
+  claim output == old output + @bytes()
 
   output.reserve(@size)
   writer.write_preamble(T.is_signed, @values.size, edit output)
   start = output.size
+  spec head = output
   output.grow_by(@size - writer.preamble_size(@values.size), 0)
   if @blocks.size < 2 * blocks_per_part {
-    return @write_blocks(0, @blocks.size, edit output[start..])
+    @write_blocks(0, @blocks.size, edit output[start..])
+  } else {
+    @write_in_parallel(edit output[start..])
   }
 
-  var bounds: List<Int> = [start]
+  prove output == head + output[start..]
+}
+
+fn Plan.write_in_parallel(self, edit output: [u8]) {
+  proved require output.size == @offset_of(@blocks.size)
+  claim output == @bytes_of(0, @blocks.size)
+
+  bounds = @part_bounds()
+  prove every k in 1..bounds.size { 0 <= bounds[k - 1] <= bounds[k] <= output.size }
+  parallel.parts(edit output, bounds, (number, edit part) => {
+    invariant output[..bounds[number]] == @bytes_of(0, @part_start(number))
+
+    (first, end) = (@part_start(number), @part_start(number + 1))
+    proof format.bytes_in_turn(@blocks, bits_of(@values), first, end)
+    @write_blocks(first, end, edit part)
+  })
+}
+
+// Returns where each part's bytes start, and then where the last one's end.
+fn Plan.part_bounds(self) -> List<Int> {
+  claim result.size == @blocks.size.ceil_div(blocks_per_part) + 1
+  claim every k, bound in result { bound == @offset_of(@part_start(k)) }
+
+  var bounds: List<Int> = [0]
   for number in 0..@blocks.size.ceil_div(blocks_per_part) {
     invariant bounds.size == number + 1
-    invariant every k in 0..=number { bounds[k] == start + @offset_of(@part_start(k)) }
+    invariant every k in 0..=number { bounds[k] == @offset_of(@part_start(k)) }
 
     var end = bounds[number]
     for i in @part_start(number)..@part_start(number + 1) {
-      invariant end == start + @offset_of(i)
+      invariant end == @offset_of(i)
 
       end += @blocks[i].size()
     }
@@ -122,9 +171,7 @@ pub fn Plan.write(self, edit output: List<u8>) {
     bounds.push(end)
   }
 
-  parallel.parts(edit output, bounds, (number, edit part) => {
-    @write_blocks(@part_start(number), @part_start(number + 1), edit part)
-  })
+  bounds
 }
 
 // Returns the number of the first block of a part that a thread writes.
@@ -134,17 +181,27 @@ spec fn Plan.offset_of(self, block_number: Int) -> Int {
   @blocks[..block_number].sum(chosen => chosen.size())
 }
 
+spec fn Plan.bytes_of(self, first: Int, end: Int) -> [u8] {
+  require 0 <= first <= end <= @blocks.size
+
+  format.blocks_bytes(@blocks, bits_of(@values), first, end)
+}
+
 fn Plan.write_blocks(self, first: Size, end: Size, edit output: [u8]) {
   require first <= end <= @blocks.size
   proved require output.size == @offset_of(end) - @offset_of(first)
+  claim output == @bytes_of(first, end)
 
   var at = 0
   for i in first..end {
     invariant at == @offset_of(i) - @offset_of(first)
+    invariant output[..at] == @bytes_of(first, i)
 
     chosen = @blocks[i]
     next = at + chosen.size()
+    prove bits_of(@values.chunk_up_to(i, block_size)) == format.chunk(bits_of(@values), i)
     writer.write_block(chosen, @values.chunk_up_to(i, block_size), edit output[at..next])
+    prove output[..next] == output[..at] + output[at..next]
     at = next
   }
 }

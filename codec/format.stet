@@ -1,13 +1,16 @@
 // Says what FORMAT.md does, in functions that only proofs use. The writer is proved to produce
 // these bytes, and the reader to give these values, and proofs/ shows that one undoes the other.
 
-part proofs/bits, proofs/codes, proofs/headers, proofs/blocks
+part proofs/bits, proofs/codes, proofs/headers, proofs/blocks, proofs/round_trip
 
 import leb128
 import cpu/simd
-import ./block { Block, Length, from_patch, from_zigzag, min_size, to_zigzag, varint_size }
+import ./block {
+  Block, Length, from_patch, from_zigzag, min_size, to_patch, to_zigzag, varint_size,
+}
 import ./fields { Width, block_size, largest, packed_size }
 import ./forms { Form, Slope }
+import ./offers
 
 // ## Runs
 
@@ -186,6 +189,31 @@ pub spec fn header_at(input: [u8], at: Int, count: Length) -> (Block, Int)? {
 
 // ## Patches
 
+// The positions before `end` whose distances from the base don't fit in the width.
+pub spec fn outliers(distances: [u64], width: Width, end: Int) -> [u8] {
+  require 0 <= end <= min(distances.size, block_size)
+  decreases end
+  claim result.size <= end
+  claim every k, position in result { k <= position < end and distances[position] > largest(width) }
+
+  if end == 0 { return [] }
+  earlier = outliers(distances, width, end - 1)
+  if distances[end - 1] > largest(width) { earlier + [u8(end - 1)] } else { earlier }
+}
+
+pub spec fn patches_of(distances: [u64], width: Width) -> [u64] {
+  require distances.size <= block_size
+
+  outliers(distances, width, distances.size).map(position => to_patch(distances[position], width))
+}
+
+pub spec fn patch_bytes(block: Block, distances: [u64]) -> [u8] {
+  require distances.size <= block_size
+
+  outliers(distances, block.width, distances.size)
+    + run(patches_of(distances, block.width), block.patch_width)
+}
+
 // What the first `n` patches add to the item at a position, given the positions and then the run.
 pub spec fn added(block: Block, patches: [u8], position: Int, n: Int) -> u64 {
   require n <= block.patch_count <= patches.size
@@ -198,6 +226,23 @@ pub spec fn added(block: Block, patches: [u8], position: Int, n: Int) -> u64 {
 }
 
 // ## Blocks
+
+// Each item less the base, or 0 for a value that has no item.
+pub spec fn distances_of(block: Block, values: [u64]) -> [u64] {
+  range_list(0, values.size).map(i => {
+    if i < block.form.skipped() { u64(0) } else { item(block.form, values, i) -% block.base }
+  })
+}
+
+// A constant block has a width of 0 and no outliers, so it's just a header.
+pub spec fn block_bytes(block: Block, values: [u64]) -> [u8] {
+  opaque
+
+  require values.size <= block_size
+
+  distances = distances_of(block, values)
+  header_bytes(block) + code_bytes(distances, block.width) + patch_bytes(block, distances)
+}
 
 // A block's items, given the bytes of its codes and of its patches.
 pub spec fn items(block: Block, codes: [u8], patches: [u8]) -> [u64] {
@@ -255,6 +300,22 @@ pub spec fn preamble_bytes(is_signed: Bool, count: Int) -> [u8] {
   require count >= 0
 
   [u8(Int(is_signed))] + leb128.encoding(count)
+}
+
+// The values of the block that has this number.
+pub spec fn chunk(values: [u64], number: Int) -> [u64] {
+  start = min(max(block_size * number, 0), values.size)
+  values[start..min(start + block_size, values.size)]
+}
+
+// The bytes of the blocks from `first` up to `end`.
+pub spec fn blocks_bytes(blocks: [Block], values: [u64], first: Int, end: Int) -> [u8] {
+  require 0 <= first <= end <= blocks.size
+  decreases end
+
+  if end == first { return [] }
+  blocks_bytes(blocks, values, first, end - 1)
+    + block_bytes(blocks[end - 1], chunk(values, end - 1))
 }
 
 // The values of an input that's exactly one array of this type.

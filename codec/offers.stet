@@ -137,6 +137,8 @@ pub spec fn line(values: [u64]) -> Form {
 
 // Whether nothing that's offered for these values takes fewer bytes than the block.
 pub spec fn is_cheapest(block: Block, values: [u64]) -> Bool {
+  opaque
+
   require 1 <= values.size <= block_size
 
   size = block.size()

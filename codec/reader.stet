@@ -160,12 +160,7 @@ fn Reader.read_parts<T: Word>(edit self, edit values: [T], part_blocks: Size) fa
       format.blocks_in_turn(@input, old @at, start + part_size, shared_size - start - part_size)
     }
 
-    var source = copy parts[start / part_size]
-
-    // Any failure was found while the blocks were skipped.
-    prove source.input == @input
-      and format.blocks_at(source.input, source.at, part.size) is not none
-    source.read_full_blocks(edit part) catch _ { never }
+    parts[start / part_size].read_skipped_blocks(edit part)
   })
 
   prove shared_size == block_size * (parts.size * part_blocks)
@@ -173,6 +168,16 @@ fn Reader.read_parts<T: Word>(edit self, edit values: [T], part_blocks: Size) fa
   spec first_values = bits_of(values[..shared_size])
   @read_blocks(edit values[shared_size..])
   prove bits_of(values) == first_values + bits_of(values[shared_size..])
+}
+
+// Any failure was found when the blocks were skipped.
+fn Reader.read_skipped_blocks<T: Word>(self, edit values: [T]) {
+  proved require values.size % block_size == 0
+    and format.blocks_at(@input, @at, values.size) is not none
+  claim format.blocks_at(@input, @at, values.size) is some((found, _)) and found == bits_of(values)
+
+  var source = copy self
+  source.read_full_blocks(edit values) catch _ { never }
 }
 
 // Whether this is where the other reader would be after reading this many values.

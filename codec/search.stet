@@ -26,7 +26,10 @@ import ./word { Word, bits_of }
 pub simd fn cheapest<T: Word>(chunk: [T]) -> Block {
   require 1 <= chunk.size <= block_size
   claim result.count == chunk.size
-  claim offers.suits(result, bits_of(chunk)) and offers.is_cheapest(result, bits_of(chunk))
+  claim offers.suits(result, bits_of(chunk))
+  claim offers.is_cheapest(result, bits_of(chunk)) by {
+    unfold offers.is_cheapest(result, bits_of(chunk))
+  }
 
   spec values = bits_of(chunk)
   simd512.enable()

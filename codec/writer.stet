@@ -1,18 +1,18 @@
 // Writes a block in the way that was chosen for it.
 
-must only panic explicitly
+must not panic
 
 import leb128
 import masks
-import cpu/filters
 import cpu/simd512
 import ./block { Block, to_patch, to_zigzag, varint_size }
-import ./fields { block_size, packed_size }
+import ./fields { Width, block_size, packed_size }
 import ./format
 import ./forms
 import ./lanes
+import ./offers
 import ./rows
-import ./word { Word }
+import ./word { Word, bits_of }
 
 pub fn preamble_size(count: Size) -> Size { 1 + varint_size(u64(count)) }
 
@@ -28,6 +28,14 @@ pub fn write_preamble(is_signed: Bool, count: Size, edit output: List<u8>) {
 // Fills the output with the values, which have to be the ones that the block was chosen for.
 pub simd fn write_block<T: Word>(block: Block, values: [T], edit output: [u8]) {
   require values.size == block.count, output.size == block.size()
+  proved require offers.suits(block, bits_of(values))
+  claim output == format.block_bytes(block, bits_of(values))
+
+  spec wanted = format.distances_of(block, bits_of(values))
+  proof {
+    format.sizes_of_parts(block, bits_of(values))
+    unfold format.block_bytes(block, bits_of(values))
+  }
 
   simd512.enable()
   rows.fetch_next_block(values)
@@ -36,37 +44,91 @@ pub simd fn write_block<T: Word>(block: Block, values: [T], edit output: [u8]) {
 
   var distances = [u64(0); block_size]
   forms.to_items(block.form, values, block.base, edit distances[..block.count])
+  prove distances[..block.count] == wanted
   patches_start = codes_start + packed_size(block.count, block.width)
   lanes.pack(distances[..block.count], block.width, edit output[codes_start..patches_start])
   write_patches(block, edit distances, edit output[patches_start..])
+  prove output[..codes_start] == format.header_bytes(block)
+  prove output[codes_start..patches_start] == format.code_bytes(wanted, block.width)
+  prove output
+    == output[..codes_start] + output[codes_start..patches_start] + output[patches_start..]
 }
 
 // The patches take the place of the first distances.
 inline fn write_patches(block: Block, edit distances: [u64; block_size], edit output: [u8]) {
   require output.size == block.patches_size()
 
-  limit = fields.largest(block.width)
-  var positions = [u8(0); block_size + 64], count = 0
-  for start in 0..block_size by 64 {
-    var numbers = [u8(0); 64]
-    for k in 0..64 { numbers[k] = u8(start + k) }
-    too_far = masks.bitmask_x64(k => distances[start + k] > limit)
-    count = filters.append_selected_u8(numbers, too_far, edit positions, count)
-  }
+  spec own = (old distances)[..block.count]
+  proved require format.outliers(own, block.width, block.count).size == block.patch_count
+  proved require every i in block.count..block_size { distances[i] == 0 }
+  claim output == format.patch_bytes(block, own)
 
-  var all_bits = u64(0)
+  count = Int(block.patch_count)
+  if count == 0 { return }
+
+  var positions = [u8(0); block_size]
+  proof format.same_outliers(distances[..], own, block.width, block_size)
+  find_outliers(distances, block.width, edit positions)
+  prove positions[..count] == format.outliers(own, block.width, block.count)
   for i, position in positions[..count] {
+    invariant every k in 0..block_size {
+      distances[k]
+        == if k < i { format.patches_of(own, block.width)[k] } else { (old distances)[k] }
+    }
+
     distances[i] = to_patch(distances[position], block.width)
-    all_bits |= distances[i]
   }
 
-  // The search works these out in another way. If it were wrong, values would be lost silently.
-  if count != block.patch_count or all_bits.bit_width() != block.patch_width {
-    panic("a block's patches aren't the ones that were priced")
-  }
-
+  prove distances[..count] == format.patches_of(own, block.width)
   output[..count].copy_from(positions[..count])
   fields.pack(distances[..count], block.patch_width, edit output[count..])
+  prove output == output[..count] + output[count..]
+}
+
+inline fn find_outliers(
+  distances: [u64; block_size],
+  width: Width,
+  edit positions: [u8; block_size],
+) {
+  spec wanted = format.outliers(distances[..], width, block_size)
+  claim positions[..wanted.size] == wanted
+
+  limit = fields.largest(width)
+  var count = 0
+  for group in 0..block_size / 64 {
+    invariant 0 <= count <= 64 * group
+    invariant positions[..count] == format.outliers(distances[..], width, 64 * group)
+
+    start = 64 * group
+    var too_far = masks.bitmask_x64(k => distances[start + k] > limit)
+    spec var from = 0
+    while too_far != 0 {
+      decreases too_far
+      invariant 0 <= from <= 64 and 0 <= count <= start + from
+      invariant every k in 0..64 {
+        has_bit(too_far, k) == (k >= from and distances[start + k] > limit)
+      }
+
+      invariant positions[..count] == format.outliers(distances[..], width, start + from)
+
+      at = start + masks.first_set_bit(too_far)
+      prove every i in start + from..at { distances[i] <= limit } by {
+        prove not has_bit(too_far, i - start)
+      }
+
+      proof format.no_more_outliers(distances[..], width, start + from, at)
+      positions[count] = u8(at)
+      count += 1
+      spec from = at - start + 1
+      too_far = masks.clear_first_set_bit(too_far)
+    }
+
+    prove every i in start + from..start + 64 { distances[i] <= limit } by {
+      prove not has_bit(too_far, i - start)
+    }
+
+    proof format.no_more_outliers(distances[..], width, start + from, start + 64)
+  }
 }
 
 // Returns how many bytes it wrote.

@@ -58,6 +58,7 @@ proof fn constant_is_cheapest(values: [u64]) {
   spec constant = Block { form: :constant, count: values.size, base: values[0] }
   claim offers.suits(constant, values) and offers.is_cheapest(constant, values)
 
+  unfold offers.is_cheapest(constant, values)
   prove offers.items_of(:constant, values) == values and offers.items_of(:offsets, values) == values
   prove offers.held(values, values[0], 0) == values.size
   offers.patches_fit(values, values[0], 0)
