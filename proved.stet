@@ -3,7 +3,92 @@
 
 import ./codec/block { from_patch, from_zigzag, to_patch, to_zigzag }
 import ./codec/fields { Width, largest }
-import ./intblocks
+import ./codec/format
+import ./codec/offers
+import ./codec/word { bits_of }
+import ./intblocks { Block }
+
+// All values come back, and neither call can fail, panic or run forever.
+pub fn values_come_back(signed: [Int], unsigned: [u64]) -> Bool {
+  claim succeeds and result
+  claim never panics
+  claim terminates
+
+  signed_again = intblocks.decode<Int>(intblocks.encode(signed))
+  unsigned_again = intblocks.decode<u64>(intblocks.encode(unsigned))
+  proof same_bits_same_values(signed_again, signed, unsigned_again, unsigned)
+  signed_again == signed and unsigned_again == unsigned
+}
+
+// The same goes for a buffer that has room, on one thread or several.
+pub fn values_come_back_into(
+  signed: [Int],
+  unsigned: [u64],
+  edit signed_buffer: [Int],
+  edit unsigned_buffer: [u64],
+  is_parallel: Bool,
+) -> (Size, Size) {
+  require signed.size <= signed_buffer.size, unsigned.size <= unsigned_buffer.size
+  claim succeeds and result.0 == signed.size and result.1 == unsigned.size
+  claim signed_buffer[..signed.size] == signed and unsigned_buffer[..unsigned.size] == unsigned
+
+  (signed_bytes, unsigned_bytes) = (intblocks.encode(signed), intblocks.encode(unsigned))
+  counts = if is_parallel {
+    (
+      intblocks.decode_into_in_parallel(signed_bytes, edit signed_buffer),
+      intblocks.decode_into_in_parallel(unsigned_bytes, edit unsigned_buffer),
+    )
+  } else {
+    (
+      intblocks.decode_into(signed_bytes, edit signed_buffer),
+      intblocks.decode_into(unsigned_bytes, edit unsigned_buffer),
+    )
+  }
+
+  proof same_bits_same_values(
+    signed_buffer[..signed.size],
+    signed,
+    unsigned_buffer[..unsigned.size],
+    unsigned,
+  )
+  counts
+}
+
+proof fn same_bits_same_values(a: [Int], b: [Int], c: [u64], d: [u64]) {
+  require bits_of(a) == bits_of(b), bits_of(c) == bits_of(d)
+  claim a == b and c == d
+
+  prove every i in 0..a.size { a[i] == b[i] } by { prove bits_of(a)[i] == bits_of(b)[i] }
+  prove every i in 0..c.size { c[i] == d[i] } by { prove bits_of(c)[i] == bits_of(d)[i] }
+}
+
+// No form or width that's offered would have made any block smaller.
+pub fn blocks_are_cheapest(signed: [Int], unsigned: [u64]) -> (List<Block>, List<Block>) {
+  claim result.0.size == signed.size.ceil_div(256) and result.1.size == unsigned.size.ceil_div(256)
+  claim every i, chosen in result.0 { offers.is_cheapest(chosen, format.chunk(bits_of(signed), i)) }
+  claim every i, chosen in result.1 {
+    offers.is_cheapest(chosen, format.chunk(bits_of(unsigned), i))
+  }
+
+  (intblocks.plan(signed).blocks, intblocks.plan(unsigned).blocks)
+}
+
+// Take any range of 2^width numbers that has some of a block's values, and call the rest outliers.
+// Each costs at most 9 bytes, and one or two don't widen a full block.
+pub proof fn outliers_cost_little(chosen: Block, values: [u64], lowest: u64, width: Width) {
+  spec outlier_count = values.count(value => value -% lowest > largest(width))
+
+  require 2 <= values.size <= 256, chosen.count == values.size, offers.is_cheapest(chosen, values)
+  require outlier_count < values.size
+
+  claim chosen.size() <= 14 + (values.size * width + 7) / 8 + 9 * outlier_count
+  claim if values.size == 256 and outlier_count <= 2 { chosen.width <= width }
+
+  unfold offers.is_cheapest(chosen, values)
+  prove offers.items_of(:offsets, values) == values
+  prove outlier_count == values.size - offers.held(values, lowest, width)
+  offers.offer_is_small(values, lowest, width)
+}
 
 pub fn decode_any_bytes(input: [u8], max_values: Size) -> (List<Int>?, List<u64>?) {
   claim never panics

@@ -120,3 +120,32 @@ pub spec fn first_twin<T: Exact>(xs: [T], at: Int) -> Int {
 
   if at > 0 and identical(xs[at - 1], xs[at]) { first_twin(xs, at - 1) } else { at }
 }
+
+// The first item that's at or after a base, going up and wrapping round.
+spec fn nearest(items: [u64], base: u64) -> u64 {
+  require items.size >= 1
+  claim items.has(result) and every item in items { result -% base <= item -% base }
+
+  last = items[items.size - 1]
+  if items.size == 1 { return last }
+  earlier = nearest(items[..items.size - 1], base)
+  if earlier -% base <= last -% base { earlier } else { last }
+}
+
+// No base leaves fewer patches than the one that's offered, even if it isn't an item.
+pub proof fn offer_is_small(items: [u64], base: u64, width: Width) {
+  require can_offer(:offsets, items)
+
+  spec offered = offer(:offsets, items, width)
+  claim offered.size()
+    <= 14 + packed_size(items.size, width) + 9 * (items.size - held(items, base, width))
+
+  spec first = nearest(items, base)
+  prove every item in items {
+    item -% base > largest(width) or item -% first <= largest(width)
+  }
+
+  prove held(items, base, width) <= held(items, first, width)
+  prove is_as_good(items, offered.base, first, width)
+  prove offered.patch_count * offered.patch_width <= offered.patch_count * 64
+}
