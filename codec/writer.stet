@@ -2,6 +2,8 @@
 
 must not panic
 
+part proofs/writer
+
 import leb128
 import masks
 import cpu/simd512
@@ -100,35 +102,41 @@ inline fn find_outliers(
     invariant positions[..count] == format.outliers(distances[..], width, 64 * group)
 
     start = 64 * group
-    var too_far = masks.bitmask_x64(k => distances[start + k] > limit)
-    spec var from = 0
-    while too_far != 0 {
-      decreases too_far
-      invariant 0 <= from <= 64 and 0 <= count <= start + from
-      invariant every k in 0..64 {
-        has_bit(too_far, k) == (k >= from and distances[start + k] > limit)
-      }
-
-      invariant positions[..count] == format.outliers(distances[..], width, start + from)
-
-      at = start + masks.first_set_bit(too_far)
-      prove every i in start + from..at { distances[i] <= limit } by {
-        prove not has_bit(too_far, i - start)
-      }
-
-      proof format.no_more_outliers(distances[..], width, start + from, at)
-      positions[count] = u8(at)
-      count += 1
-      spec from = at - start + 1
-      too_far = masks.clear_first_set_bit(too_far)
-    }
-
-    prove every i in start + from..start + 64 { distances[i] <= limit } by {
-      prove not has_bit(too_far, i - start)
-    }
-
-    proof format.no_more_outliers(distances[..], width, start + from, start + 64)
+    too_far = masks.bitmask_x64(k => distances[start + k] > limit)
+    proof outliers_by_mask(distances[..], width, start, too_far, 64)
+    spec earlier = positions[..count]
+    list_set_bits(too_far, start, edit positions[count..count + 64])
+    prove positions[..count + too_far.count_ones()]
+      == earlier + positions[count..count + 64][..too_far.count_ones()]
+    count += too_far.count_ones()
   }
+}
+
+// Lists `start` plus the place of each set bit. It writes eight at a time, however few are left,
+// which is quicker than a branch that's hard to predict.
+inline fn list_set_bits(mask: u64, start: Size, edit places: [u8]) {
+  require places.size == 64, start <= block_size - 64
+  claim places[..mask.count_ones()] == set_bits(mask, start, 64)
+
+  var left = mask
+  spec var from = 0
+  for number in 0..8 {
+    invariant is_listed(mask, start, from, left, places, 8 * number)
+
+    for k in 0..8 {
+      invariant is_listed(mask, start, from, left, places, 8 * number + k)
+
+      proof next_set_bit(mask, start, from, left)
+      places[8 * number + k] = u8.wrap(start + masks.first_set_bit(left))
+      spec from = min(masks.first_set_bit(left) + 1, 64)
+      left = masks.clear_first_set_bit(left)
+    }
+
+    if left == 0 { break }
+  }
+
+  prove left == 0
+  proof next_set_bit(mask, start, from, left)
 }
 
 // Returns how many bytes it wrote.

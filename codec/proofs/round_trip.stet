@@ -2,15 +2,6 @@
 
 part of format
 
-pub proof fn no_more_outliers(distances: [u64], width: Width, from: Int, to: Int) {
-  require 0 <= from <= to <= min(distances.size, block_size),
-    every i in from..to { distances[i] <= largest(width) }
-  decreases to
-  claim outliers(distances, width, to) == outliers(distances, width, from)
-
-  if from < to { no_more_outliers(distances, width, from, to - 1) }
-}
-
 // Zeros after the distances add no outliers.
 pub proof fn same_outliers(padded: [u64], distances: [u64], width: Width, end: Int) {
   require 0 <= end <= min(padded.size, block_size),
