@@ -147,6 +147,7 @@ fn Plan.write_in_parallel(self, edit output: [u8]) {
 
     (first, end) = (@part_start(number), @part_start(number + 1))
     proof format.bytes_in_turn(@blocks, bits_of(@values), first, end)
+    prove bounds[number] == @offset_of(first) and bounds[number + 1] == @offset_of(end)
     @write_blocks(first, end, edit part)
   })
 }

@@ -84,6 +84,12 @@ pub spec fn has_values<T: Word>(values: [T], count: Int, form: Form, items: [u64
     and every i in 0..count { values[i].to_bits() == format.value(form, items, i) }
 }
 
+spec fn is_row(row: Row, number: Int, form: Form, items: [u64]) -> Bool {
+  0 <= number < items.size / row_size and every i in row_size * number..row_size * (number + 1) {
+    row[i % row_size] == format.value(form, items, i)
+  }
+}
+
 // Sets the values of a block of any length, given a way to get each row of its items.
 pub inline fn write_values<T: Word>(form: Form, edit values: [T], items: fn(RowNumber) -> Row) {
   require 1 <= values.size <= block_size
@@ -115,8 +121,12 @@ pub inline fn write_values<T: Word>(form: Form, edit values: [T], items: fn(RowN
         invariant sums.is_at(first, all_items, number)
 
         proof sums_keep_up(sums, items(number), first, all_items, number)
-        sums.next(items(number))
+        row = sums.next(items(number))
+        prove is_row(row, number, form, all_items)
+        row
       })
+
+      prove has_values(values, values.size, form, all_items)
     }
     :line(slope) => {
       var heights = Heights.new(slope, 0)
@@ -124,8 +134,12 @@ pub inline fn write_values<T: Word>(form: Form, edit values: [T], items: fn(RowN
         invariant has_values(values, row_size * number, form, all_items)
         invariant heights.is_at(slope, 0, number)
 
-        rows.add(items(number), heights.next())
+        row = rows.add(items(number), heights.next())
+        prove is_row(row, number, form, all_items)
+        row
       })
+
+      prove has_values(values, values.size, form, all_items)
     }
   }
 
