@@ -10,8 +10,8 @@
 1. I get back exactly the values that I put in, even when their differences overflow.
 2. No form or width that was offered would have made a block smaller, counting its patches.
 3. The size that I was told before writing is the size that's written.
-4. A few outliers, high or low, don't widen the other values in their block.
-5. Damaged bytes can't crash my program or hang it.
+4. A few outliers, high or low, don't widen the other values in their block, except where rule 2 needs that.
+5. Damaged bytes can't crash my program or hang it, and nor can any array that I encode.
 6. Decoding takes not much longer than copying the values would.
 
 ## Other rules

@@ -48,20 +48,24 @@ These are nanoseconds for each value, on four cores of a shared 2 GHz Xeon with 
 
 bench/main.stet times `decode_into` beside copying. It takes 0.4 to 0.7 times as long as a copy on 30 million values, 1.1 to 1.4 times on 65,536, and up to 5 times on an array that fits in the L1 cache.
 
-An array of ten takes about 3 ns a value to decode, and 120 to encode. Encoding takes 70 to 160 ns a value if nearly half the values are outliers, or they have no typical width, because each form is then sorted in full. Without AVX-512, both directions take up to twice as long.
+An array of ten takes about 3 ns a value to decode, and 120 to encode. Encoding takes 70 to 160 ns a value if nearly half the values are outliers, or they have no typical width, because each form is then sorted in full. Without AVX-512, both directions take up to twice as long on long arrays, and up to four times on arrays of under 256 values.
 
 ## What's proved
-These hold for both types, short of running out of memory.
-- No input can make `decode`, `decode_into`, `decode_into_in_parallel` or `value_count` panic or run forever. `decode_into` and `value_count` never allocate.
+These hold for `Int` and `u64`, short of running out of memory. proved.stet states the main ones.
+- **All values come back.** Decoding what `encode` returns succeeds and gives the same values, by `decode` or into any buffer that has room.
+- **Each block is the cheapest on offer.** No form or width that FORMAT.md offers takes fewer bytes, counting its patches. That covers the median that gives the line, the sorting network, and the lower bounds from pairs and from keys.
+- **The size that's predicted is the size that's written.** A plan's `write` appends exactly `size` bytes, and leaves the earlier ones alone. Every one of them, padding included, is the byte that the format gives for the plan's blocks, so no packer can leave any of its room unwritten.
+- **Outliers cost little.** Take any range of 2^w numbers that has some of a block's values. The block takes at most w bits for each value, 9 bytes for each value outside that range, and 14 bytes more. One or two such outliers never make a full block wider than w.
+- **The decoder accepts exactly the arrays that the format describes,** if they have the right type and few enough values, and gives the format's values for them. That's so on one thread or several. When `decode_into` or `decode_into_in_parallel` succeeds, it has left the rest of the buffer alone.
+- No array can make `encode` panic or run forever, and no input can do that to `decode`, `decode_into`, `decode_into_in_parallel` or `value_count`. The package has no `panic` calls. `decode_into` and `value_count` never allocate.
 - `decode` never returns more than `max_values` values, or more than 128 for each byte of input.
-- Whenever `encode` or a plan's `write` returns, it has appended exactly the plan's `size`, and each block has had exactly the room that was priced. That its patches fill their part of it is **checked on every call**: the writer panics if they aren't as many and as wide as were priced. Only a bug here could cause that.
-- No index or sum in the package's own code can go out of range. In three places the search does that by a check on every call, which panics if its sorted keys don't match the values.
-- The formula that splits an outlier into low bits and a patch can be undone for any value, base and width. Putting those bits in the right places is only tested.
+
+To the proofs, the format is codec/format.stet and the offers are codec/offers.stet. Those share a few small formulas with the code, such as the zigzag code and a patch. A slip there couldn't lose values or misstate a size, but it could change the bytes. The proofs also take Stet's own libraries on trust, and assume that a parallel loop gives a plain loop's result. Their lemmas are in codec/proofs/.
 
 ## What's only tested
-- **That all values come back,** and so that the decoder accepts what the encoder writes. That's tested at every width, at the edges of blocks, on differences that overflow, on generated arrays, and against a second decoder that follows FORMAT.md a bit at a time.
-- **That each block is the cheapest on offer.** A plain version prices every form and width with no shortcuts, and has to write the same bytes. The quick search is also compared with the full sort that it falls back on.
-- That sharing an array among threads changes neither the bytes, the values nor the failure.
-- That outliers don't widen a block, and that damaged input gets the right failure.
-
-Speed is measured by hand, and no test checks it.
+- **That those two files say what FORMAT.md does.** A plain version, which shares no code with the package, prices every form and width and has to write the same bytes, and reads them back a bit at a time.
+- **Which block wins a tie.** The plain version checks that too, and the large array's bytes have to be the ones that the first version wrote.
+- **That more than two outliers don't widen a block,** or any in a short block, on a line or in a running total. That's tested on generated blocks with up to eight. NOTES.md has the cases where a wider block is smaller, and so is chosen.
+- Which failure damaged input gets, and that it's the same on several threads.
+- That optimized builds give the same bytes and values with and without AVX-512, on 1, 2, 3 and 8 cores (test/builds.sh). No test runs on arm64, or without AVX2.
+- **That decoding keeps up with copying** (test/speed.sh). On 32,768 values, `decode_into` may take at most 2.8 times as long as a copy, or 4.5 times if they're in arrays of 200. Without AVX-512 the limits are 3.8 and 14. Each is about twice what the slowest shape takes. The speed of encoding, and of decoding on several threads, is only measured by hand.
