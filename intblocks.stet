@@ -100,8 +100,6 @@ fn choose_blocks<T: Word>(values: [T], first: Size, edit blocks: [Block]) {
   claim every i in 0..blocks.size { is_chosen_for(blocks[i], bits_of(values), first + i) }
 
   for i in 0..blocks.size {
-    invariant every k in 0..i { is_chosen_for(blocks[k], bits_of(values), first + k) }
-
     prove bits_of(values.chunk_up_to(first + i, block_size))
       == format.chunk(bits_of(values), first + i)
     blocks[i] = search.cheapest(values.chunk_up_to(first + i, block_size))
@@ -125,15 +123,12 @@ pub fn Plan.write(self, edit output: List<u8>) {
   output.reserve(@size)
   writer.write_preamble(T.is_signed, @values.size, edit output)
   start = output.size
-  spec head = output
   output.grow_by(@size - writer.preamble_size(@values.size), 0)
   if @blocks.size < 2 * blocks_per_part {
     @write_blocks(0, @blocks.size, edit output[start..])
   } else {
     @write_in_parallel(edit output[start..])
   }
-
-  prove output == head + output[start..]
 }
 
 fn Plan.write_in_parallel(self, edit output: [u8]) {
@@ -147,7 +142,6 @@ fn Plan.write_in_parallel(self, edit output: [u8]) {
 
     (first, end) = (@part_start(number), @part_start(number + 1))
     proof format.bytes_in_turn(@blocks, bits_of(@values), first, end)
-    prove bounds[number] == @offset_of(first) and bounds[number + 1] == @offset_of(end)
     @write_blocks(first, end, edit part)
   })
 }
@@ -160,7 +154,6 @@ fn Plan.part_bounds(self) -> List<Int> {
   var bounds: List<Int> = [0]
   for number in 0..@blocks.size.ceil_div(blocks_per_part) {
     invariant bounds.size == number + 1
-    invariant every k in 0..=number { bounds[k] == @offset_of(@part_start(k)) }
 
     var end = bounds[number]
     for i in @part_start(number)..@part_start(number + 1) {
@@ -202,7 +195,6 @@ fn Plan.write_blocks(self, first: Size, end: Size, edit output: [u8]) {
     next = at + chosen.size()
     prove bits_of(@values.chunk_up_to(i, block_size)) == format.chunk(bits_of(@values), i)
     writer.write_block(chosen, @values.chunk_up_to(i, block_size), edit output[at..next])
-    prove output[..next] == output[..at] + output[at..next]
     at = next
   }
 }

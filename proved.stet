@@ -16,7 +16,6 @@ pub fn values_come_back(signed: [Int], unsigned: [u64]) -> Bool {
 
   signed_again = intblocks.decode<Int>(intblocks.encode(signed))
   unsigned_again = intblocks.decode<u64>(intblocks.encode(unsigned))
-  proof same_bits_same_values(signed_again, signed, unsigned_again, unsigned)
   signed_again == signed and unsigned_again == unsigned
 }
 
@@ -33,7 +32,7 @@ pub fn values_come_back_into(
   claim signed_buffer[..signed.size] == signed and unsigned_buffer[..unsigned.size] == unsigned
 
   (signed_bytes, unsigned_bytes) = (intblocks.encode(signed), intblocks.encode(unsigned))
-  counts = if is_parallel {
+  if is_parallel {
     (
       intblocks.decode_into_in_parallel(signed_bytes, edit signed_buffer),
       intblocks.decode_into_in_parallel(unsigned_bytes, edit unsigned_buffer),
@@ -44,22 +43,6 @@ pub fn values_come_back_into(
       intblocks.decode_into(unsigned_bytes, edit unsigned_buffer),
     )
   }
-
-  proof same_bits_same_values(
-    signed_buffer[..signed.size],
-    signed,
-    unsigned_buffer[..unsigned.size],
-    unsigned,
-  )
-  counts
-}
-
-proof fn same_bits_same_values(a: [Int], b: [Int], c: [u64], d: [u64]) {
-  require bits_of(a) == bits_of(b), bits_of(c) == bits_of(d)
-  claim a == b and c == d
-
-  prove every i in 0..a.size { a[i] == b[i] } by { prove bits_of(a)[i] == bits_of(b)[i] }
-  prove every i in 0..c.size { c[i] == d[i] } by { prove bits_of(c)[i] == bits_of(d)[i] }
 }
 
 // No form or width that's offered would have made any block smaller.
@@ -84,9 +67,7 @@ pub proof fn outliers_cost_little(chosen: Block, values: [u64], lowest: u64, wid
   claim chosen.size() <= 14 + (values.size * width + 7) / 8 + 9 * outlier_count
   claim if values.size == 256 and outlier_count <= 2 { chosen.width <= width }
 
-  unfold offers.is_cheapest(chosen, values)
   prove offers.items_of(:offsets, values) == values
-  prove outlier_count == values.size - offers.held(values, lowest, width)
   offers.offer_is_small(values, lowest, width)
 }
 

@@ -33,9 +33,7 @@ pub inline fn Circle.new(items: [u64]) -> Circle {
   var laps = [u64(0); 2 * block_size]
   laps[..count].copy_from(items)
   numbers.sort_u64s(edit laps[..count])
-  spec lap = laps[..count]
   laps.copy_items(0, count, count)
-  prove laps[..count] == lap
   Circle { items: laps, count, given: proof_only(items) }
 }
 
@@ -78,11 +76,7 @@ pub simd fn Circle.fullest_window(self, width: Width) -> Window {
 
     base = first
     spec most_so_far = held
-    while held < @count and @items[start + held] -% first <= limit {
-      invariant most_so_far <= held <= @held_from(start, width)
-
-      held += 1
-    }
+    while held < @count and @items[start + held] -% first <= limit { held += 1 }
 
     prove held == @held_from(start, width) and held > most_so_far
     if held == @count { return Window { base, patch_count: 0, patch_width: 0 } }

@@ -159,8 +159,6 @@ pub simd fn add_up<T: Word>(first: u64, edit items: [T]) {
       items[i].to_bits() == (old items)[i].to_bits()
     }
 
-    invariant sums.is_at(first, bits_of(old items), number)
-
     proof sums_keep_up(sums, rows.load(items, number), first, bits_of(old items), number)
     rows.store(sums.next(rows.load(items, number)), number, edit items)
   }

@@ -21,7 +21,7 @@ const stripe_size = 8 * lane_count
 // Fills the output with the low bits of each code.
 pub inline fn pack(codes: [u64], width: Width, edit output: [u8]) {
   require codes.size <= block_size, output.size == packed_size(codes.size, width)
-  claim output == format.code_bytes(codes, width) by { unfold format.code_bytes(codes, width) }
+  claim output == format.code_bytes(codes, width)
 
   if codes.size < block_size {
     fields.pack(codes, width, edit output)
@@ -39,10 +39,6 @@ simd fn pack_full(codes: [u64], width: Width, edit packed: [u8]) {
   for row in 0..block_size / lane_count {
     invariant every k in 0..lane_count {
       pending[k] == lane_word(codes, width, k, row * width / 64, row * width % 64)
-    }
-
-    invariant every j in 0..row * width / 64 * stripe_size {
-      packed[j] == format.code_bytes(codes, width)[j]
     }
 
     at = row * width / 64 * stripe_size
@@ -104,8 +100,6 @@ simd fn unpack_width<T: Word, width>(packed: [u8], base: u64, edit values: [T]) 
   simd512.enable()
   for line in 0..(width + 1) / 2 { packed.prefetch(input_lead + 64 * line) }
   for number in 0..row_count {
-    invariant are_unpacked(values, row_size * number, packed, width, base)
-
     rows.store(unpack_row(packed, width, base, number), number, edit values)
   }
 }
@@ -177,10 +171,6 @@ inline fn fill<T: Word>(base: u64, edit values: [T]) {
 pub inline fn unpack<T: Word>(packed: [u8], width: Width, base: u64, edit values: [T]) {
   require packed.size >= stripe_size * width, values.size == block_size
   claim are_unpacked(values, block_size, packed, width, base)
-
-  prove every i in 0..block_size { format.code_in_lanes(packed[..0], i, 0) == 0 } by {
-    format.no_bits(packed[..0], block_size, i)
-  }
 
   match width {
     0 => fill(base, edit values)

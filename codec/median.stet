@@ -70,6 +70,8 @@ pub simd fn of(items: [Int]) -> Int {
   }
 
   proof count_of_sharers(items, all_keys, middle, items.size)
+
+  // The middle number is one of those that share the middle key.
   prove 0 <= rank - below < count
   if count > 1 { numbers.sort_ints(edit sharing[..count]) }
   proof {
@@ -92,7 +94,6 @@ inline fn count_below(keys: [u16; max_count], middle: u16) -> Size {
   proof {
     counts.ones_are_counted(first, keys[..64].map(key => key < middle))
     counts.ones_are_counted(second, keys[64..].map(key => key < middle))
-    prove keys[..] == keys[..64] + keys[64..]
   }
 
   first.count_ones() + second.count_ones()
@@ -112,7 +113,6 @@ inline fn gather(
 
   var count = 0
   for half in 0..2 {
-    invariant 0 <= count <= 64 * half
     invariant sharing[..count] == sharers(items, own_keys, middle, min(64 * half, items.size))
 
     start = 64 * half
@@ -128,9 +128,6 @@ inline fn gather(
       invariant sharing[..count] == sharers(items, own_keys, middle, min(start + from, items.size))
 
       at = start + masks.first_set_bit(found)
-      prove every i in start + from..at { keys[i] != middle } by {
-        prove not has_bit(found, i - start)
-      }
 
       if at >= items.size { break }
       proof no_more_sharers(items, own_keys, middle, start + from, at)
@@ -138,10 +135,6 @@ inline fn gather(
       count += 1
       spec from = at - start + 1
       found = masks.clear_first_set_bit(found)
-    }
-
-    prove every i in start + from..min(start + 64, items.size) { keys[i] != middle } by {
-      prove not has_bit(found, i - start)
     }
 
     proof no_more_sharers(

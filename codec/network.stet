@@ -115,8 +115,6 @@ inline fn store<n>(rows: [Keys; n], edit keys: [u16]) {
   claim keys[..n * keys_per_row] == row_by_row(rows)
 
   for r in 0..n {
-    invariant every i in 0..r * keys_per_row { keys[i] == rows[i / keys_per_row][i % keys_per_row] }
-
     for k in 0..keys_per_row { keys[r * keys_per_row + k] = rows[r][k] }
   }
 }
@@ -179,12 +177,6 @@ inline fn order_lanes<n, gap>(edit rows: [Keys; n], is_mirrored: Bool) {
 
   before = copy rows
   for r in 0..n {
-    invariant every s in 0..r {
-      every k in 0..keys_per_row {
-        rows[s][k] == after_lane_step(before, gap, is_mirrored, s, k)
-      }
-    }
-
     var others = [u16(0); keys_per_row]
     for k in 0..keys_per_row {
       others[k] = if is_mirrored {

@@ -89,7 +89,6 @@ pub inline fn Pairs.least_patch_count(self, width: Width) -> Count {
   proof {
     counts.ones_are_counted(first, @widths[..64].map(own => own > width))
     counts.ones_are_counted(second, @widths[64..].map(own => own > width))
-    prove @widths[..] == @widths[..64] + @widths[64..]
   }
 
   first.count_ones() + second.count_ones()

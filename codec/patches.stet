@@ -43,7 +43,6 @@ pub inline fn add<T: Word>(block: Block, input: [u8], start: Size, edit items: [
   var highest = u8(0)
   for i, position in input[start..start + count] {
     invariant are_added(block, input, start, i, bits_of(old items), items)
-    invariant (highest < block.count) == every j in 0..i { input[start + j] < block.count }
 
     patch = fields.get(input[start + count..], i, block.patch_width)
     proof {
@@ -70,14 +69,6 @@ inline fn add_rows<T: Word>(block: Block, input: [u8], start: Size, edit items: 
   count = Int(block.patch_count)
   var highest = [u64(0); row_size], amounts = [u64(0); row_size]
   for number in 0..count.ceil_div(row_size) {
-    invariant are_added(
-      block,
-      input,
-      start,
-      min(row_size * number, count),
-      bits_of(old items),
-      items,
-    )
     invariant (every k in 0..row_size { highest[k] < block.count })
       == every j in 0..min(row_size * number, count) { input[start + j] < block.count }
 
@@ -119,7 +110,6 @@ inline fn add_rows<T: Word>(block: Block, input: [u8], start: Size, edit items: 
   var most = u64(0)
   for k in 0..row_size { most = max(most, highest[k]) }
   prove (most < block.count) == every k in 0..row_size { highest[k] < block.count }
-  prove count.ceil_div(row_size) * row_size >= count
   most
 }
 
@@ -134,6 +124,5 @@ proof fn patch_in_input(block: Block, input: [u8], start: Int, i: Int) {
     block.patch_width,
   )
 
-  prove (i + 1) * block.patch_width <= block.patch_count * block.patch_width
   format.field_in_slice(input, run_start, end, i, block.patch_width)
 }

@@ -145,12 +145,10 @@ inline fn Search.next_width(edit self) -> Width? {
 
   loop {
     decreases @still_open()
-    invariant @still_open() <= (old self).still_open()
 
     width = @open_widths.trailing_zeros()
     room = @room(width)
     prove every narrower in 0..width { not has_bit(@open_widths, narrower) }
-    prove width == 64 or @is_open(width)
     if room < 0 or not @is_open(width) {
       prove every wider in width..=64 { @to_beat <= @price(wider) } by {
         if room < 0 { no_room(self, width, wider) }
@@ -191,11 +189,6 @@ inline fn Search.rule_out(edit self, end: Width, patch_count: Length) {
     } else {
       too_many_patches(self, width, patch_count)
     }
-  }
-
-  prove every width in 0..64 {
-    has_bit(@open_widths & ~(too_costly & fields.largest(end)), width)
-      == (has_bit(@open_widths, width) and not (width < end and has_bit(too_costly, width)))
   }
 
   @open_widths &= ~(too_costly & fields.largest(end))
@@ -294,7 +287,6 @@ inline fn lowest_of(items: [u64]) -> u64 {
 
   var lowest = u64.max_value()
   for i, item in items {
-    invariant every j in 0..i { lowest <= items[j] }
     invariant if i == 0 { lowest == u64.max_value() } else { items.has(lowest) }
 
     lowest = min(lowest, item)
@@ -338,6 +330,8 @@ inline fn Search.block_at(self, items: [u64], base: u64, width: Width) -> Block 
   }
 
   proof offers.patches_fit(items, base, width)
+
+  // The base has no patch, so the count fits in a byte.
   prove 0 <= patch_count < block_size
 
   // A patch for an item just below the base is -1, which still takes a bit.

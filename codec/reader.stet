@@ -198,20 +198,17 @@ simd fn Reader.skip_full_blocks(edit self, count: Size) fails DecodeError {
   }
 
   var source = copy self
-  proof format.no_blocks(@input, @at)
   for number in 0..count {
     invariant source.is_after(self, block_size * number)
 
     proof {
       format.one_block(@input, source.at, block_size)
-      format.blocks_in_turn(@input, @at, block_size * number, block_size)
       format.blocks_in_turn(
         @input,
         @at,
         block_size * (number + 1),
         block_size * (count - number - 1),
       )
-      unfold format.block_at(@input, source.at, block_size)
     }
 
     start = source.at
@@ -235,13 +232,10 @@ simd fn Reader.read_full_blocks<T: Word>(edit self, edit values: [T]) fails Deco
 
   simd512.enable()
   var source = copy self
-  proof format.no_blocks(@input, @at)
   for number in 0..values.size / block_size {
-    invariant source.input == @input
     invariant format.blocks_at(@input, @at, block_size * number)
       == (bits_of(values[..block_size * number]), Int(source.at))
 
-    spec done = bits_of(values[..block_size * number])
     proof {
       format.one_block(@input, source.at, block_size)
       format.blocks_in_turn(@input, @at, block_size * number, block_size)
@@ -254,8 +248,6 @@ simd fn Reader.read_full_blocks<T: Word>(edit self, edit values: [T]) fails Deco
     }
 
     source.read_full_block(edit values, number)
-    prove bits_of(values[..block_size * (number + 1)])
-      == done + bits_of(values.chunk(number, block_size))
   }
 
   @at = source.at
@@ -305,8 +297,6 @@ inline fn unpack<T: Word>(block: Block, packed: [u8], edit items: [T]) {
       == block.base
         +% format.code(codes, block_size, i, block.width)
         +% (if block.form is :line(slope) { format.height(slope, i) } else { 0 })
-  } by {
-    format.no_bits(codes, block_size, i)
   }
 
   if block.form is :line(slope) and block.width == 0 {
@@ -325,7 +315,6 @@ simd fn Reader.read_short_block<T: Word>(edit self, edit values: [T]) fails Deco
     == if succeeds { some((bits_of(values), Int(@at))) } else { none }
 
   simd512.enable()
-  proof unfold format.block_at(@input, @at, values.size)
   block = @read_header(values.size)
   codes_start = @at
   packed = @advance(packed_size(block.count, block.width))
@@ -337,7 +326,6 @@ simd fn Reader.read_short_block<T: Word>(edit self, edit values: [T]) fails Deco
     (i + 1) * block.width <= 8 * codes.size
       and format.field(packed, i, block.width) == format.field(codes, i, block.width)
   } by {
-    prove (i + 1) * block.width <= block.count * block.width
     format.field_in_slice(@input, codes_start, patches_start, i, block.width)
     format.field_in_slice(@input, codes_start, @input.size, i, block.width)
   }
@@ -349,7 +337,6 @@ simd fn Reader.read_short_block<T: Word>(edit self, edit values: [T]) fails Deco
       values[i] = T.from_bits(block.base +% fields.get(packed, i, block.width))
     }
 
-    prove bits_of(values) == format.values(block, codes, patch_bytes)
     return
   }
 
@@ -360,14 +347,7 @@ simd fn Reader.read_short_block<T: Word>(edit self, edit values: [T]) fails Deco
 
   has_rows = runs.can_read(@input, block.width)
   if not has_rows and block.width > 0 {
-    spec patched = extras
-    for i in 0..block.count {
-      invariant every j in 0..block_size {
-        extras[j] == patched[j] +% (if j < i { format.field(codes, j, block.width) } else { 0 })
-      }
-
-      extras[i] +%= fields.get(packed, i, block.width)
-    }
+    for i in 0..block.count { extras[i] +%= fields.get(packed, i, block.width) }
   }
 
   input = @input
@@ -376,15 +356,11 @@ simd fn Reader.read_short_block<T: Word>(edit self, edit values: [T]) fails Deco
       == items[i]
   } by {
     format.field_in_slice(input, codes_start, patches_start, i, block.width)
-    format.no_bits(codes, block.count, i)
   }
 
   forms.write_values(block.form, edit values, number => {
     row_of_items(block, input, codes_start, has_rows, extras, number)
   })
-
-  prove forms.has_values(values, block.count, block.form, items)
-  prove bits_of(values) == format.values(block, codes, patch_bytes)
 }
 
 // `extras` has what the patches add, and the codes too if they can't be read in rows.

@@ -54,11 +54,6 @@ pub inline fn row(input: [u8], start: Size, width: Width, number: RowNumber) -> 
   }
 
   proof layout_of(width)
-  prove every k in 0..window_size {
-    if at + k / 8 * width / 8 + k % 8 < min(input.size, from + window_size) {
-      picked[k] == input[at + k / 8 * width / 8 + k % 8]
-    }
-  }
 
   for k in 0..row_size {
     codes[k] = (picked.load_le64(8 * k) >> Int(layout.shifts[k] & 7)) & layout.mask
@@ -102,8 +97,6 @@ proof fn picked_field(input: [u8], at: Size, from: Size, width: Width, picked: [
   claim (picked.load_le64(8 * k) >> shift) & fields.largest(width)
     == format.number(format.bits_of_bytes(input), 8 * at + k * width, width)
 
-  prove shift + width <= 64 and (k + 1) * width <= 8 * window_size by { cases k }
-  prove every j in 0..size { picked[8 * k + j] == input[at + k * width / 8 + j] }
   format.loaded_word(picked, 8 * k)
   format.part_of_number(format.bits_of_bytes(picked), 64 * k, 64, shift, width)
   format.number_in_same_bytes(picked, 8 * k, input, at + k * width / 8, size, shift, width)

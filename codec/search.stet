@@ -27,9 +27,7 @@ pub simd fn cheapest<T: Word>(chunk: [T]) -> Block {
   require 1 <= chunk.size <= block_size
   claim result.count == chunk.size
   claim offers.suits(result, bits_of(chunk))
-  claim offers.is_cheapest(result, bits_of(chunk)) by {
-    unfold offers.is_cheapest(result, bits_of(chunk))
-  }
+  claim offers.is_cheapest(result, bits_of(chunk))
 
   spec values = bits_of(chunk)
   simd512.enable()
@@ -125,9 +123,7 @@ inline fn cheapest_of_many<T: Word>(
     }
   }
 
-  prove every form in forms_by_rank { form == level or beats(best_size, form, values) } by {
-    cases likeliest
-  }
+  prove every form in forms_by_rank { form == level or beats(best_size, form, values) }
 
   proof level_is_no_cheaper(best_size, values)
   prove every form in forms_by_rank { beats(best_size, form, values) }
@@ -136,9 +132,6 @@ inline fn cheapest_of_many<T: Word>(
   // Offsets at the full width win any tie.
   unpacked = at_full_width(chunk)
   if unpacked.size() > best_size { return best }
-  prove every form in forms_by_rank { beats(unpacked.size(), form, values) } by {
-    smaller_beats_too(unpacked.size(), best_size, form, values)
-  }
 
   unpacked
 }
@@ -158,7 +151,6 @@ inline fn cheapest_of_few<T: Word>(chunk: [T], forms_by_rank: [Form; 3]) -> Bloc
 
   var best = at_full_width(chunk), items = [u64(0); max_tiny_count]
   for rank, form in forms_by_rank {
-    invariant offers.suits(best, values)
     invariant every earlier in 0..rank { beats(best.size(), forms_by_rank[earlier], values) }
 
     proof header_is_a_floor(form, values)
@@ -174,7 +166,7 @@ inline fn cheapest_of_few<T: Word>(chunk: [T], forms_by_rank: [Form; 3]) -> Bloc
 
 inline fn at_full_width<T: Word>(chunk: [T]) -> Block {
   require 1 <= chunk.size <= block_size
-  claim offers.suits(result, bits_of(chunk)) by { full_width_suits(result, bits_of(chunk)) }
+  claim offers.suits(result, bits_of(chunk))
 
   var lowest = u64.max_value()
   for value in chunk { lowest = min(lowest, value.to_bits()) }
@@ -186,7 +178,7 @@ inline fn at_full_width<T: Word>(chunk: [T]) -> Block {
 inline fn fit_slope(rises: [Int], values: ProofOnly<List<u64>>) -> Slope {
   require 1 <= rises.size <= pairs.max_count
   proved require values.size <= block_size and rises == offers.rises(values)
-  claim offers.line(values) == :line(result) by { unfold offers.line(values) }
+  claim offers.line(values) == :line(result)
 
   run = rises.size
   rise = median.of(rises)

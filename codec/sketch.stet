@@ -54,13 +54,11 @@ pub inline fn Sketch.new(items: [u64], center: u64, shift: Shift) -> Sketch {
   // No key's step may pass through 0, so that the lowest base as an unsigned number can be found.
   count = items.size
   origin = ((center >> shift) -% key_count / 2) <<% shift
-  prove origin & fields.largest(shift) == 0 by bits
   var keys = [u16(last_key); 2 * block_size + keys_per_row]
   for i, item in items { keys[i] = key_of(item, origin, shift) }
   prove keys[..count] == keys_of(items, origin, shift)
   network.sort(edit keys, count)
   spec lap = keys[..count]
-  prove every key in lap { key <= last_key }
 
   // Going backward, a row's second lap never lands on keys that have yet to be copied.
   for number in reverse 0..count.ceil_div(keys_per_row) {
@@ -88,13 +86,14 @@ pub inline fn Sketch.least_width(self, held: Length) -> Width {
   claim every width in 0..result { @holds_fewer(width, held) }
 
   span = u64(@least_of_windows(held, (first, last) => last -% first))
+
+  // The first window stays in the first lap, so the least span is under a lap.
   prove span <= @span(0, held) and span <= last_key
   prove every width in 0..width_for(span, @shift) {
     every base in @given { offers.held(@given, base, width) < held }
   } by {
     too_narrow(span, @shift, width)
     window_shows_in_keys(self, base, width, held)
-    prove span <= @span(@place_of(base), held)
   }
 
   width_for(span, @shift)
@@ -151,18 +150,12 @@ pub inline fn Sketch.lowest_base(self, items: [u64], width: Width, held: Length)
   key = (zero +% above_zero) & last_key
   if key == last_key or above_zero == u16.max_value() { return none }
 
-  prove above_zero == key_gap(zero, key) and @keys[..@count].has(key)
-  prove any item in items { key_of(item, @origin, @shift) == key } by {
-    permutation_has_same_items(@keys[..@count], keys_of(items, @origin, @shift))
-  }
-
   prove every other in items {
     if offers.held(items, other, width) >= held {
       key_gap(zero, key) <= key_gap(zero, key_of(other, @origin, @shift))
     }
   } by {
     window_shows_in_keys(self, other, width, held)
-    prove above_zero <= (@keys[@place_of(other)] -% zero) & last_key
   }
 
   base = @lowest_with_key(items, key)

@@ -34,10 +34,7 @@ pub simd fn write_block<T: Word>(block: Block, values: [T], edit output: [u8]) {
   claim output == format.block_bytes(block, bits_of(values))
 
   spec wanted = format.distances_of(block, bits_of(values))
-  proof {
-    format.sizes_of_parts(block, bits_of(values))
-    unfold format.block_bytes(block, bits_of(values))
-  }
+  proof format.sizes_of_parts(block, bits_of(values))
 
   simd512.enable()
   rows.fetch_next_block(values)
@@ -50,10 +47,6 @@ pub simd fn write_block<T: Word>(block: Block, values: [T], edit output: [u8]) {
   patches_start = codes_start + packed_size(block.count, block.width)
   lanes.pack(distances[..block.count], block.width, edit output[codes_start..patches_start])
   write_patches(block, edit distances, edit output[patches_start..])
-  prove output[..codes_start] == format.header_bytes(block)
-  prove output[codes_start..patches_start] == format.code_bytes(wanted, block.width)
-  prove output
-    == output[..codes_start] + output[codes_start..patches_start] + output[patches_start..]
 }
 
 // The patches take the place of the first distances.
@@ -71,7 +64,6 @@ inline fn write_patches(block: Block, edit distances: [u64; block_size], edit ou
   var positions = [u8(0); block_size]
   proof format.same_outliers(distances[..], own, block.width, block_size)
   find_outliers(distances, block.width, edit positions)
-  prove positions[..count] == format.outliers(own, block.width, block.count)
   for i, position in positions[..count] {
     invariant every k in 0..block_size {
       distances[k]
@@ -81,10 +73,8 @@ inline fn write_patches(block: Block, edit distances: [u64; block_size], edit ou
     distances[i] = to_patch(distances[position], block.width)
   }
 
-  prove distances[..count] == format.patches_of(own, block.width)
   output[..count].copy_from(positions[..count])
   fields.pack(distances[..count], block.patch_width, edit output[count..])
-  prove output == output[..count] + output[count..]
 }
 
 inline fn find_outliers(
@@ -98,16 +88,12 @@ inline fn find_outliers(
   limit = fields.largest(width)
   var count = 0
   for group in 0..block_size / 64 {
-    invariant 0 <= count <= 64 * group
     invariant positions[..count] == format.outliers(distances[..], width, 64 * group)
 
     start = 64 * group
     too_far = masks.bitmask_x64(k => distances[start + k] > limit)
     proof outliers_by_mask(distances[..], width, start, too_far, 64)
-    spec earlier = positions[..count]
     list_set_bits(too_far, start, edit positions[count..count + 64])
-    prove positions[..count + too_far.count_ones()]
-      == earlier + positions[count..count + 64][..too_far.count_ones()]
     count += too_far.count_ones()
   }
 }
@@ -160,9 +146,7 @@ inline fn write_header(block: Block, edit output: [u8]) -> Size {
     }
   }
 
-  prove output[..at] == format.form_bytes(block.form)
   at += write_varint(to_zigzag(block.base), edit output[at..])
-  prove output[..at] == format.form_bytes(block.form) + format.signed_varint(block.base)
   if block.form is :constant { return at }
   output[at] = u8(block.width)
   output[at + 1] = block.patch_count

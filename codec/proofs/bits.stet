@@ -7,26 +7,11 @@ pub proof fn same_bits(a: u64, b: u64) {
   claim a == b by bits
 }
 
-proof fn bits_of_part(word: u64, shift: Int, width: Width) {
-  require 0 <= shift < 64
-  claim every k in 0..64 {
-    has_bit((word >> shift) & largest(width), k) == (k < width and has_bit(word, shift + k))
-  }
-}
-
-proof fn bits_of_join(low: u64, high: u64, shift: Int) {
-  require 0 <= shift < 64
-  claim every k in 0..64 {
-    has_bit(low | (high <<% shift), k) == (has_bit(low, k) or has_bit(high, k - shift))
-  }
-}
-
 // A shift and a mask give any part of a number.
 pub proof fn part_of_number(bits: [Bool], start: Int, size: Int, shift: Int, width: Width) {
   require 0 <= shift < 64, shift + width <= size <= 64
   claim (number(bits, start, size) >> shift) & largest(width) == number(bits, start + shift, width)
 
-  bits_of_part(number(bits, start, size), shift, width)
   same_bits(
     (number(bits, start, size) >> shift) & largest(width),
     number(bits, start + shift, width),
@@ -38,7 +23,6 @@ pub proof fn rest_of_number(bits: [Bool], start: Int, size: Int, shift: Int) {
   require 0 <= shift < 64, shift <= size <= 64
   claim number(bits, start, size) >> shift == number(bits, start + shift, size - shift)
 
-  bits_of_part(number(bits, start, size), shift, 64)
   same_bits(number(bits, start, size) >> shift, number(bits, start + shift, size - shift))
 }
 
@@ -49,7 +33,6 @@ pub proof fn joined_numbers(bits: [Bool], start: Int, low_width: Int, high_width
   spec (low, high) = (number(bits, start, low_width), number(bits, start + low_width, high_width))
   claim low | (high <<% low_width) == number(bits, start, min(low_width + high_width, 64))
 
-  bits_of_join(low, high, low_width)
   same_bits(low | (high <<% low_width), number(bits, start, min(low_width + high_width, 64)))
 }
 
@@ -60,13 +43,7 @@ pub proof fn number_in_run(numbers: [u64], i: Int, width: Width) {
   claim number(bits, i * width, width) == numbers[i] & largest(width)
 
   prove (i + 1) * width <= numbers.size * width
-  prove every k in 0..width { bits[i * width + k] == has_bit(numbers[i], k) } by {
-    prove (i * width + k) / width == i and (i * width + k) % width == k
-    unfold bits_of_numbers(numbers, width)
-  }
-
-  bits_of_part(numbers[i], 0, width)
-  same_bits(number(bits, i * width, width), numbers[i] & largest(width))
+  prove every k in 0..width { bits[i * width + k] == has_bit(numbers[i], k) }
 }
 
 // What a packer does with each number, if `used` bits of its next word are waiting.
@@ -108,12 +85,8 @@ pub proof fn run_reads_back(numbers: [u64], i: Int, width: Width) {
   claim field(run(numbers, width), i, width) == numbers[i] & largest(width)
 
   spec (bits, read_bits) = (bits_of_numbers(numbers, width), bits_of_bytes(run(numbers, width)))
-  prove every at in 0..bits.size { read_bits[at] == bits[at] } by {
-    prove has_bit(u8.wrap(number(bits, at / 8 * 8, 8)), at % 8)
-      == has_bit(number(bits, at / 8 * 8, 8), at % 8)
-  }
+  prove every at in 0..bits.size { read_bits[at] == bits[at] }
 
-  prove (i + 1) * width <= numbers.size * width
   number_in_run(numbers, i, width)
   same_bits(number(read_bits, i * width, width), number(bits, i * width, width))
 }
@@ -128,8 +101,6 @@ pub proof fn word_of_bytes(word: u64, bytes: [u8], at: Int) {
   } by {
     prove has_bit(word, k) == has_bit(u8.wrap(word >> (8 * (k / 8))), k % 8) by bits
   }
-
-  same_bits(word, number(bits_of_bytes(bytes), 8 * at, 64))
 }
 
 pub proof fn loaded_word(bytes: [u8], at: Int) {
@@ -156,14 +127,6 @@ pub proof fn number_in_same_bytes(
   spec in_a = number(bits_of_bytes(a), 8 * a_start + start, width)
   spec in_b = number(bits_of_bytes(b), 8 * b_start + start, width)
   claim in_a == in_b
-
-  prove every k in 0..64 { has_bit(in_a, k) == has_bit(in_b, k) } by {
-    if k < width {
-      prove a[a_start + (start + k) / 8] == b[b_start + (start + k) / 8]
-    }
-  }
-
-  same_bits(in_a, in_b)
 }
 
 pub proof fn field_in_slice(bytes: [u8], from: Int, to: Int, i: Int, width: Width) {

@@ -11,15 +11,10 @@ pub proof fn same_items_give_same_value(form: Form, a: [u64], b: [u64], i: Int) 
 
 pub proof fn no_blocks(input: [u8], at: Int) {
   claim blocks_at(input, at, 0) is some((found, end)) and found.size == 0 and end == at
-
-  unfold blocks_at(input, at, 0)
 }
 
 pub proof fn one_block(input: [u8], at: Int, count: Length) {
   claim blocks_at(input, at, count) == block_at(input, at, count)
-
-  no_blocks(input, at)
-  unfold blocks_at(input, at, count)
 }
 
 // Values can be read in two lots, if the first is whole blocks.
@@ -37,10 +32,5 @@ pub proof fn blocks_in_turn(input: [u8], at: Int, first_count: Int, rest_count: 
 
   if rest_count > 0 {
     blocks_in_turn(input, at, first_count, (rest_count - 1) / block_size * block_size)
-    unfold blocks_at(input, at, first_count + rest_count)
-  }
-
-  if blocks_at(input, at, first_count) is some((_, middle)) {
-    unfold blocks_at(input, middle, rest_count)
   }
 }

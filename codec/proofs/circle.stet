@@ -20,17 +20,10 @@ proof fn window_is_a_run(circle: Circle, start: Int, width: Width) {
   }
 
   spec lap = circle.items[..circle.count]
-  spec turned = lap[start..] + lap[..start]
-  prove every k in 0..circle.count { turned[k] == circle.items[start + k] }
-  prove every k in 1..circle.count { turned[k - 1] -% base <= turned[k] -% base }
   spec is_inside = lap.map(item => item -% base <= fields.largest(width))
   prove is_inside.count(flag => flag) == offers.held(lap, base, width)
-  prove every k in 0..circle.count {
-    (is_inside[start..] + is_inside[..start])[k] == (turned[k] -% base <= fields.largest(width))
-  }
 
   counts.inside_come_first(is_inside, start)
-  offers.order_is_ignored(lap, circle.given, base, width)
 }
 
 proof fn has_each_item(circle: Circle) {
@@ -38,8 +31,6 @@ proof fn has_each_item(circle: Circle) {
   claim every item in circle.given {
     any start in 0..circle.count { circle.items[start] == item }
   }
-
-  permutation_has_same_items(circle.items[..circle.count], circle.given)
 }
 
 proof fn no_window_is_narrower(circle: Circle, held: Length, span: u64, base: u64, width: Width) {
@@ -50,12 +41,11 @@ proof fn no_window_is_narrower(circle: Circle, held: Length, span: u64, base: u6
 
   claim offers.held(circle.given, base, width) < held
 
-  has_each_item(circle)
   prove span > fields.largest(width) by bits
+
   spec lap = circle.items[..circle.count]
   if lap.find(base) is some(at) {
     spec start = offers.first_twin(lap, at)
     window_is_a_run(circle, start, width)
-    prove circle.items[start + (held - 1)] -% base > fields.largest(width)
   }
 }

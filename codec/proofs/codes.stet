@@ -11,7 +11,6 @@ pub proof fn code_reads_back(codes: [u64], i: Int, width: Width) {
   if codes.size == block_size {
     prove lane_bytes(code_bytes(codes, width), i % 4) == run(lane(codes, i % 4), width)
     run_reads_back(lane(codes, i % 4), i / 4, width)
-    unfold code_in_lanes(code_bytes(codes, width), i, width)
   } else {
     run_reads_back(codes, i, width)
   }
@@ -36,7 +35,6 @@ pub proof fn word_of_lane(bytes: [u8], width: Width, stripe: Int, k: Int) {
   spec own = lane_bytes(bytes[..32 * width], k)
   claim bytes.load_le64(32 * stripe + 8 * k) == number(bits_of_bytes(own), 64 * stripe, 64)
 
-  prove every j in 0..8 { own[8 * stripe + j] == bytes[32 * stripe + 8 * k + j] }
   loaded_word(bytes, 32 * stripe + 8 * k)
   number_in_same_bytes(bytes, 32 * stripe + 8 * k, own, 8 * stripe, 8, 0, 64)
 }
@@ -62,7 +60,6 @@ pub proof fn code_in_words(bytes: [u8], width: Width, i: Int, start: Int) {
     width,
     64,
   )
-  unfold code_in_lanes(bytes[..32 * width], i, width)
   if shift + width <= 64 { rotation_adds_nothing(low, shift, width) }
 }
 
@@ -75,7 +72,4 @@ proof fn rotation_adds_nothing(word: u64, shift: Int, width: Width) {
 pub proof fn no_bits(bytes: [u8], count: Int, i: Int) {
   require i >= 0
   claim code(bytes, count, i, 0) == 0
-
-  unfold code_in_lanes(bytes, i, 0)
-  unfold number
 }

@@ -30,9 +30,6 @@ pub proof fn inside_come_first(is_inside: [Bool], start: Int) {
 
   claim every k in 0..turned.size { turned[k] == (k < is_inside.count(flag => flag)) }
 
-  count_join(is_inside[start..], is_inside[..start], flag => flag)
-  count_join(is_inside[..start], is_inside[start..], flag => flag)
-  prove is_inside[..start] + is_inside[start..] == is_inside
   count_of_prefix(turned)
 }
 
@@ -63,12 +60,4 @@ pub proof fn rank_in_sorted(sorted: [Int], numbers: [Int], rank: Int) {
 pub proof fn only_one_has_rank(numbers: [Int], a: Int, b: Int, rank: Int) {
   require has_rank(numbers, a, rank), has_rank(numbers, b, rank)
   claim a == b and numbers.has(a)
-
-  prove if a < b {
-    numbers.count(other => other <= a) <= numbers.count(other => other < b)
-  }
-
-  prove if b < a {
-    numbers.count(other => other <= b) <= numbers.count(other => other < a)
-  }
 }

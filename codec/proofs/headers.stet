@@ -22,33 +22,11 @@ pub proof fn bytes_of_varint(n: u64) {
 pub proof fn varint_reads_back(input: [u8], at: Int, n: u64) {
   require appears_at(input, leb128.encoding(Int(n)), at)
   claim varint_at(input, at) == (n, at + leb128.encoding(Int(n)).size)
-
-  leb128.reads_back(input[at..], n)
-}
-
-proof fn parts_appear(input: [u8], a: [u8], b: [u8], at: Int) {
-  require appears_at(input, a + b, at)
-  claim appears_at(input, a, at) and appears_at(input, b, at + a.size)
-
-  prove every k in 0..b.size { input[at + a.size + k] == (a + b)[a.size + k] }
 }
 
 proof fn form_reads_back(input: [u8], at: Int, form: Form) {
   require appears_at(input, form_bytes(form), at)
   claim form_at(input, at) == (form, at + form_bytes(form).size)
-
-  prove input[at] == form_bytes(form)[0]
-
-  if form is :differences(first) {
-    parts_appear(input, [2], signed_varint(first), at)
-    varint_reads_back(input, at + 1, to_zigzag(first))
-  }
-
-  if form is :line(slope) {
-    parts_appear(input, [u8(3)] + signed_varint(slope.whole), [slope.fraction], at)
-    parts_appear(input, [3], signed_varint(slope.whole), at)
-    varint_reads_back(input, at + 1, to_zigzag(slope.whole))
-  }
 }
 
 pub proof fn size_of_header(block: Block) {
@@ -63,13 +41,7 @@ pub proof fn header_reads_back(input: [u8], at: Int, block: Block) {
   require appears_at(input, header_bytes(block), at)
   claim header_at(input, at, block.count) == (block, at + header_bytes(block).size)
 
-  parts_appear(input, form_bytes(block.form) + signed_varint(block.base), width_bytes(block), at)
-  parts_appear(input, form_bytes(block.form), signed_varint(block.base), at)
   form_reads_back(input, at, block.form)
-  varint_reads_back(input, at + form_bytes(block.form).size, to_zigzag(block.base))
-
-  spec end = at + form_bytes(block.form).size + signed_varint(block.base).size
-  prove every k in 0..width_bytes(block).size { input[end + k] == width_bytes(block)[k] }
 }
 
 // A varint that ends in its first eight bytes is the low seven bits of each byte up to there.

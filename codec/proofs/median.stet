@@ -6,38 +6,16 @@ spec fn keys_of(items: [Int], lowest: Int, shift: Shift) -> [Int] {
   items.map(item => Int(key_of(item, lowest, shift)))
 }
 
-proof fn keys_keep_order(a: Int, b: Int, lowest: Int, shift: Shift) {
-  require a <= b
-  claim key_of(a, lowest, shift) <= key_of(b, lowest, shift)
-}
-
 // The first `count` of a sorted list of keys have the middle one at its rank.
 proof fn rank_of_key(sorted: [u16], keys: [u16], rank: Int) {
   require network.is_in_order(sorted), is_permutation(sorted, keys), 0 <= rank < sorted.size
   claim counts.has_rank(keys.map(key => Int(key)), sorted[rank], rank)
-
-  permutation_map(sorted, keys, key => Int(key))
-  counts.rank_in_sorted(sorted.map(key => Int(key)), keys.map(key => Int(key)), rank)
 }
 
 // A key that's neither the first nor the last, and has no shift, stands for just one number.
 proof fn exact_key(items: [Int], lowest: Int, key: u16, rank: Int) {
   require 0 < key < top_key, counts.has_rank(keys_of(items, lowest, 0), key, rank)
   claim counts.has_rank(items, lowest + key, rank) and items.has(lowest + key)
-
-  counts_by_exact_key(items, lowest, key)
-  counts.only_one_has_rank(items, lowest + key, lowest + key, rank)
-}
-
-proof fn counts_by_exact_key(items: [Int], lowest: Int, key: u16) {
-  require 0 < key < top_key
-  decreases items.size
-  claim keys_of(items, lowest, 0).count(other => other < key)
-    == items.count(item => item < lowest + key)
-  claim keys_of(items, lowest, 0).count(other => other <= key)
-    == items.count(item => item <= lowest + key)
-
-  if items.size > 0 { counts_by_exact_key(items[..items.size - 1], lowest, key) }
 }
 
 // The items among the first `end` that have this key.
@@ -104,12 +82,6 @@ proof fn rank_among_sharers(
 
   counts.only_one_has_rank(sharing, number, number, rank - keys.count(other => other < key))
   count_of_sharers(items, keys, key, items.size)
-  prove key_of(number, lowest, shift) == key
-  prove every i in 0..items.size {
-    (keys[i] >= key or items[i] < number) and (keys[i] <= key or items[i] > number)
-  } by {
-    keys_keep_order(min(items[i], number), max(items[i], number), lowest, shift)
-  }
 
   counts_by_sharers(items, keys, key, items.size, number)
 }

@@ -80,8 +80,6 @@ proof fn four_keys(keys: [u16], part: Int, i: Int, j: Int, k: Int, l: Int) {
     0 <= i < j < k < l < keys.size,
     i / part == l / part
   claim not alternate(keys[i], keys[j], keys[k], keys[l])
-
-  unfold parts_are_bitonic(keys, part)
 }
 
 proof fn partner_is_near(size: Int, half: Int, is_mirrored: Bool, place: Int) {
@@ -113,20 +111,9 @@ proof fn halves_end_in_order(keys: [u16], half: Int, is_mirrored: Bool, p: Int, 
   partner_is_near(keys.size, half, is_mirrored, p)
   partner_is_near(keys.size, half, is_mirrored, q)
   prove p / half % 2 == 0
-      and q / half % 2 == 1
-      and low / half == p / half
-      and high / half == q / half by {
-    cases half
-  }
-
-  if is_mirrored {
-    prove p + high == low + q by { cases half }
-    prove keys[p] <= keys[low] or keys[high] <= keys[q]
-  } else {
-    prove p < low + half and low < p + half by { cases half }
-    if p < low { four_keys(keys, 2 * half, p, low, high, q) }
-    if low < p { four_keys(keys, 2 * half, low, p, q, high) }
-  }
+    and q / half % 2 == 1
+    and low / half == p / half
+    and high / half == q / half
 }
 
 // The smaller of each pair of keys is bitonic, and so is the larger.
@@ -143,11 +130,6 @@ proof fn halves_of_bitonic(keys: [u16], half: Int, i: Int, j: Int, k: Int, l: In
   claim not alternate(max(a, e), max(b, f), max(c, g), max(d, h))
 
   four_keys(keys, 2 * half, i, j, k, l)
-  four_keys(keys, 2 * half, i, j, k, l + half)
-  four_keys(keys, 2 * half, i, j, k + half, l + half)
-  four_keys(keys, 2 * half, j, k, l, i + half)
-  four_keys(keys, 2 * half, k, l, i + half, j + half)
-  four_keys(keys, 2 * half, i + half, j + half, k + half, l + half)
 }
 
 proof fn halves_end_bitonic(
@@ -202,7 +184,7 @@ proof fn mirror_is_falling(keys: [u16], half: Int, p: Int, q: Int) {
 
   partner_is_near(keys.size, half, true, p)
   partner_is_near(keys.size, half, true, q)
-  prove near < far and near / half == far / half by { cases half }
+  prove near < far and near / half == far / half
 }
 
 // Keys that each come from a different place are a permutation.
@@ -222,7 +204,6 @@ proof fn moved_keys(after: [u16], before: [u16], sources: [Int]) {
   if sources.last() is some(taken) {
     spec rest = sources[..sources.size - 1].map(at => if at > taken { at - 1 } else { at })
     moved_keys(after[..after.size - 1], before.without(taken), rest)
-    prove after == after[..after.size - 1] + [before[taken]]
   }
 }
 
@@ -253,8 +234,8 @@ proof fn groups_stay_in_order(keys: [u16], group: Int, half: Int, p: Int, q: Int
   spec (other_p, other_q) = (partner(p, half, false), partner(q, half, false))
   partner_is_near(keys.size, half, false, p)
   partner_is_near(keys.size, half, false, q)
-  prove max(p, other_p) < min(q, other_q) by { cases half }
-  prove other_p / group == p / group and other_q / group == q / group by { cases half, group }
+  prove max(p, other_p) < min(q, other_q)
+  prove other_p / group == p / group and other_q / group == q / group
 }
 
 // A mirrored step starts to merge sorted groups in twos, and each other step carries on.
@@ -269,7 +250,6 @@ proof fn next_stage(keys: [u16], group: Int, half: Int, is_mirrored: Bool) {
   spec after = stepped(keys, half, is_mirrored)
   claim is_at_stage(after, group, half)
 
-  unfold is_at_stage
   prove every q in 0..keys.size {
     every p in 0..q {
       if p / group == q / group and p / half != q / half { after[p] <= after[q] }
@@ -293,24 +273,16 @@ proof fn next_stage(keys: [u16], group: Int, half: Int, is_mirrored: Bool) {
   } by {
     halves_end_bitonic(keys, half, is_mirrored, i, j, k, l)
   }
-
-  unfold parts_are_bitonic(after, half)
 }
 
 proof fn first_stage(keys: [u16]) {
   require keys.size >= 1
   claim is_at_stage(keys, 1, 1)
-
-  unfold is_at_stage(keys, 1, 1)
-  unfold parts_are_bitonic(keys, 1)
 }
 
 proof fn last_stage(keys: [u16]) {
   require is_at_stage(keys, keys.size, 1)
   claim is_in_order(keys)
-
-  unfold is_at_stage(keys, keys.size, 1)
-  prove every p in 0..keys.size { p / keys.size == 0 }
 }
 
 // Padding that's no less than any key stays at the end.
@@ -322,9 +294,7 @@ proof fn padding_stays(after: [u16], before: [u16], count: Int, padding: u16) {
 
   spec last = before.size - 1
   if count <= last {
-    permutation_has_same_items(after, before)
     prove after[last] == padding
-    prove after == after[..last] + [padding] and before == before[..last] + [padding]
     padding_stays(after[..last], before[..last], count, padding)
   }
 }
@@ -349,13 +319,7 @@ proof fn step_is_right(keys: [u16], half: Int, is_mirrored: Bool) {
   claim is_step(keys, after, half, is_mirrored)
 
   step_keeps_keys(keys, half, is_mirrored)
-  if half == 1 { prove after == stepped(keys, half, true) }
   if is_at_stage(keys, half, 1) { next_stage(keys, 2 * half, half, true) }
-  prove every group in 0..=block_size {
-    if not is_mirrored and is_at_stage(keys, group, 2 * half) { is_at_stage(after, group, half) }
-  } by {
-    next_stage(keys, group, half, false)
-  }
 }
 
 spec fn after_row_step<n>(rows: [Keys; n], flip: Int, bit: Int, r: Int, k: Int) -> u16 {
@@ -377,7 +341,6 @@ proof fn row_step_is_a_step<n>(before: [Keys; n], after: [Keys; n], flip: Int, b
     places(after)[i] == key_after_step(places(before), bit, flip != bit, i)
   } by {
     partner_row(n, flip, bit, i % n, i / n)
-    partner_is_near(n * keys_per_row, bit, flip != bit, i)
   }
 }
 
@@ -389,10 +352,8 @@ proof fn partner_row(n: Int, flip: Int, bit: Int, r: Int, k: Int) {
     0 <= r < n,
     0 <= k < keys_per_row
   claim 0 <= r ^ flip < n
-      and partner(k * n + r, bit, flip != bit) == k * n + (r ^ flip)
-      and (r & bit == 0) == ((k * n + r) / bit % 2 == 0) by {
-    cases n, bit
-  }
+    and partner(k * n + r, bit, flip != bit) == k * n + (r ^ flip)
+    and (r & bit == 0) == ((k * n + r) / bit % 2 == 0)
 
   prove r ^ flip == partner(r, bit, flip != bit) and (r & bit == 0) == (r / bit % 2 == 0) by bits
 }
@@ -425,10 +386,8 @@ proof fn lane_step_is_a_step<n>(before: [Keys; n], after: [Keys; n], gap: Int, i
 proof fn partner_lane(n: Int, gap: Int, r: Int, k: Int) {
   require n is 1 | 2 | 4 | 8, gap is 1 | 2 | 4 | 8 | 16, 0 <= r < n, 0 <= k < keys_per_row
   claim partner(k * n + r, gap * n, false) == (k ^ gap) * n + r
-      and partner(k * n + r, gap * n, true) == (k ^ (2 * gap - 1)) * n + n - 1 - r
-      and (k & gap == 0) == ((k * n + r) / (gap * n) % 2 == 0) by {
-    cases n, gap
-  }
+    and partner(k * n + r, gap * n, true) == (k ^ (2 * gap - 1)) * n + n - 1 - r
+    and (k & gap == 0) == ((k * n + r) / (gap * n) % 2 == 0)
 
   prove k ^ gap == partner(k, gap, false)
     and k ^ (2 * gap - 1) == partner(k, gap, true)

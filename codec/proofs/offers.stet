@@ -34,7 +34,6 @@ pub proof fn patches_fit(items: [u64], base: u64, width: Width) {
 
   claim if items.has(base) { held(items, base, width) >= 1 }
 
-  unfold patch_width(items, base, width)
   if items.last() is some(last) {
     patches_fit(items[..items.size - 1], base, width)
     width_of_patch(last -% base, width)
@@ -51,7 +50,6 @@ pub proof fn reaches_are_close(items: [u64], a: u64, b: u64) {
       <= max(to_zigzag(item -% b).bit_width(), to_zigzag(a -% b).bit_width())
   } by {
     width_of_difference(item -% b, a -% b)
-    prove (item -% b) -% (a -% b) == item -% a
   }
 }
 
@@ -66,9 +64,7 @@ pub proof fn width_of_difference(a: u64, b: u64) {
   claim gap.bit_width() <= widest and to_zigzag(a -% b).bit_width() <= widest + 1
 
   size_of_zigzag(a)
-  size_of_zigzag(b)
   prove gap <= max(to_zigzag(a), to_zigzag(b))
-  wider_is_larger(gap, max(to_zigzag(a), to_zigzag(b)))
   width_of_zigzag(a -% b)
 }
 
@@ -141,11 +137,7 @@ pub proof fn offer_is_small(items: [u64], base: u64, width: Width) {
     <= 14 + packed_size(items.size, width) + 9 * (items.size - held(items, base, width))
 
   spec first = nearest(items, base)
-  prove every item in items {
-    item -% base > largest(width) or item -% first <= largest(width)
-  }
 
   prove held(items, base, width) <= held(items, first, width)
   prove is_as_good(items, offered.base, first, width)
-  prove offered.patch_count * offered.patch_width <= offered.patch_count * 64
 }

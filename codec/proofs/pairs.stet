@@ -15,9 +15,6 @@ proof fn wide_pairs_have_patches(widths: [u8], items: [u64], gap: Int, base: u64
     spec (a, b) = (items[n - 1], items[n - 1 + gap])
     wide_pairs_have_patches(widths[..n - 1], items, gap, base, width)
     close_together(a -% base, b -% base, width)
-    prove (b -% base) -% (a -% base) == b -% a
-    prove items[..n] == items[..n - 1] + [a]
-      and items[gap..gap + n] == items[gap..gap + n - 1] + [b]
   }
 }
 
@@ -25,7 +22,6 @@ proof fn close_together(a: u64, b: u64, width: Width) {
   claim if a <= largest(width) and b <= largest(width) { gap_width(b -% a) <= width }
 
   offers.wider_is_larger(min(b -% a, 0 -% (b -% a)), largest(width))
-  prove largest(width).bit_width() == width by bits
 }
 
 proof fn floor_for_base(pairs: Pairs, items: [u64], gap: Int, base: u64, width: Width) {
@@ -36,8 +32,6 @@ proof fn floor_for_base(pairs: Pairs, items: [u64], gap: Int, base: u64, width: 
   spec n = pairs.count
   wide_pairs_have_patches(pairs.widths[..n], items, gap, base, width)
   prove pairs.widths[..] == pairs.widths[..n] + pairs.widths[n..]
-  prove pairs.widths[n..].count(own => own > width) == 0
-  prove items == items[..n] + items[n..gap] + items[gap..gap + n] + items[gap + n..]
   prove every i in 0..n { pairs.widths[i] <= offers.reach(items, base) } by {
     offers.width_of_difference(items[i + gap] -% base, items[i] -% base)
     prove (items[i + gap] -% base) -% (items[i] -% base) == items[i + gap] -% items[i]

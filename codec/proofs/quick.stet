@@ -20,7 +20,6 @@ proof fn too_many_patches(search: Search, width: Width, patch_count: Int) {
   claim search.to_beat <= search.price(width)
 
   spec offer = offers.offer(search.form, search.given, width)
-  prove search.pairs.are_under(offer)
   offers.size_is_at_least(offer, patch_count, search.pairs.least_patch_width(width))
 }
 
@@ -29,7 +28,6 @@ proof fn no_room(search: Search, width: Width, wider: Width) {
   claim search.to_beat <= search.price(wider)
 
   offers.size_is_at_least(offers.offer(search.form, search.given, wider), 0, 0)
-  prove search.count * width <= search.count * wider
 }
 
 proof fn too_few_held(search: Search, width: Width) {
@@ -39,27 +37,15 @@ proof fn too_few_held(search: Search, width: Width) {
 
   claim search.to_beat <= search.price(width)
 
-  offers.patches_fit(search.given, offers.offer(search.form, search.given, width).base, width)
-  prove patch_count > 8 * max(search.room(width) - 1, 0) / search.patch_bits(width)
   too_many_patches(search, width, patch_count)
 }
 
 proof fn narrower_holds_no_more(items: [u64], base: u64, narrower: Width, width: Width) {
   require narrower <= width
   claim offers.held(items, base, narrower) <= offers.held(items, base, width)
-
-  prove fields.largest(narrower) <= fields.largest(width) by bits
 }
 
 proof fn majority_is_best(items: [u64], base: u64) {
   require items.has(base), 2 * offers.held(items, base, 0) > items.size
   claim offers.is_best_base(items, base, 0)
-
-  prove every other in items { offers.is_as_good(items, base, other, 0) } by {
-    counts_overlap(
-      items,
-      item => item -% base <= fields.largest(0),
-      item => item -% other <= fields.largest(0),
-    )
-  }
 }

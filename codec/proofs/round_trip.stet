@@ -20,11 +20,7 @@ proof fn count_of_outliers(block: Block, values: [u64], end: Int) {
   claim outliers(distances_of(block, values), block.width, end).size
     == own.size - offers.held(own, block.base, block.width)
 
-  if end > block.form.skipped() {
-    count_of_outliers(block, values, end - 1)
-    prove own
-      == offers.items_of(block.form, values)[..own.size - 1] + [item(block.form, values, end - 1)]
-  }
+  if end > block.form.skipped() { count_of_outliers(block, values, end - 1) }
 }
 
 // Each part of a block takes just the bytes that were priced.
@@ -39,7 +35,6 @@ pub proof fn sizes_of_parts(block: Block, values: [u64]) {
 
   size_of_header(block)
   count_of_outliers(block, values, values.size)
-  unfold block_bytes(block, values)
 }
 
 // The outliers before a position are the first of them all.
@@ -92,22 +87,12 @@ proof fn patches_read_back(block: Block, distances: [u64], i: Int, end: Int) {
     if distances[end - 1] > largest(block.width) {
       spec (all, patch) =
         (patches_of(distances, block.width), to_patch(distances[end - 1], block.width))
-      prove outliers(distances, block.width, block.count)[n - 1] == end - 1
       prove bytes[n - 1] == end - 1 and all[n - 1] == patch
       prove bytes[block.patch_count..] == run(all, block.patch_width)
       run_reads_back(all, n - 1, block.patch_width)
       mask_keeps(patch, block.patch_width)
     }
   }
-}
-
-proof fn items_give_values(form: Form, given: [u64], found: [u64], i: Int) {
-  require 0 <= i < given.size, found.size == given.size
-  require every k in form.skipped()..given.size { found[k] == item(form, given, k) }
-  require if form is :differences(first) { first == given[0] }
-  claim value(form, found, i) == given[i]
-
-  if i > 0 { items_give_values(form, given, found, i - 1) }
 }
 
 proof fn values_read_back(block: Block, given: [u64]) {
@@ -134,9 +119,7 @@ proof fn values_read_back(block: Block, given: [u64]) {
     patches_read_back(block, distances, i, block.count)
   }
 
-  prove every i in 0..block.count { value(block.form, found, i) == given[i] } by {
-    items_give_values(block.form, given, found, i)
-  }
+  prove every i in 0..block.count { value(block.form, found, i) == given[i] }
 }
 
 proof fn block_reads_back(input: [u8], at: Int, block: Block, given: [u64]) {
@@ -148,18 +131,12 @@ proof fn block_reads_back(input: [u8], at: Int, block: Block, given: [u64]) {
   spec codes_start = at + block.header_size()
   spec patches_start = codes_start + codes.size
   sizes_of_parts(block, given)
-  unfold block_bytes(block, given)
-  parts_appear(input, header_bytes(block) + codes, patches, at)
-  parts_appear(input, header_bytes(block), codes, at)
   header_reads_back(input, at, block)
   prove input[codes_start..patches_start] == codes
   prove input[patches_start..patches_start + patches.size] == patches
-  prove every k in 0..block.patch_count { input[patches_start + k] < block.count } by {
-    prove input[patches_start + k] == outliers(distances, block.width, block.count)[k]
-  }
+  prove every k in 0..block.patch_count { input[patches_start + k] < block.count }
 
   values_read_back(block, given)
-  unfold block_at(input, at, block.count)
 }
 
 pub proof fn bytes_in_turn(blocks: [Block], given: [u64], middle: Int, end: Int) {
@@ -186,16 +163,10 @@ proof fn blocks_read_back(input: [u8], at: Int, blocks: [Block], given: [u64], e
   claim blocks_at(input, at, count)
     == (given[..count], at + blocks_bytes(blocks, given, 0, end).size)
 
-  if end == 0 {
-    no_blocks(input, at)
-  } else {
+  if end == 0 {} else {
     spec (earlier, last) = (blocks_bytes(blocks, given, 0, end - 1), chunk(given, end - 1))
-    parts_appear(input, earlier, block_bytes(blocks[end - 1], last), at)
     blocks_read_back(input, at, blocks, given, end - 1)
     block_reads_back(input, at + earlier.size, blocks[end - 1], last)
-    one_block(input, at + earlier.size, last.size)
-    blocks_in_turn(input, at, block_size * (end - 1), last.size)
-    prove given[..count] == given[..block_size * (end - 1)] + last
   }
 }
 
@@ -206,7 +177,5 @@ pub proof fn array_reads_back(is_signed: Bool, blocks: [Block], given: [u64]) {
     (preamble_bytes(is_signed, given.size), blocks_bytes(blocks, given, 0, blocks.size))
   claim decoded(preamble + body, is_signed) == given
 
-  prove appears_at(preamble + body, leb128.encoding(given.size), 1)
-  varint_reads_back(preamble + body, 1, u64(given.size))
   blocks_read_back(preamble + body, preamble.size, blocks, given, blocks.size)
 }

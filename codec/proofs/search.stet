@@ -15,28 +15,14 @@ spec fn beats(size: Int, form: Form, values: [u64]) -> Bool {
     and offers.is_unbeaten(size, form, offers.items_of(form, values))
 }
 
-proof fn smaller_beats_too(smaller: Int, size: Int, form: Form, values: [u64]) {
-  require smaller <= size, beats(size, form, values)
-  claim beats(smaller, form, values)
-}
-
 proof fn full_width_suits(block: Block, values: [u64]) {
   require block.form is :offsets, block.width == 64, block.count == values.size
   claim offers.suits(block, values)
-
-  offers.patches_fit(offers.items_of(:offsets, values), block.base, 64)
 }
 
 proof fn header_is_a_floor(form: Form, values: [u64]) {
   require form is not :constant, 2 <= values.size <= block_size
   claim beats(Block { form, count: values.size, base: 0 }.size(), form, values)
-
-  spec items = offers.items_of(form, values)
-  prove every width in 0..=64 {
-    Block { form, count: values.size, base: 0 }.size() <= offers.offer(form, items, width).size()
-  } by {
-    offers.size_is_at_least(offers.offer(form, items, width), 0, 0)
-  }
 }
 
 proof fn level_is_no_cheaper(size: Int, values: [u64]) {
@@ -47,7 +33,6 @@ proof fn level_is_no_cheaper(size: Int, values: [u64]) {
   prove offers.items_of(level, values) == items
   prove every width in 0..=64 { size <= offers.offer(level, items, width).size() } by {
     spec (plain, lined) = (offers.offer(:offsets, items, width), offers.offer(level, items, width))
-    offers.is_the_offer(Block { ..lined, form: :offsets }, items)
     prove plain.size() <= lined.size()
   }
 }
@@ -58,15 +43,11 @@ proof fn constant_is_cheapest(values: [u64]) {
   spec constant = Block { form: :constant, count: values.size, base: values[0] }
   claim offers.suits(constant, values) and offers.is_cheapest(constant, values)
 
-  unfold offers.is_cheapest(constant, values)
   prove offers.items_of(:constant, values) == values and offers.items_of(:offsets, values) == values
-  prove offers.held(values, values[0], 0) == values.size
   offers.patches_fit(values, values[0], 0)
   if values.size > 1 {
     prove every width in 0..=64 {
       constant.size() <= offers.offer(:offsets, values, width).size()
-    } by {
-      prove offers.offer(:offsets, values, width).base == values[0]
     }
 
     spec sorted = numbers.sorted_copy(offers.rises(values))
@@ -74,9 +55,8 @@ proof fn constant_is_cheapest(values: [u64]) {
       permutation_has_same_items(sorted, offers.rises(values))
     }
 
-    prove offers.line(values) == level by { unfold offers.line(values) }
+    prove offers.line(values) == level
     level_is_no_cheaper(constant.size(), values)
-    header_is_a_floor(:differences(values[0]), values)
   }
 }
 

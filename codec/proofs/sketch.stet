@@ -20,14 +20,12 @@ spec fn step_count(shift: Shift) -> Int {
 
 proof fn steps_are_close(from: u64, to: u64, shift: Shift) {
   claim step_gap(from >> shift, to >> shift, step_count(shift))
-        <= ((to -% from) >> shift) + Int(to != from and shift > 0)
-      and from >> shift < step_count(shift) by {
-    cases shift
-  }
+      <= ((to -% from) >> shift) + Int(to != from and shift > 0)
+    and from >> shift < step_count(shift)
 }
 
 proof fn shift_keeps_order(a: u64, b: u64, shift: Shift) {
-  claim if a <= b { a >> shift <= b >> shift } by { cases shift }
+  claim if a <= b { a >> shift <= b >> shift }
 }
 
 // No two keys are further apart than their items.
@@ -36,7 +34,6 @@ proof fn keys_are_close(base: u64, item: u64, origin: u64, shift: Shift, width: 
   claim key_gap(key_of(base, origin, shift), key_of(item, origin, shift)) <= key_limit(width, shift)
 
   steps_are_close(base -% origin, item -% origin, shift)
-  prove (item -% origin) -% (base -% origin) == item -% base
   shift_keeps_order(item -% base, fields.largest(width), shift)
 }
 
@@ -90,7 +87,6 @@ proof fn window_shows_in_keys(sketch: Sketch, base: u64, width: Width, held: Len
     (is_inside[start..] + is_inside[..start])[k] == (sketch.keys[start + k] - own <= limit)
   }
 
-  prove every k in 1..lap.size { sketch.keys[start + k - 1] <= sketch.keys[start + k] }
   counts.inside_come_first(is_inside, start)
   prove own <= sketch.keys[start + (held - 1)] <= own + limit
 }
@@ -104,10 +100,8 @@ proof fn too_narrow(span: u64, shift: Shift, width: Width) {
 proof fn step_from_origin(item: u64, origin: u64, shift: Shift) {
   require origin & fields.largest(shift) == 0
   claim (item -% origin) >> shift == step_gap(origin >> shift, item >> shift, step_count(shift))
-      and item >> shift < step_count(shift)
-      and origin >> shift < step_count(shift) by {
-    cases shift
-  }
+    and item >> shift < step_count(shift)
+    and origin >> shift < step_count(shift)
 }
 
 // Counting from the key of 0, the keys that are in range are in the order of their items.

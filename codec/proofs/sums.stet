@@ -62,8 +62,6 @@ proof fn sums_keep_up(before: RunningSums, row: Row, first: u64, items: [u64], n
     if after.follows(before, row) { after.is_at(first, items, number + 1) }
   } by {
     prove has_sums(row, 1, first, items, number)
-    sums_double(before.ones, row, 1, first, items, number)
     sums_double(before.twos, after.twos, 2, first, items, number)
-    sums_double(before.fours, after.fours, 4, first, items, number)
   }
 }

@@ -51,7 +51,6 @@ proof fn next_set_bit(mask: u64, start: Int, from: Int, left: u64) {
   }
 
   one_bit_fewer(left)
-  prove every k in from..at { not has_bit(mask, k) } by { prove not has_bit(left, k) }
   no_more_bits(mask, start, from, at)
 }
 
