@@ -55,7 +55,7 @@ These hold for `Int` and `u64`, short of running out of memory. proved.stet stat
 - **All values come back.** Decoding what `encode` returns succeeds and gives the same values, by `decode` or into any buffer that has room.
 - **Each block is the cheapest on offer.** No form or width that FORMAT.md offers takes fewer bytes, counting its patches. That covers the median that gives the line, the sorting network, and the lower bounds from pairs and from keys.
 - **The size that's predicted is the size that's written.** A plan's `write` appends exactly `size` bytes, and leaves the earlier ones alone. Every one of them, padding included, is the byte that the format gives for the plan's blocks, so no packer can leave any of its room unwritten.
-- **Outliers cost little.** Take any range of 2^w numbers that has some of a block's values. The block takes at most w bits for each value, 9 bytes for each value outside that range, and 14 bytes more. One or two such outliers never make a full block wider than w.
+- **Outliers cost little.** Take a block of two or more values, and any range of 2^w numbers that has some of them. The block takes at most w bits for each value (rounded up to a byte in all), 9 bytes for each value outside that range, and 14 bytes more. One or two such outliers never make a full block wider than w.
 - **The decoder accepts exactly the arrays that the format describes,** if they have the right type and few enough values, and gives the format's values for them. That's so on one thread or several. When `decode_into` or `decode_into_in_parallel` succeeds, it has left the rest of the buffer alone.
 - No array can make `encode` panic or run forever, and no input can do that to `decode`, `decode_into`, `decode_into_in_parallel` or `value_count`. The package has no `panic` calls. `decode_into` and `value_count` never allocate.
 - `decode` never returns more than `max_values` values, or more than 128 for each byte of input.
