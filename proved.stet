@@ -98,6 +98,14 @@ pub fn decode_any_bytes_in_parallel(input: [u8], edit signed: [Int], edit unsign
   _ = intblocks.decode_into_in_parallel(input, edit unsigned) catch _ { 0 }
 }
 
+pub fn append_any_values(signed: [Int], unsigned: [u64], edit output: List<u8>) {
+  claim never panics
+  claim terminates
+
+  intblocks.plan(signed).write(edit output)
+  intblocks.plan(unsigned).write(edit output)
+}
+
 pub fn sizes_are_as_predicted(signed: [Int], unsigned: [u64]) -> Bool {
   claim result
 

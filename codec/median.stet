@@ -83,6 +83,8 @@ pub simd fn of(items: [Int]) -> Int {
 }
 
 inline fn key_of(item: Int, lowest: Int, shift: Shift) -> u16 {
+  claim result == key_for(item, lowest, shift)
+
   u16(min(u64.wrap(max(item, lowest) -% lowest) >> shift, top_key))
 }
 

@@ -1,6 +1,6 @@
 // Reads blocks from bytes that may be damaged.
 
-must not panic
+must only panic explicitly
 
 import leb128
 import cpu/simd
@@ -170,14 +170,13 @@ fn Reader.read_parts<T: Word>(edit self, edit values: [T], part_blocks: Size) fa
   prove bits_of(values) == first_values + bits_of(values[shared_size..])
 }
 
-// Any failure was found when the blocks were skipped.
 fn Reader.read_skipped_blocks<T: Word>(self, edit values: [T]) {
   proved require values.size % block_size == 0
     and format.blocks_at(@input, @at, values.size) is not none
   claim format.blocks_at(@input, @at, values.size) is some((found, _)) and found == bits_of(values)
 
   var source = copy self
-  source.read_full_blocks(edit values) catch _ { never }
+  source.read_full_blocks(edit values) catch _ { panic("skipping the blocks finds any failure") }
 }
 
 // Whether this is where the other reader would be after reading this many values.

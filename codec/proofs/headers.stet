@@ -73,9 +73,15 @@ pub proof fn varint_in_word(bytes: [u8], word: u64, size: Int) {
 spec fn groups(word: u64, size: Int) -> u64 {
   require 0 <= size <= 8
 
-  var all = u64(0)
-  for k in 0..8 { all |= ((word >> (8 * k)) & 0x7f) <<% (7 * k) }
-  all & largest(7 * size)
+  low = group(word, 0) | group(word, 1) | group(word, 2) | group(word, 3)
+  high = group(word, 4) | group(word, 5) | group(word, 6) | group(word, 7)
+  (low | high) & largest(7 * size)
+}
+
+spec fn group(word: u64, k: Int) -> u64 {
+  require 0 <= k < 8
+
+  u64(u8.wrap(word >> (8 * k)) & 127) <<% (7 * k)
 }
 
 proof fn extracted_groups(word: u64, size: Int) {
@@ -84,13 +90,17 @@ proof fn extracted_groups(word: u64, size: Int) {
     == groups(word, size) by bits
 }
 
+proof fn one_more_group(word: u64, size: Int) {
+  require size is 1 | 2 | 3 | 4 | 5 | 6 | 7 | 8
+  claim groups(word, size) == groups(word, size - 1) | group(word, size - 1) by bits
+}
+
 proof fn value_of_groups(bytes: [u8], word: u64, size: Int) {
   require 0 <= size <= 8 <= bytes.size, every k in 0..8 { bytes[k] == u8.wrap(word >> (8 * k)) }
   claim leb128.value(bytes, size) == groups(word, size)
 
   if size > 0 {
     value_of_groups(bytes, word, size - 1)
-    spec group = u64(u8.wrap(word >> (8 * (size - 1))) & 127) <<% (7 * (size - 1))
-    prove groups(word, size) == groups(word, size - 1) | group by bits
+    one_more_group(word, size)
   }
 }

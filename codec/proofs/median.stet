@@ -2,8 +2,17 @@
 
 part of median
 
+// What `key_of` gives, for numbers of any size, as a lemma's are.
+spec fn key_for(item: Int, lowest: Int, shift: Shift) -> Int {
+  min(max(item - lowest, 0) >> shift, top_key)
+}
+
+proof fn keys_keep_order(low: Int, high: Int, lowest: Int, shift: Shift) {
+  claim if low <= high { key_for(low, lowest, shift) <= key_for(high, lowest, shift) }
+}
+
 spec fn keys_of(items: [Int], lowest: Int, shift: Shift) -> [Int] {
-  items.map(item => Int(key_of(item, lowest, shift)))
+  items.map(item => key_for(item, lowest, shift))
 }
 
 // The first `count` of a sorted list of keys have the middle one at its rank.
@@ -16,6 +25,10 @@ proof fn rank_of_key(sorted: [u16], keys: [u16], rank: Int) {
 proof fn exact_key(items: [Int], lowest: Int, key: u16, rank: Int) {
   require 0 < key < top_key, counts.has_rank(keys_of(items, lowest, 0), key, rank)
   claim counts.has_rank(items, lowest + key, rank) and items.has(lowest + key)
+
+  spec keys = keys_of(items, lowest, 0)
+  prove items.count(item => item < lowest + key) == keys.count(other => other < key)
+  prove items.count(item => item <= lowest + key) == keys.count(other => other <= key)
 }
 
 // The items among the first `end` that have this key.
@@ -82,6 +95,13 @@ proof fn rank_among_sharers(
 
   counts.only_one_has_rank(sharing, number, number, rank - keys.count(other => other < key))
   count_of_sharers(items, keys, key, items.size)
+  prove key_for(number, lowest, shift) == key
+  prove every i, item in items {
+    (keys[i] >= key or item < number) and (keys[i] <= key or item > number)
+  } by {
+    keys_keep_order(item, number, lowest, shift)
+    keys_keep_order(number, item, lowest, shift)
+  }
 
   counts_by_sharers(items, keys, key, items.size, number)
 }

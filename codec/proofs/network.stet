@@ -355,7 +355,16 @@ proof fn partner_row(n: Int, flip: Int, bit: Int, r: Int, k: Int) {
     and partner(k * n + r, bit, flip != bit) == k * n + (r ^ flip)
     and (r & bit == 0) == ((k * n + r) / bit % 2 == 0)
 
-  prove r ^ flip == partner(r, bit, flip != bit) and (r & bit == 0) == (r / bit % 2 == 0) by bits
+  flipped_row(r)
+  prove r ^ flip == partner(r, bit, flip != bit) and (r & bit == 0) == (r / bit % 2 == 0)
+}
+
+// Each flip is written out, since a proof that divides by a variable only just passes.
+proof fn flipped_row(r: Int) {
+  require r is 0 | 1 | 2 | 3 | 4 | 5 | 6 | 7
+  claim r ^ 1 == partner(r, 1, false)
+  claim r ^ 2 == partner(r, 2, false) and r ^ 3 == partner(r, 2, true)
+  claim r ^ 4 == partner(r, 4, false) and r ^ 7 == partner(r, 4, true)
 }
 
 spec fn after_lane_step<n>(rows: [Keys; n], gap: Int, is_mirrored: Bool, r: Int, k: Int) -> u16 {
