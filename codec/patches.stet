@@ -36,7 +36,7 @@ pub inline fn add<T: Word>(block: Block, input: [u8], start: Size, edit items: [
 
   count = Int(block.patch_count)
   if count == 0 { return 0 }
-  if start + count.round_up(row_size) <= input.size and runs.can_read(input, block.patch_width) {
+  if start + count.round_up(row_size) <= input.size and runs.can_read(input) {
     return add_rows(block, input, start, edit items)
   }
 
@@ -60,7 +60,7 @@ pub inline fn add<T: Word>(block: Block, input: [u8], start: Size, edit items: [
 // The last row is filled up with patches of 0, which is quicker than a branch that's hard to
 // predict.
 inline fn add_rows<T: Word>(block: Block, input: [u8], start: Size, edit items: [T]) -> u64 {
-  require items.size == block_size, block.patch_count > 0, runs.can_read(input, block.patch_width)
+  require items.size == block_size, block.patch_count > 0, runs.can_read(input)
   require start + Int(block.patch_count).round_up(row_size) <= input.size
   proved require start + block.patches_size() <= input.size
   claim are_added(block, input, start, block.patch_count, bits_of(old items), items)

@@ -344,7 +344,7 @@ simd fn Reader.read_short_block<T: Word>(edit self, edit values: [T]) fails Deco
     fail :malformed(patches_start + (positions.find_where(at => at >= block.count) else 0))
   }
 
-  has_rows = runs.can_read(@input, block.width)
+  has_rows = runs.can_read(@input)
   if not has_rows and block.width > 0 {
     for i in 0..block.count { extras[i] +%= fields.get(packed, i, block.width) }
   }
@@ -371,7 +371,7 @@ inline fn row_of_items(
   extras: [u64; block_size],
   number: RowNumber,
 ) -> Row {
-  require not has_rows or runs.can_read(input, block.width)
+  require not has_rows or runs.can_read(input)
 
   items = rows.add(rows.load(extras, number), [block.base; row_size])
   if has_rows {

@@ -8,7 +8,6 @@ test "rows have the fields that are read one at a time, wherever the input ends"
         size = fields.packed_size(count, width) + spare
         input = rng.bytes(max(size, 64))
         start = input.size - size
-        if not can_read(input, width) { continue }
         for i in 0..count {
           expect row(input, start, width, i / 8)[i % 8] == fields.get(input[start..], i, width)
         }
