@@ -344,37 +344,34 @@ simd fn Reader.read_short_block<T: Word>(edit self, edit values: [T]) fails Deco
     fail :malformed(patches_start + (positions.find_where(at => at >= block.count) else 0))
   }
 
-  has_rows = runs.can_read(@input)
-  if not has_rows and block.width > 0 {
-    for i in 0..block.count { extras[i] +%= fields.get(packed, i, block.width) }
-  }
-
-  input = @input
+  // An input that's too small to load a row from is read from a padded copy.
+  var padded = [u8(0); runs.window_size]
+  if not runs.can_read(@input) { padded[..@input.size].copy_from(@input) }
+  input = if runs.can_read(@input) { @input } else { padded[..] }
+  prove input[codes_start..patches_start] == codes
   prove every i in 0..block.count {
-    row_of_items(block, input, codes_start, has_rows, extras, i / row_size)[i % row_size]
-      == items[i]
+    row_of_items(block, input, codes_start, extras, i / row_size)[i % row_size] == items[i]
   } by {
     format.field_in_slice(input, codes_start, patches_start, i, block.width)
   }
 
   forms.write_values(block.form, edit values, number => {
-    row_of_items(block, input, codes_start, has_rows, extras, number)
+    row_of_items(block, input, codes_start, extras, number)
   })
 }
 
-// `extras` has what the patches add, and the codes too if they can't be read in rows.
+// `extras` has what the patches add.
 inline fn row_of_items(
   block: Block,
   input: [u8],
   codes_start: Size,
-  has_rows: Bool,
   extras: [u64; block_size],
   number: RowNumber,
 ) -> Row {
-  require not has_rows or runs.can_read(input)
+  require runs.can_read(input)
 
   items = rows.add(rows.load(extras, number), [block.base; row_size])
-  if has_rows {
+  if block.width > 0 {
     rows.add(items, runs.row(input, codes_start, block.width, number))
   } else {
     items

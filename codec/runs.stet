@@ -8,7 +8,7 @@ import ./format
 import ./rows { Row, RowNumber, row_size }
 
 // The bytes that are loaded for each row.
-const window_size = 64
+pub const window_size = 64
 
 // For each field of a row, the 8 bytes that start with its lowest bit, and where that bit is.
 type Layout { picks: [u8; window_size], shifts: Row, mask: u64 }
