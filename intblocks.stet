@@ -259,6 +259,9 @@ pub fn value_count(input: [u8]) -> Size fails DecodeError {
     if format.decoded(input, is_signed) is some(values) { succeeds and result == values.size }
   }
 
+  // Callers size a buffer by this, even for damaged input.
+  claim if succeeds { result <= 128 * input.size }
+
   var source = Reader.new(input)
   source.read_preamble().count
 }
