@@ -4,7 +4,7 @@ Compresses arrays of signed (`Int`) or unsigned (`u64`) 64-bit integers, such as
 Each block of 256 values is priced as a constant, as distances from a base, as differences between neighbors and as distances from a straight line, at every width from 0 to 64 bits. It's stored in whichever way takes the fewest bytes. Outliers, high or low, go in a patch list, so they don't widen the rest. [FORMAT.md](FORMAT.md) has the bytes, and exactly what's priced.
 
 ## Using it
-Add it to your project with `stet add PATH/TO/THIS/FOLDER me/intblocks`.
+Add it to your project with `stet add PATH/TO/THIS/FOLDER me/intblocks`. Your first `stet release` takes a few minutes, since it proves many of the package's claims again.
 
 ```stet
 import me/intblocks
@@ -24,7 +24,7 @@ fn main() {
 | `decode<T>(bytes, max_values)` | Returns the values. They can take 1,024 times as much memory as the bytes, so pass `max_values` for input that you don't trust. By default there's no limit. |
 | `decode_into(bytes, edit buffer)` | Decodes into the start of a buffer of yours, and returns how many values there were. It stays on your thread, and never allocates. |
 | `decode_into_in_parallel(bytes, edit buffer)` | The same, but it shares a large array among the cores, which allocates a little. This is the fastest way. |
-| `value_count(bytes)` | Returns how many values there are, so that you can size that buffer. |
+| `value_count(bytes)` | Returns how many values there are, so that you can size that buffer. It doesn't check the blocks. |
 
 Decoding fails with a `DecodeError` if the bytes are cut short, are malformed, go on after the last block, hold the other type of integer, or hold too many values. There's no checksum, so a flipped bit can give wrong values.
 
@@ -48,7 +48,7 @@ These are nanoseconds for each value, on four cores of a shared 2 GHz Xeon with 
 
 bench/main.stet times `decode_into` beside copying. It takes 0.4 to 0.7 times as long as a copy on 30 million values, 1.1 to 1.4 times on 65,536, and up to 5 times on an array that fits in the L1 cache.
 
-An array of ten takes about 3 ns a value to decode, and 120 to encode. Encoding takes 70 to 160 ns a value if nearly half the values are outliers, or they have no typical width, because each form is then sorted in full. Without AVX-512, both directions take up to twice as long on long arrays, and up to four times on arrays of under 256 values.
+Patches slow decoding down. It takes 3 to 6 times as long as a copy if nearly half the values or more have one, as in a column of hashes with many zeros. An array of ten takes about 3 ns a value to decode, and 120 to encode. Encoding takes 70 to 160 ns a value if nearly half the values are outliers, or they have no typical width, because each form is then sorted in full. An array of 20 can take 300. Without AVX-512, both directions take up to twice as long on long arrays, and up to four times on arrays of under 256 values.
 
 ## What's proved
 These hold for `Int` and `u64`, short of running out of memory. proved.stet states the main ones.
@@ -56,9 +56,9 @@ These hold for `Int` and `u64`, short of running out of memory. proved.stet stat
 - **Each block is the cheapest on offer.** No form or width that FORMAT.md offers takes fewer bytes, counting its patches. That covers the median that gives the line, the sorting network, and the lower bounds from pairs and from keys.
 - **The size that's predicted is the size that's written.** A plan's `write` appends exactly `size` bytes, and leaves the earlier ones alone. Every one of them, padding included, is the byte that the format gives for the plan's blocks, so no packer can leave any of its room unwritten.
 - **Outliers cost little.** Take a block of two or more values, and any range of 2^w numbers that has some of them. The block takes at most w bits for each value (rounded up to a byte in all), 9 bytes for each value outside that range, and 14 bytes more. One or two such outliers never make a full block wider than w.
-- **The decoder accepts exactly the arrays that the format describes,** if they have the right type and few enough values, and gives the format's values for them. That's so on one thread or several. When `decode_into` or `decode_into_in_parallel` succeeds, it has left the rest of the buffer alone.
-- No array can make `encode` panic or run forever, and no input can do that to `decode`, `decode_into`, `decode_into_in_parallel` or `value_count`. The package has no `panic` calls. `decode_into` and `value_count` never allocate.
-- `decode` never returns more than `max_values` values, or more than 128 for each byte of input.
+- **The decoder accepts exactly the arrays that the format describes,** if they have the right type and few enough values, and gives the format's values for them. That's so on one thread or several. It doesn't check the bits that carry nothing, such as padding, though FORMAT.md has them written as 0. When `decode_into` or `decode_into_in_parallel` succeeds, it has left the rest of the buffer alone.
+- No array can make `encode`, `plan` or `write` panic or run forever, and no input can do that to `decode`, `decode_into`, `decode_into_in_parallel` or `value_count`. `decode_into` and `value_count` never allocate.
+- `decode` never returns more than `max_values` values. Neither it nor `value_count` gives more than 128 for each byte of input.
 
 To the proofs, the format is codec/format.stet and the offers are codec/offers.stet. Those share a few small formulas with the code, such as the zigzag code and a patch. A slip there couldn't lose values or misstate a size, but it could change the bytes. The proofs also take Stet's own libraries on trust, and assume that a parallel loop gives a plain loop's result. Their lemmas are in codec/proofs/.
 
@@ -68,4 +68,5 @@ To the proofs, the format is codec/format.stet and the offers are codec/offers.s
 - **That more than two outliers don't widen a block,** or any in a short block, on a line or in a running total. That's tested on generated blocks with up to eight. NOTES.md has the cases where a wider block is smaller, and so is chosen.
 - Which failure damaged input gets, and that it's the same on several threads.
 - That optimized builds give the same bytes and values with and without AVX-512, on 1, 2, 3 and 8 cores (test/builds.sh). No test runs on arm64, or without AVX2.
-- **That decoding keeps up with copying** (test/speed.sh). On 32,768 values, `decode_into` may take at most 2.8 times as long as a copy, or 4.5 times if they're in arrays of 200. Without AVX-512 the limits are 3.8 and 14. Each is about twice what the slowest shape takes. The speed of encoding, and of decoding on several threads, is only measured by hand.
+- **That decoding keeps up with copying** (test/speed.sh). On 32,768 values, `decode_into` may take at most 2.8 times as long as a copy, or 4.5 times if they're in arrays of 200. Without AVX-512 the limits are 3.8 and 14. Those are for eight common shapes. Noise of every width is timed too, around a level, a line and a running total, with no outliers and with 2%, and its limits are each 1.5 higher. The speed of encoding, and of decoding on several threads, is only measured by hand.
+- That another project can add the package and release a program that makes every call (slow/user.sh). That takes about ten minutes, so the gate doesn't run it.
