@@ -348,6 +348,8 @@ simd fn Reader.read_short_block<T: Word>(edit self, edit values: [T]) fails Deco
   var padded = [u8(0); runs.window_size]
   if not runs.can_read(@input) { padded[..@input.size].copy_from(@input) }
   input = if runs.can_read(@input) { @input } else { padded[..] }
+
+  // Either way, the codes are in the same place.
   prove input[codes_start..patches_start] == codes
   prove every i in 0..block.count {
     row_of_items(block, input, codes_start, extras, i / row_size)[i % row_size] == items[i]

@@ -121,7 +121,6 @@ proof fn picked_field(input: [u8], at: Size, from: Size, width: Width, picked: [
     nine_bytes(width, k)
     format.number_in_same_bytes(picked, 8 * k, input, first, 8, 0, 64)
     prove picked[8 * (k + 1)] == input[first + 8]
-    prove u8.wrap(next) == input[first + 8]
     format.byte_is_number(input, first + 8)
     format.field_in_words(format.bits_of_bytes(input), 8 * first, shift, width, 8)
   }

@@ -27,6 +27,8 @@ proof fn exact_key(items: [Int], lowest: Int, key: u16, rank: Int) {
   claim counts.has_rank(items, lowest + key, rank) and items.has(lowest + key)
 
   spec keys = keys_of(items, lowest, 0)
+
+  // Each item compares with that number as its key does with this key.
   prove items.count(item => item < lowest + key) == keys.count(other => other < key)
   prove items.count(item => item <= lowest + key) == keys.count(other => other <= key)
 }
@@ -95,7 +97,11 @@ proof fn rank_among_sharers(
 
   counts.only_one_has_rank(sharing, number, number, rank - keys.count(other => other < key))
   count_of_sharers(items, keys, key, items.size)
+
+  // The number is one of the sharers.
   prove key_for(number, lowest, shift) == key
+
+  // So an item with another key is on that key's side of it.
   prove every i, item in items {
     (keys[i] >= key or item < number) and (keys[i] <= key or item > number)
   } by {
