@@ -1,5 +1,5 @@
 # intblocks
-Compresses arrays of signed (`Int`) or unsigned (`u64`) 64-bit integers, such as counters, offsets, identifiers and timestamps, and decodes them at close to the speed of copying.
+Compresses arrays of signed (`Int`) or unsigned (`u64`) 64-bit integers, such as counters, offsets, identifiers and timestamps, and decodes them at close to the speed of copying. Only those two types are supported, so widen narrower integers first, and don't make a type of your own a `Word`.
 
 Each block of 256 values is priced as a constant, as distances from a base, as differences between neighbors and as distances from a straight line, at every width from 0 to 64 bits. It's stored in whichever way takes the fewest bytes. Outliers, high or low, go in a patch list, so they don't widen the rest. [FORMAT.md](FORMAT.md) has the bytes, and exactly what's priced.
 

@@ -11,6 +11,7 @@
 - No claim says what a failed `decode_into` leaves in the buffer. In trials it never wrote past the array's count.
 
 ### For the owner to decide
+The owner has since settled all of these as built.
 - NOTES.md's first three questions, which now have measured cases: a line that isn't offered, outliers that widen a block, and patches that slow decoding.
 - There's no checksum, so a flipped bit in the codes gives wrong values with no warning. One would change the format.
 - A user can make a narrower type a `Word`, such as one that holds a u32, and then 2^40 decodes as 0 under `stet run`. `stet prove` refuses that type. The alternative is to support narrow types, with a failure for a value that doesn't fit.

@@ -25,7 +25,7 @@ import ./codec/writer
 
 pub const block_size = fields.block_size
 
-// Int and u64 are the Words.
+// Int and u64 are the Words. No other type is supported, and a narrower one would lose bits.
 pub trait Word = word.Word
 
 pub type Block = block.Block
