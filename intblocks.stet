@@ -20,6 +20,7 @@ import ./codec/forms
 import ./codec/offers
 import ./codec/reader { Reader }
 import ./codec/search
+import ./codec/view
 import ./codec/word { bits_of }
 import ./codec/writer
 
@@ -34,6 +35,7 @@ pub type Length = block.Length
 pub type Slope = forms.Slope
 pub type Width = fields.Width
 pub type DecodeError = reader.DecodeError
+pub type View<T: Word> = view.View<T>
 
 pub fn encode<T: Word>(values: [T]) -> List<u8> {
   claim result.size == plan(values).size
@@ -264,6 +266,16 @@ pub fn value_count(input: [u8]) -> Size fails DecodeError {
 
   var source = Reader.new(input)
   source.read_preamble().count
+}
+
+// Checks all of the input, and returns a view that reads parts of it without decoding the rest. It
+// fails just as `decode` would with no limit.
+pub fn open<T: Word>(input: [u8]) -> View<T> fails DecodeError {
+  claim format.decoded(input, T.is_signed) == if succeeds { some(result.bits()) } else { none }
+
+  var source = Reader.new(input)
+  count = read_count<T>(edit source, Size.largest())
+  view.of_rest<T>(source, count)
 }
 
 fn read_count<T: Word>(edit source: Reader, max_values: Size) -> Size fails DecodeError {

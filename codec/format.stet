@@ -294,6 +294,13 @@ pub spec fn blocks_at(input: [u8], at: Int, count: Int) -> ([u64], Int)? {
   (earlier + last, end)
 }
 
+// Whether each of a series of blocks starts where the full ones before it end.
+pub spec fn are_starts(starts: [Size], input: [u8], at: Int) -> Bool {
+  every number, start in starts {
+    blocks_at(input, at, block_size * number) is some((_, end)) and end == start
+  }
+}
+
 // ## Arrays
 
 pub spec fn preamble_bytes(is_signed: Bool, count: Int) -> [u8] {

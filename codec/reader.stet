@@ -170,6 +170,27 @@ fn Reader.read_parts<T: Word>(edit self, edit values: [T], part_blocks: Size) fa
   prove bits_of(values) == first_values + bits_of(values[shared_size..])
 }
 
+// Returns where each block in the rest of the input starts. It fails wherever `read_blocks` would,
+// and in the same way.
+pub fn Reader.find_blocks(edit self, count: Size) -> List<Size> fails DecodeError {
+  claim succeeds == ((old self).rest(count) is not none)
+  claim if succeeds { result.size == count.ceil_div(block_size) }
+  claim if succeeds { format.are_starts(result, old @input, old @at) }
+
+  var starts = List<Size>.filled(count.ceil_div(block_size), 0)
+  full_count = count / block_size
+  for number in 0..full_count {
+    starts[number] = @at
+    @skip_full_blocks(1)
+  }
+
+  // A short block can't be skipped, since it may have a patch beyond its end.
+  if full_count < starts.size { starts[full_count] = @at }
+  var last_values = [u64(0); block_size]
+  @read_blocks(edit last_values[..count % block_size])
+  starts
+}
+
 fn Reader.read_skipped_blocks<T: Word>(self, edit values: [T]) {
   proved require values.size % block_size == 0
     and format.blocks_at(@input, @at, values.size) is not none

@@ -1,0 +1,68 @@
+// Compares views with a whole decode, on bytes that the encoder wouldn't write.
+
+import intblocks { DecodeError }
+import leb128
+import random
+
+fn any_run(edit rng: random.Rng, count: Int, width: Int) -> List<u8> {
+  List.filled_by((count * width).ceil_div(8), _ => u8.wrap(rng.next()))
+}
+
+// Returns a well-formed block. Its patches come in any order and may repeat a position, and the
+// bits that carry nothing are arbitrary.
+fn any_block(edit rng: random.Rng, count: Int, max_width: Int) -> List<u8> {
+  form = rng.below(4)
+  var bytes: List<u8> = [u8(form)]
+  if form >= 2 { leb128.put(edit bytes, rng.next() >> rng.below(64)) }
+  if form == 3 { bytes.push(u8.wrap(rng.next())) }
+  leb128.put(edit bytes, rng.next() >> rng.below(64))
+  if form == 0 { return bytes }
+
+  width = rng.below(max_width + 1)
+  patch_count = if width == 64 { 0 } else { rng.below(256) >> rng.below(9) }
+  patch_width = if patch_count == 0 { 0 } else { 1 + rng.below(min(max_width, 64 - width)) }
+  bytes.extend([u8(width), u8(patch_count)])
+  if patch_count > 0 { bytes.push(u8(patch_width)) }
+  bytes.extend(any_run(edit rng, count, width))
+  for _ in 0..patch_count { bytes.push(u8(rng.below(count))) }
+  bytes + any_run(edit rng, patch_count, patch_width)
+}
+
+// Returns an unsigned array of up to three full blocks, and usually a short one.
+fn any_array(edit rng: random.Rng, max_width: Int = 64) -> List<u8> {
+  count = 256 * rng.below(4) + (rng.below(256) >> rng.below(9))
+  var bytes: List<u8> = [0]
+  leb128.put(edit bytes, u64(count))
+  for start in 0..count by 256 {
+    bytes.extend(any_block(edit rng, min(256, count - start), max_width))
+  }
+
+  bytes
+}
+
+type Outcome = count(Int) | refused(DecodeError)
+
+fn expect_same_outcome(bytes: [u8]) {
+  opened = Outcome.count(intblocks.open<u64>(bytes).count) catch e { :refused(e) }
+  decoded = Outcome.count(intblocks.decode<u64>(bytes).size) catch e { :refused(e) }
+  expect opened == decoded
+}
+
+test "any bytes open or fail as they decode" (bytes: List<u8>) { expect_same_outcome(bytes) }
+
+test "a damaged array opens or fails as it decodes" (seed: u64) {
+  set_time_limit(120s)
+  var rng = random.new(seed)
+
+  // The blocks are narrow, so that damage often hits a header.
+  bytes = any_array(edit rng, max_width: 1)
+  expect intblocks.open<u64>(bytes).count == intblocks.value_count(bytes)
+  expect_same_outcome(bytes + [0])
+  for _ in 0..20 {
+    at = rng.below(bytes.size)
+    expect_same_outcome(bytes[..at])
+    var damaged = copy bytes
+    damaged[at] ^= u8(1) << rng.below(8)
+    expect_same_outcome(damaged)
+  }
+}
