@@ -36,6 +36,7 @@ pub type Slope = forms.Slope
 pub type Width = fields.Width
 pub type DecodeError = reader.DecodeError
 pub type View<T: Word> = view.View<T>
+pub type ReadError = view.ReadError
 
 pub fn encode<T: Word>(values: [T]) -> List<u8> {
   claim result.size == plan(values).size

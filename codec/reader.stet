@@ -38,7 +38,11 @@ DecodeError is Shown {
 
 pub type Reader { pub readonly input: [u8], pub readonly at: Size } where at <= input.size
 
-pub fn Reader.new(input: [u8]) -> Reader { Reader { input, at: 0 } }
+pub fn Reader.new(input: [u8], at: Size = 0) -> Reader {
+  require at <= input.size
+
+  Reader { input, at }
+}
 
 // What the input says about itself, before its blocks.
 pub data Preamble { is_signed: Bool, count: Size }
@@ -80,6 +84,16 @@ pub spec fn Reader.rest(self, count: Int) -> [u64]? {
 pub fn Reader.read_blocks<T: Word>(edit self, edit values: [T]) fails DecodeError {
   claim (old self).rest(values.size) == if succeeds { some(bits_of(values)) } else { none }
 
+  @read_next_blocks(edit values)
+  if @at < @input.size { fail :trailing_bytes(@at) }
+}
+
+// Decodes as many values as there's room for, whatever follows them.
+inline fn Reader.read_next_blocks<T: Word>(edit self, edit values: [T]) fails DecodeError {
+  claim @input == old @input
+  claim format.blocks_at(@input, old @at, values.size)
+    == if succeeds { some((bits_of(values), Int(@at))) } else { none }
+
   // The loops fetch their input ahead, which doesn't cover its start.
   if @input.size > 128 {
     for line in 1..16 { @input.prefetch(@at + 64 * line) }
@@ -101,7 +115,6 @@ pub fn Reader.read_blocks<T: Word>(edit self, edit values: [T]) fails DecodeErro
   spec full = bits_of(values[..full_size])
   if full_size < values.size { @read_short_block(edit values[full_size..]) }
   prove bits_of(values) == full + bits_of(values[full_size..])
-  if @at < @input.size { fail :trailing_bytes(@at) }
 }
 
 // A thread decodes this many blocks at a time.
@@ -160,7 +173,7 @@ fn Reader.read_parts<T: Word>(edit self, edit values: [T], part_blocks: Size) fa
       format.blocks_in_turn(@input, old @at, start + part_size, shared_size - start - part_size)
     }
 
-    parts[start / part_size].read_skipped_blocks(edit part)
+    parts[start / part_size].read_checked_blocks(edit part)
   })
 
   prove shared_size == block_size * (parts.size * part_blocks)
@@ -175,11 +188,14 @@ fn Reader.read_parts<T: Word>(edit self, edit values: [T], part_blocks: Size) fa
 pub fn Reader.find_blocks(edit self, count: Size) -> List<Size> fails DecodeError {
   claim succeeds == ((old self).rest(count) is not none)
   claim if succeeds { result.size == count.ceil_div(block_size) }
+  claim if succeeds { result.all(start => start <= @input.size) }
   claim if succeeds { format.are_starts(result, old @input, old @at) }
 
   var starts = List<Size>.filled(count.ceil_div(block_size), 0)
   full_count = count / block_size
   for number in 0..full_count {
+    invariant starts.all(start => start <= @input.size)
+
     starts[number] = @at
     @skip_full_blocks(1)
   }
@@ -191,13 +207,13 @@ pub fn Reader.find_blocks(edit self, count: Size) -> List<Size> fails DecodeErro
   starts
 }
 
-fn Reader.read_skipped_blocks<T: Word>(self, edit values: [T]) {
-  proved require values.size % block_size == 0
-    and format.blocks_at(@input, @at, values.size) is not none
+// Decodes blocks that are already known to be well formed.
+pub fn Reader.read_checked_blocks<T: Word>(self, edit values: [T]) {
+  proved require format.blocks_at(@input, @at, values.size) is not none
   claim format.blocks_at(@input, @at, values.size) is some((found, _)) and found == bits_of(values)
 
   var source = copy self
-  source.read_full_blocks(edit values) catch _ { panic("skipping the blocks finds any failure") }
+  source.read_next_blocks(edit values) catch _ { panic("checking the blocks finds any failure") }
 }
 
 // Whether this is where the other reader would be after reading this many values.

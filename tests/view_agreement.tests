@@ -66,3 +66,21 @@ test "a damaged array opens or fails as it decodes" (seed: u64) {
     expect_same_outcome(damaged)
   }
 }
+
+// Returns a position from 0 to the last, which is often at or beside an end or a block's edge.
+fn any_position(edit rng: random.Rng, last: Int) -> Int {
+  if rng.chance(0.5) { return rng.below(last + 1) }
+  (256 * rng.below(last / 256 + 2) + rng.below(3) - 1).clamp(0, last)
+}
+
+test "single values are those of a whole decode" (seed: u64) {
+  var rng = random.new(seed)
+  bytes = any_array(edit rng)
+  (view, values) = (intblocks.open<u64>(bytes), intblocks.decode<u64>(bytes))
+  for _ in 0..min(values.size, 10) {
+    position = any_position(edit rng, values.size - 1)
+    expect view.value_at(position) == values[position]
+  }
+
+  expect view.value_at(values.size) fails :bad_position(_)
+}

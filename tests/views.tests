@@ -34,3 +34,28 @@ test "a patch beyond the end of the last block is found on opening" {
 test "a count that the input can't hold doesn't open" {
   expect intblocks.open<u64>([0, 255, 255, 255, 255, 255, 255, 255, 127, 0, 0]) fails :truncated(9)
 }
+
+test "one value is read by its position" {
+  bytes = id_bytes()
+  view = intblocks.open<Int>(bytes)
+  expect view.value_at(0) == 5_000_000 and view.value_at(255) == 5_000_765
+  expect view.value_at(256) == 5_000_768 and view.value_at(999) == 5_002_997
+  expect view.value_at(1000) fails :bad_position(1000)
+  expect view.value_at(each(-1, Int.min_value(), Int.max_value())) fails :bad_position(_)
+}
+
+test "bytes that the encoder wouldn't write are read as they decode" {
+  // This block of differences has a patch for item 0, which is ignored, and two for item 1.
+  bytes: List<u8> = [0, 3, 2, 20, 2, 0, 3, 4, 0, 1, 1, 74, 6]
+  expect intblocks.decode<u64>(bytes) == [10, 16, 17]
+
+  view = intblocks.open<u64>(bytes)
+  expect view.value_at(0) == 10 and view.value_at(1) == 16 and view.value_at(2) == 17
+}
+
+test "an empty array" {
+  bytes = intblocks.encode<Int>([])
+  view = intblocks.open<Int>(bytes)
+  expect view.count == 0
+  expect view.value_at(0) fails :bad_position(0)
+}
