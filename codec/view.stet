@@ -7,12 +7,17 @@ import ./format
 import ./reader { DecodeError, Reader }
 import ./word { Word, bits_of }
 
-pub type ReadError = bad_position(Int)
+pub type ReadError =
+  | bad_position(Int)       // This has the position.
+  | bad_range               // It isn't all inside the array, or it ends before it starts.
+  | buffer_too_small(Size)  // This has how many values were asked for.
 
 ReadError is Shown {
   fn text(self) -> Text {
     match self {
       :bad_position(position) => "position {position} is outside the array"
+      :bad_range => "the range goes outside the array, or ends before it starts"
+      :buffer_too_small(count) => "the buffer has no room for {count} values"
     }
   }
 }
@@ -45,6 +50,55 @@ pub fn View.value_at(self, position: Int) -> T fails ReadError {
   var values = [T.from_bits(0); block_size]
   @read_block(position / block_size, edit values)
   values[position % block_size]
+}
+
+// Reads the values from `start` up to but not including `end` into the start of the buffer. If it
+// fails, the buffer is untouched.
+pub fn View.read_range(self, start: Int, end: Int, edit buffer: [T]) fails ReadError {
+  claim if not (0 <= start <= end <= @count) {
+    fails :bad_range
+  } else if end - start > buffer.size {
+    fails :buffer_too_small(_)
+  } else {
+    succeeds
+  }
+
+  claim if succeeds { bits_of(buffer[..end - start]) == @bits()[start..end] }
+  claim if succeeds {
+    identical(buffer[end - start..], (old buffer)[end - start..])
+  }
+
+  claim if fails { identical(buffer, old buffer) }
+
+  if not (0 <= start <= end <= @count) { fail :bad_range }
+  if end - start > buffer.size { fail :buffer_too_small(end - start) }
+  @read_from(start, edit buffer[..end - start])
+}
+
+// Whole blocks are decoded straight into `values`, and only the two ends are copied.
+fn View.read_from(self, start: Size, edit values: [T]) {
+  require start + values.size <= @count
+  claim bits_of(values) == @bits()[start..start + values.size]
+
+  head_end = min(start.round_up(block_size) - start, values.size)
+  tail_start = values.size - (values.size - head_end) % block_size
+  if head_end > 0 { @read_inside_block(start, edit values[..head_end]) }
+  if head_end < tail_start {
+    @read_blocks((start + head_end) / block_size, edit values[head_end..tail_start])
+  }
+
+  if tail_start < values.size {
+    @read_inside_block(start + tail_start, edit values[tail_start..])
+  }
+}
+
+fn View.read_inside_block(self, start: Size, edit values: [T]) {
+  require start < start + values.size <= @count, start % block_size + values.size <= block_size
+  claim bits_of(values) == @bits()[start..start + values.size]
+
+  var whole = [T.from_bits(0); block_size]
+  @read_block(start / block_size, edit whole)
+  values.copy_from(whole[start % block_size..][..values.size])
 }
 
 // Decodes one block into the start of `values`.

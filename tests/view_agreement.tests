@@ -84,3 +84,17 @@ test "single values are those of a whole decode" (seed: u64) {
 
   expect view.value_at(values.size) fails :bad_position(_)
 }
+
+test "ranges are those of a whole decode" (seed: u64) {
+  var rng = random.new(seed)
+  bytes = any_array(edit rng)
+  (view, values) = (intblocks.open<u64>(bytes), intblocks.decode<u64>(bytes))
+  for _ in 0..5 {
+    end = any_position(edit rng, values.size)
+    start = any_position(edit rng, end)
+    spare = List.filled(rng.below(10), u64(7))
+    var buffer = List.filled(end - start, u64(7)) + spare
+    view.read_range(start, end, edit buffer)
+    expect buffer == values[start..end] + spare
+  }
+}

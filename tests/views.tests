@@ -44,6 +44,29 @@ test "one value is read by its position" {
   expect view.value_at(each(-1, Int.min_value(), Int.max_value())) fails :bad_position(_)
 }
 
+test "a range fills just the start of a buffer" {
+  bytes = id_bytes()
+  view = intblocks.open<Int>(bytes)
+  var buffer = [7; 6]
+  view.read_range(1000, 1000, edit buffer)
+  expect buffer == [7; 6]
+  view.read_range(254, 258, edit buffer)
+  expect buffer == [5_000_762, 5_000_765, 5_000_768, 5_000_771, 7, 7]
+}
+
+test "a range fails for its positions before its buffer, and then writes nothing" {
+  bytes = id_bytes()
+  view = intblocks.open<Int>(bytes)
+  var buffer = [7; 6]
+  expect view.read_range(990, 1001, edit buffer) fails :bad_range
+  expect view.read_range(5, 4, edit buffer) fails :bad_range
+  expect view.read_range(-1, 2, edit buffer) fails :bad_range
+  expect view.read_range(1001, 1001, edit buffer) fails :bad_range
+  expect view.read_range(Int.min_value(), Int.max_value(), edit buffer) fails :bad_range
+  expect view.read_range(0, 7, edit buffer) fails :buffer_too_small(7)
+  expect buffer == [7; 6]
+}
+
 test "bytes that the encoder wouldn't write are read as they decode" {
   // This block of differences has a patch for item 0, which is ignored, and two for item 1.
   bytes: List<u8> = [0, 3, 2, 20, 2, 0, 3, 4, 0, 1, 1, 74, 6]
@@ -51,6 +74,10 @@ test "bytes that the encoder wouldn't write are read as they decode" {
 
   view = intblocks.open<u64>(bytes)
   expect view.value_at(0) == 10 and view.value_at(1) == 16 and view.value_at(2) == 17
+
+  var buffer = [u64(7); 3]
+  view.read_range(0, 3, edit buffer)
+  expect buffer == [10, 16, 17]
 }
 
 test "an empty array" {
@@ -58,4 +85,7 @@ test "an empty array" {
   view = intblocks.open<Int>(bytes)
   expect view.count == 0
   expect view.value_at(0) fails :bad_position(0)
+
+  var buffer = List<Int>()
+  view.read_range(0, 0, edit buffer)
 }
