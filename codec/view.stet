@@ -101,12 +101,74 @@ fn View.read_inside_block(self, start: Size, edit values: [T]) {
   values.copy_from(whole[start % block_size..][..values.size])
 }
 
+// Reads the value at each position into the start of the buffer. If it fails, the buffer is
+// untouched. Any order will do, but a block is decoded each time that the positions move into it.
+pub fn View.read_positions(self, positions: [Int], edit buffer: [T]) fails ReadError {
+  claim if positions.any(position => not (0 <= position < @count)) {
+    fails :bad_position(_)
+  } else if positions.size > buffer.size {
+    fails :buffer_too_small(_)
+  } else {
+    succeeds
+  }
+
+  claim if succeeds {
+    every i, position in positions { buffer[i].to_bits() == @bits()[position] }
+  }
+
+  claim if succeeds {
+    identical(buffer[positions.size..], (old buffer)[positions.size..])
+  }
+
+  claim if fails { identical(buffer, old buffer) }
+
+  for position in positions {
+    if not (0 <= position < @count) { fail :bad_position(position) }
+  }
+
+  if positions.size > buffer.size { fail :buffer_too_small(positions.size) }
+  var cache = Cache<T>.new()
+  for i, position in positions {
+    invariant cache.is_of(self)
+
+    buffer[i] = @cached_value(position, edit cache)
+  }
+}
+
+// The block that was decoded last. Each call has its own, so that the view never changes.
+type Cache<T: Word> { number: Size?, values: [T; block_size] }
+
+inline fn Cache.new() -> Cache<T> { Cache { number: none, values: [T.from_bits(0); block_size] } }
+
+spec fn Cache.is_of(self, view: View<T>) -> Bool {
+  if @number is some(number) { view.is_block(number, @values) } else { true }
+}
+
+inline fn View.cached_value(self, position: Size, edit cache: Cache<T>) -> T {
+  require position < @count
+  proved require cache.is_of(self)
+  claim cache.is_of(self) and result.to_bits() == @bits()[position]
+
+  number = position / block_size
+  if cache.number != number {
+    @read_block(number, edit cache.values)
+    cache.number = number
+  }
+
+  cache.values[position % block_size]
+}
+
+// Whether the values start with those of the block that has this number.
+spec fn View.is_block(self, number: Size, values: [T; block_size]) -> Bool {
+  every position in block_size * number..min(block_size * (number + 1), @bits().size) {
+    values[position % block_size].to_bits() == @bits()[position]
+  }
+}
+
 // Decodes one block into the start of `values`.
 fn View.read_block(self, number: Size, edit values: [T; block_size]) {
   require number < @block_starts.size
-  claim every i in 0..min(block_size, @count - block_size * number) {
-    values[i].to_bits() == @bits()[block_size * number + i]
-  }
+  claim @is_block(number, values)
 
   @read_blocks(number, edit values[..min(block_size, @count - block_size * number)])
 }

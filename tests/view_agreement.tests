@@ -98,3 +98,14 @@ test "ranges are those of a whole decode" (seed: u64) {
     expect buffer == values[start..end] + spare
   }
 }
+
+test "values at a list of positions are those of a whole decode" (seed: u64, is_ascending: Bool) {
+  var rng = random.new(seed)
+  bytes = any_array(edit rng)
+  (view, values) = (intblocks.open<u64>(bytes), intblocks.decode<u64>(bytes))
+  var positions = List.filled_by(min(values.size, 12), _ => any_position(edit rng, values.size - 1))
+  if is_ascending { positions.sort() }
+  var buffer = List.filled(positions.size + 1, u64(7))
+  view.read_positions(positions, edit buffer)
+  expect buffer == positions.map(position => values[position]) + [7]
+}

@@ -1,6 +1,6 @@
 // Reads arrays through views, in cases that are worked by hand.
 
-import intblocks
+import intblocks { ReadError }
 
 fn id_bytes() -> List<u8> {
   intblocks.encode(List.filled_by(1000, i => 5_000_000 + 3 * i))
@@ -67,6 +67,23 @@ test "a range fails for its positions before its buffer, and then writes nothing
   expect buffer == [7; 6]
 }
 
+test "positions may come in any order, and repeat" {
+  bytes = id_bytes()
+  var buffer = [7; 5]
+  intblocks.open<Int>(bytes).read_positions([999, 0, 256, 0], edit buffer)
+  expect buffer == [5_002_997, 5_000_000, 5_000_768, 5_000_000, 7]
+}
+
+test "a list fails for its positions before its buffer, and then writes nothing" {
+  bytes = id_bytes()
+  view = intblocks.open<Int>(bytes)
+  var buffer = [7; 3]
+  expect view.read_positions([0, 1, 1000], edit buffer) fails :bad_position(1000)
+  expect view.read_positions([0, 1, 2, -1, 1000], edit buffer) fails :bad_position(-1)
+  expect view.read_positions([0, 1, 2, 3], edit buffer) fails :buffer_too_small(4)
+  expect buffer == [7; 3]
+}
+
 test "bytes that the encoder wouldn't write are read as they decode" {
   // This block of differences has a patch for item 0, which is ignored, and two for item 1.
   bytes: List<u8> = [0, 3, 2, 20, 2, 0, 3, 4, 0, 1, 1, 74, 6]
@@ -78,6 +95,10 @@ test "bytes that the encoder wouldn't write are read as they decode" {
   var buffer = [u64(7); 3]
   view.read_range(0, 3, edit buffer)
   expect buffer == [10, 16, 17]
+
+  buffer.fill(7)
+  view.read_positions([0, 1, 2], edit buffer)
+  expect buffer == [10, 16, 17]
 }
 
 test "an empty array" {
@@ -88,4 +109,11 @@ test "an empty array" {
 
   var buffer = List<Int>()
   view.read_range(0, 0, edit buffer)
+  view.read_positions([], edit buffer)
+}
+
+test "a failure says what's wrong" {
+  expect "{ReadError.bad_position(-1)}" == "position -1 is outside the array"
+  expect "{ReadError.bad_range}" == "the range goes outside the array, or ends before it starts"
+  expect "{ReadError.buffer_too_small(7)}" == "the buffer has no room for 7 values"
 }
