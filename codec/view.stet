@@ -135,6 +135,30 @@ pub fn View.read_positions(self, positions: [Int], edit buffer: [T]) fails ReadE
   }
 }
 
+// If the values never decrease, returns the first position from `start` on whose value is at least
+// the target, or the count if there's none. Otherwise it may not be the first, but the value before
+// it is still less than the target, unless it's the start.
+pub fn View.search<T: Word + Ordered>(self, target: T, start: Int = 0) -> Size fails ReadError {
+  claim if 0 <= start <= @count { succeeds } else { fails :bad_position(_) }
+  claim if succeeds { start <= result <= @count }
+  claim if succeeds { result == @count or T.from_bits(@bits()[result]) >= target }
+  claim if succeeds { result == start or T.from_bits(@bits()[result - 1]) < target }
+
+  if not (0 <= start <= @count) { fail :bad_position(start) }
+  var cache = Cache<T>.new(), low: Size = start, high = @count
+  while low < high {
+    invariant cache.is_of(self)
+    invariant start <= low <= high <= @count
+    invariant high == @count or T.from_bits(@bits()[high]) >= target
+    invariant low == start or T.from_bits(@bits()[low - 1]) < target
+
+    middle = (low + high) / 2
+    if @cached_value(middle, edit cache) < target { low = middle + 1 } else { high = middle }
+  }
+
+  low
+}
+
 // The block that was decoded last. Each call has its own, so that the view never changes.
 type Cache<T: Word> { number: Size?, values: [T; block_size] }
 

@@ -1,6 +1,6 @@
 // Compares views with a whole decode, on bytes that the encoder wouldn't write.
 
-import intblocks { DecodeError }
+import intblocks { DecodeError, Word }
 import leb128
 import random
 
@@ -108,4 +108,38 @@ test "values at a list of positions are those of a whole decode" (seed: u64, is_
   var buffer = List.filled(positions.size + 1, u64(7))
   view.read_positions(positions, edit buffer)
   expect buffer == positions.map(position => values[position]) + [7]
+}
+
+// Repeats make runs of equal values that cross the edges of blocks.
+fn expect_search_is_a_scan<T: Word + Ordered>(distinct: [T], other_target: T, seed: u64) {
+  var rng = random.new(seed)
+  chosen = distinct.first_items(6)
+  values = chosen.sorted().flat_map(value => List.filled(1 + any_position(edit rng, 256), value))
+  bytes = intblocks.encode(values)
+  view = intblocks.open<T>(bytes)
+  for target in chosen + [other_target] {
+    for start in [0, any_position(edit rng, values.size)] {
+      expect view.search(target, start) == start + values[start..].count(value => value < target)
+    }
+  }
+}
+
+test "a search of sorted signed values is a scan" (values: List<Int>, target: Int, seed: u64) {
+  expect_search_is_a_scan(values, target, seed)
+}
+
+test "a search of sorted unsigned values is a scan" (values: List<u64>, target: u64, seed: u64) {
+  expect_search_is_a_scan(values, target, seed)
+}
+
+test "a search of any values ends where they reach the target" (seed: u64) {
+  var rng = random.new(seed)
+  bytes = any_array(edit rng)
+  (view, values) = (intblocks.open<u64>(bytes), intblocks.decode<u64>(bytes))
+  target = rng.choice(values) else 0
+  start = any_position(edit rng, values.size)
+  found = view.search(target, start)
+  expect start <= found <= values.size
+  expect found == values.size or values[found] >= target
+  expect found == start or values[found - 1] < target
 }

@@ -84,6 +84,31 @@ test "a list fails for its positions before its buffer, and then writes nothing"
   expect buffer == [7; 3]
 }
 
+test "a search finds the first value from its start that's at least the target" {
+  bytes = intblocks.encode(List.filled(300, 10) + List.filled(400, 20) + List.filled(100, 30))
+  view = intblocks.open<Int>(bytes)
+  expect view.search(5) == 0 and view.search(11) == 300 and view.search(20) == 300
+  expect view.search(30) == 700 and view.search(31) == 800
+  for start in [512, 750, 800] { expect view.search(20, start) == start }
+  expect view.search(20, start: 801) fails :bad_position(801)
+  expect view.search(20, start: each(-1, Int.min_value(), Int.max_value())) fails :bad_position(_)
+}
+
+test "a search compares values in their own type's order" {
+  unsigned_bytes = intblocks.encode<u64>([1, 1 << 63, u64.max_value()])
+  unsigned = intblocks.open<u64>(unsigned_bytes)
+  expect unsigned.search(2) == 1 and unsigned.search((1 << 63) + 1) == 2
+
+  signed_bytes = intblocks.encode([Int.min_value(), -1, Int.max_value()])
+  signed = intblocks.open<Int>(signed_bytes)
+  expect signed.search(Int.min_value()) == 0 and signed.search(0) == 2
+}
+
+test "a search of unsorted values finds a place where they reach the target" {
+  bytes = intblocks.encode([1, 9, 2, 9])
+  expect intblocks.open<Int>(bytes).search(5) is 1 | 3
+}
+
 test "bytes that the encoder wouldn't write are read as they decode" {
   // This block of differences has a patch for item 0, which is ignored, and two for item 1.
   bytes: List<u8> = [0, 3, 2, 20, 2, 0, 3, 4, 0, 1, 1, 74, 6]
@@ -104,7 +129,7 @@ test "bytes that the encoder wouldn't write are read as they decode" {
 test "an empty array" {
   bytes = intblocks.encode<Int>([])
   view = intblocks.open<Int>(bytes)
-  expect view.count == 0
+  expect view.count == 0 and view.search(5) == 0
   expect view.value_at(0) fails :bad_position(0)
 
   var buffer = List<Int>()
