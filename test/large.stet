@@ -1,12 +1,14 @@
 // Runs a large array through the built package, with blocks of every form and width, and then short
 // arrays of every length. builds.sh runs it again on other builds.
 
-import intblocks
+import intblocks { Word }
 import random
 
 fn main() {
   values = every_form_and_width()
   check_large_array(values)
+  check_view(values)
+  check_view(values.map(value => u64.wrap(value)))
   check_short_arrays(values)
 }
 
@@ -67,6 +69,30 @@ fn check_large_array(values: [Int]) {
   }
 
   Console.print("{values.size} values came back from {bytes.size} bytes")
+}
+
+// The threads share one view. Their parts start at every place in a block.
+fn check_view<T: Word + Ordered>(values: [T]) {
+  bytes = intblocks.encode(values)
+  view = intblocks.open<T>(bytes)
+  var buffer = List.filled(view.count, T.from_bits(1))
+  buffer.parallel_chunks(777, (start, edit part) => {
+    end = start + part.size
+    view.read_positions(List.filled_by(part.size, i => end - 1 - i), edit part)
+    if part != values[start..end].reversed() { panic("the positions from {start} are wrong") }
+
+    view.read_range(start, end, edit part)
+    target = view.value_at(end - 1)
+    if target != values[end - 1] { panic("the value before {end} is wrong") }
+
+    found = view.search(target, start)
+    if (found < values.size and values[found] < target)
+        or (found != start and values[found - 1] >= target) {
+      panic("the search from {start} is wrong")
+    }
+  })
+
+  if buffer != values { panic("the values didn't come back in ranges") }
 }
 
 // A block of under 256 values has its own code for packing, unpacking and sorting.

@@ -142,3 +142,15 @@ test "a failure says what's wrong" {
   expect "{ReadError.bad_range}" == "the range goes outside the array, or ends before it starts"
   expect "{ReadError.buffer_too_small(7)}" == "the buffer has no room for 7 values"
 }
+
+test "several threads read one view at once" {
+  bytes = id_bytes()
+  view = intblocks.open<Int>(bytes)
+  var found = List.filled(1000, 0)
+  found.parallel_chunks(100, (start, edit part) => {
+    view.read_range(start, start + 100, edit part)
+    view.read_positions([view.search(view.value_at(start))], edit part)
+  })
+
+  expect found == intblocks.decode<Int>(bytes)
+}
