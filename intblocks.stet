@@ -289,6 +289,10 @@ fn read_count<T: Word>(edit source: Reader, max_values: Size) -> Size fails Deco
     source.rest(result) == format.decoded((old source).input, T.is_signed)
   }
 
+  claim if succeeds {
+    format.varint_at(source.input, 1) == (u64(result), Int(source.at))
+  }
+
   claim if fails { not can_decode<T>((old source).input, max_values) }
 
   preamble = source.read_preamble()

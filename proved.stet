@@ -6,7 +6,7 @@ import ./codec/fields { Width, largest }
 import ./codec/format
 import ./codec/offers
 import ./codec/word { bits_of }
-import ./intblocks { Block }
+import ./intblocks { Block, View, Word }
 
 // All values come back, and neither call can fail, panic or run forever.
 pub fn values_come_back(signed: [Int], unsigned: [u64]) -> Bool {
@@ -96,6 +96,42 @@ pub fn decode_any_bytes_in_parallel(input: [u8], edit signed: [Int], edit unsign
 
   _ = intblocks.decode_into_in_parallel(input, edit signed) catch _ { 0 }
   _ = intblocks.decode_into_in_parallel(input, edit unsigned) catch _ { 0 }
+}
+
+pub fn open_any_bytes(input: [u8]) -> (View<Int>?, View<u64>?) {
+  claim never panics
+  claim terminates
+
+  signed: View<Int>? = intblocks.open<Int>(input) catch _ { none }
+  unsigned: View<u64>? = intblocks.open<u64>(input) catch _ { none }
+  (signed, unsigned)
+}
+
+pub type Read<T> = value(Int) | range(Int, Int) | positions(List<Int>) | search(T, Int)
+
+pub fn read_any_views(
+  signed: View<Int>,
+  unsigned: View<u64>,
+  signed_read: Read<Int>,
+  unsigned_read: Read<u64>,
+  edit signed_buffer: [Int],
+  edit unsigned_buffer: [u64],
+) {
+  claim never panics
+  claim terminates
+  claim never allocates
+
+  make_read(signed, signed_read, edit signed_buffer) catch _ {}
+  make_read(unsigned, unsigned_read, edit unsigned_buffer) catch _ {}
+}
+
+fn make_read<T: Word + Ordered>(view: View<T>, read: Read<T>, edit buffer: [T]) {
+  match read {
+    :value(position) => _ = view.value_at(position)
+    :range(start, end) => view.read_range(start, end, edit buffer)
+    :positions(positions) => view.read_positions(positions, edit buffer)
+    :search(target, start) => _ = view.search(target, start)
+  }
 }
 
 pub fn append_any_values(signed: [Int], unsigned: [u64], edit output: List<u8>) {

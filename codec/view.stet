@@ -35,6 +35,10 @@ pub spec fn View.bits(self) -> [u64] { format.decoded(@input, T.is_signed) else 
 
 // Returns a view of the blocks that follow the preamble, which the source has just read.
 pub fn of_rest<T: Word>(take source: Reader, count: Size) -> View<T> fails DecodeError {
+  proved require format.varint_at(source.input, 1) == (u64(count), Int(source.at))
+  proved require source.rest(count) == format.decoded(source.input, T.is_signed)
+  claim (old source).rest(count) == if succeeds { some(result.bits()) } else { none }
+
   block_starts = source.find_blocks(count)
   View { input: source.input, block_starts, count }
 }
@@ -204,6 +208,10 @@ fn View.read_blocks(self, first: Size, edit values: [T]) {
   require first < @block_starts.size
   proved require end == @count or (end < @count and values.size % block_size == 0)
   claim bits_of(values) == @bits()[block_size * first..end]
+
+  proof if format.varint_at(@input, 1) is some((_, at)) {
+    format.blocks_alone(@input, at, @count, block_size * first, end)
+  }
 
   Reader.new(@input, @block_starts[first]).read_checked_blocks(edit values)
 }

@@ -34,3 +34,16 @@ pub proof fn blocks_in_turn(input: [u8], at: Int, first_count: Int, rest_count: 
     blocks_in_turn(input, at, first_count, (rest_count - 1) / block_size * block_size)
   }
 }
+
+// Any of an array's blocks can be read by themselves, from where the earlier ones end.
+pub proof fn blocks_alone(input: [u8], at: Int, count: Int, start: Int, end: Int) {
+  require 0 <= start <= end <= count, start % block_size == 0, end == count or end % block_size == 0
+  claim if blocks_at(input, at, count) is some((whole, _)) {
+    blocks_at(input, at, start) is some((_, middle))
+      and blocks_at(input, middle, end - start) is some((found, _))
+      and found == whole[start..end]
+  }
+
+  blocks_in_turn(input, at, start, end - start)
+  if end < count { blocks_in_turn(input, at, end, count - end) }
+}
