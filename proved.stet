@@ -45,6 +45,82 @@ pub fn values_come_back_into(
   }
 }
 
+// The four rules below hold for both types.
+pub fn views_agree_with_decode(
+  input: [u8],
+  start: Int,
+  end: Int,
+  positions: [Int],
+  signed_target: Int,
+  unsigned_target: u64,
+) -> Bool {
+  claim succeeds and result
+
+  opens_if_it_decodes<Int>(input)
+    and opens_if_it_decodes<u64>(input)
+    and range_is_as_decoded<Int>(input, start, end)
+    and range_is_as_decoded<u64>(input, start, end)
+    and positions_are_as_decoded<Int>(input, positions)
+    and positions_are_as_decoded<u64>(input, positions)
+    and search_finds_the_first(input, signed_target, start)
+    and search_finds_the_first(input, unsigned_target, start)
+}
+
+fn opens_if_it_decodes<T: Word>(input: [u8]) -> Bool {
+  claim result
+
+  opened: Size? = intblocks.open<T>(input).count catch _ { none }
+  decoded: Size? = intblocks.decode<T>(input).size catch _ { none }
+  opened == decoded
+}
+
+fn range_is_as_decoded<T: Word + Equal>(input: [u8], start: Int, end: Int) -> Bool {
+  claim succeeds and result
+
+  values = intblocks.decode<T>(input) catch _ { return true }
+  if not (0 <= start <= end <= values.size) { return true }
+  var buffer = List.filled(end - start, T.from_bits(0))
+  intblocks.open<T>(input).read_range(start, end, edit buffer)
+  buffer == values[start..end]
+}
+
+// That's so whether they're read together or singly.
+fn positions_are_as_decoded<T: Word + Equal>(input: [u8], positions: [Int]) -> Bool {
+  claim succeeds and result
+
+  values = intblocks.decode<T>(input) catch _ { return true }
+  if not positions.all(position => 0 <= position < values.size) { return true }
+  view = intblocks.open<T>(input)
+  var buffer = List.filled(positions.size, T.from_bits(0))
+  view.read_positions(positions, edit buffer)
+  buffer == positions.map(position => values[position])
+    and positions.all(position => view.value_at(position) == values[position])
+}
+
+fn search_finds_the_first<T: Word + Ordered>(input: [u8], target: T, start: Int) -> Bool {
+  claim succeeds and result
+
+  values = intblocks.decode<T>(input) catch _ { return true }
+  if not (values.is_sorted() and 0 <= start <= values.size) { return true }
+  found = intblocks.open<T>(input).search(target, start)
+  proof sorted_throughout(values, values.size)
+  prove found == start or values[found - 1] < target
+  prove found == values.size or values[found] >= target
+  start <= found <= values.size
+    and values[start..found].all(value => value < target)
+    and values[found..].all(value => value >= target)
+}
+
+// If neighbors are in order, then so are any two values.
+proof fn sorted_throughout<T: Word + Ordered>(values: [T], end: Int) {
+  require 0 <= end <= values.size, every i in 1..end { values[i - 1] <= values[i] }
+  claim every j in 0..end {
+    every i in 0..j { values[i] <= values[j] }
+  }
+
+  if end > 0 { sorted_throughout(values, end - 1) }
+}
+
 // No form or width that's offered would have made any block smaller.
 pub fn blocks_are_cheapest(signed: [Int], unsigned: [u64]) -> (List<Block>, List<Block>) {
   claim result.0.size == signed.size.ceil_div(256) and result.1.size == unsigned.size.ceil_div(256)
