@@ -104,8 +104,6 @@ fn search_finds_the_first<T: Word + Ordered>(input: [u8], target: T, start: Int)
   if not (values.is_sorted() and 0 <= start <= values.size) { return true }
   found = intblocks.open<T>(input).search(target, start)
   proof sorted_throughout(values, values.size)
-  prove found == start or values[found - 1] < target
-  prove found == values.size or values[found] >= target
   start <= found <= values.size
     and values[start..found].all(value => value < target)
     and values[found..].all(value => value >= target)

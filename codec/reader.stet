@@ -193,7 +193,6 @@ pub fn Reader.find_blocks(edit self, count: Size) -> List<Size> fails DecodeErro
 
   var starts = List<Size>.filled(count.ceil_div(block_size), 0)
   full_count = count / block_size
-  proof format.no_blocks(@input, @at)
   for number in 0..full_count {
     invariant @is_after(old self, block_size * number)
     invariant format.are_starts(starts[..number], @input, old @at)
@@ -201,6 +200,7 @@ pub fn Reader.find_blocks(edit self, count: Size) -> List<Size> fails DecodeErro
     // This proves the `where` on View without the help of claims, as a user's release requires.
     invariant starts.all(start => start <= @input.size)
 
+    // This block follows the earlier ones, and the array can't be read without it.
     proof {
       format.blocks_in_turn(@input, old @at, block_size * number, block_size)
       format.blocks_in_turn(
@@ -215,9 +215,11 @@ pub fn Reader.find_blocks(edit self, count: Size) -> List<Size> fails DecodeErro
     @skip_full_blocks(1)
   }
 
+  // The array is its full blocks and then what's left.
+  proof format.blocks_in_turn(@input, old @at, block_size * full_count, count % block_size)
+
   // A short block can't be skipped, since it may have a patch beyond its end.
   if full_count < starts.size { starts[full_count] = @at }
-  proof format.blocks_in_turn(@input, old @at, block_size * full_count, count % block_size)
   var last_values = [u64(0); block_size]
   @read_blocks(edit last_values[..count % block_size])
   starts

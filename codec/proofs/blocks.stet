@@ -45,5 +45,7 @@ pub proof fn blocks_alone(input: [u8], at: Int, count: Int, start: Int, end: Int
   }
 
   blocks_in_turn(input, at, start, end - start)
+
+  // The values before `end` are the start of the whole array.
   if end < count { blocks_in_turn(input, at, end, count - end) }
 }
