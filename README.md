@@ -25,12 +25,53 @@ fn main() {
 | `decode_into(bytes, edit buffer)` | Decodes into the start of a buffer of yours, and returns how many values there were. It stays on your thread, and never allocates. |
 | `decode_into_in_parallel(bytes, edit buffer)` | The same, but it shares a large array among the cores, which allocates a little. This is the fastest way. |
 | `value_count(bytes)` | Returns how many values there are, so that you can size that buffer. It doesn't check the blocks. |
+| `open<T>(bytes)` | Returns a `View<T>`, which reads and searches the array without decoding all of it. |
 
 Decoding fails with a `DecodeError` if the bytes are cut short, are malformed, go on after the last block, hold the other type of integer, or hold too many values. There's no checksum, so a flipped bit can give wrong values.
 
 `encode` and `plan` use several cores for an array of about 2,000 values or more, and `decode` and `decode_into_in_parallel` do from 131,072. The results are the same on any number of cores, and `STET_CORES` limits how many a program uses.
 
 demo/main.stet compresses some timestamps and shows what each block became. Build it with `stet build demo/main.stet -o tmp/demo`, and run `tmp/demo`.
+
+## Reading part of an array
+This fetches the readings between two timestamps, from columns that stay compressed.
+
+```stet
+import me/intblocks { View }
+
+// Returns the readings from `since` up to but not including `until`. The times never decrease.
+fn between(times: View<Int>, readings: View<Int>, since: Int, until: Int) -> List<Int> {
+  start = times.search(since)
+  end = times.search(until, start)
+  var found = List.filled(end - start, 0)
+  readings.read_range(start, end, edit found)
+  found
+}
+
+fn main() {
+  time_bytes = intblocks.encode(List.filled_by(100_000, i => 1_800_000_000 + 15 * i))
+  reading_bytes = intblocks.encode(List.filled_by(100_000, i => i % 100))
+
+  // Open each array once, and keep its view for all your reads.
+  times = intblocks.open<Int>(time_bytes)
+  readings = intblocks.open<Int>(reading_bytes)
+  Console.print("{between(times, readings, 1_800_003_600, 1_800_003_660)}")  // [40, 41, 42, 43]
+}
+```
+
+`open` accepts just the bytes that `decode` does with no limit, and otherwise gives the same failure, so no read meets damage. A view borrows the bytes, and keeps 8 bytes of its own for each block. Reading doesn't change it, so threads can share one. Reads stay on your thread, and never allocate.
+
+| Call | What it does |
+|-|-|
+| `view.count` | How many values there are. Positions count from 0. |
+| `view.value_at(position)` | Returns one value. |
+| `view.read_range(start, end, edit buffer)` | Reads from `start` up to but not including `end`, into the start of your buffer. An empty range is fine, even at the count. |
+| `view.read_positions(positions, edit buffer)` | Reads the value at each position into the start of your buffer. They may repeat and come in any order, but a block is decoded each time that they move into it, so ascending ones are fastest. |
+| `view.search(target, start)` | If the values never decrease, returns the first position from `start` on whose value is at least the target, or the count if there's none. `start` may be from 0, its default, to the count. |
+
+A search compares values in their own type's order. On any array, sorted or not, it gives a position from `start` to the count, where the value is at least the target (unless it's the count) and the one before is less (unless it's `start`).
+
+A read fails with a `ReadError`. That's `:bad_position` for a position or a search's start that's outside the array, and `:bad_range` for a range that goes outside it or ends before it starts. It's only `:buffer_too_small` if the positions are good. A failed read leaves your buffer untouched, and a good one leaves the rest of it alone.
 
 ## Speed
 These are nanoseconds for each value, on four cores of a shared 2 GHz Xeon with AVX-512, where times drift by half from one hour to the next. Each column has 8 million values: half in one array, a quarter in pages of 4,096, and a quarter in short arrays of 20 to 1,000. Decoding is by `decode_into`. To repeat them, build with `stet build bench/store.stet -o tmp/store`, and run `tmp/store 8000000`, with `parallel` after it for `decode_into_in_parallel`.

@@ -135,7 +135,7 @@ pub fn View.read_positions(self, positions: [Int], edit buffer: [T]) fails ReadE
   for i, position in positions {
     invariant cache.is_of(self)
 
-    buffer[i] = @cached_value(position, edit cache)
+    buffer[i] = T.from_bits(@cached_bits(position, edit cache))
   }
 }
 
@@ -157,7 +157,8 @@ pub fn View.search<T: Word + Ordered>(self, target: T, start: Int = 0) -> Size f
     invariant low == start or T.from_bits(@bits()[low - 1]) < target
 
     middle = (low + high) / 2
-    if @cached_value(middle, edit cache) < target { low = middle + 1 } else { high = middle }
+    value = T.from_bits(@cached_bits(middle, edit cache))
+    if value < target { low = middle + 1 } else { high = middle }
   }
 
   low
@@ -172,10 +173,12 @@ spec fn Cache.is_of(self, view: View<T>) -> Bool {
   if @number is some(number) { view.is_block(number, @values) } else { true }
 }
 
-inline fn View.cached_value(self, position: Size, edit cache: Cache<T>) -> T {
+// This returns bits and not a T because `stet add` proves `search` for any Word, and can't assume
+// that values with the same bits are equal.
+inline fn View.cached_bits(self, position: Size, edit cache: Cache<T>) -> u64 {
   require position < @count
   proved require cache.is_of(self)
-  claim cache.is_of(self) and result.to_bits() == @bits()[position]
+  claim cache.is_of(self) and result == @bits()[position]
 
   number = position / block_size
   if cache.number != number {
@@ -183,7 +186,7 @@ inline fn View.cached_value(self, position: Size, edit cache: Cache<T>) -> T {
     cache.number = number
   }
 
-  cache.values[position % block_size]
+  cache.values[position % block_size].to_bits()
 }
 
 // Whether the values start with those of the block that has this number.
