@@ -91,6 +91,19 @@ bench/main.stet times `decode_into` beside copying. It takes 0.4 to 0.7 times as
 
 Patches slow decoding down. It takes 3 to 6 times as long as a copy if nearly half the values or more have one, as in a column of hashes with many zeros. An array of ten takes about 3 ns a value to decode, and 120 to encode. Encoding takes 70 to 160 ns a value if nearly half the values are outliers, or they have no typical width, because each form is then sorted in full. An array of 20 can take 300. Without AVX-512, both directions take up to twice as long on long arrays, and up to four times on arrays of under 256 values.
 
+These are the best times for a view of 8 million values, on one core with AVX-512. They were taken in a faster hour than those above, so compare them with the first column. To repeat them, build with `stet build bench/views.stet -o tmp/views`, and run `tmp/views`.
+
+| Values | `decode_into` | `open` | A range of all but two | Every eighth position, ascending | One value, at random | A search |
+|-|-:|-:|-:|-:|-:|-:|
+| Constant | 3.1 ms | 0.23 ms | 3.3 ms | 1.9 ms | 60 ns | 0.4 µs |
+| Flags | 3.2 ms | 0.34 ms | 3.8 ms | 2.2 ms | 100 ns | 0.6 µs |
+| Below 1,000, with 2% outliers | 3.9 ms | 0.46 ms | 3.8 ms | 3.0 ms | 140 ns | 0.9 µs |
+| Sorted offsets | 4.7 ms | 0.49 ms | 4.6 ms | 4.1 ms | 180 ns | 1.7 µs |
+| Sorted timestamps | 4.1 ms | 0.50 ms | 4.1 ms | 3.7 ms | 170 ns | 1.6 µs |
+| Random hashes | 7.4 ms | 0.53 ms | 7.3 ms | 5.3 ms | 250 ns | 1.3 µs |
+
+Opening reads each block's header, and only decodes a short last block. `value_at` decodes one block on each call, so use a range or a list for neighbors. A search halves what's left at each step, and decodes at most one block for each.
+
 ## What's proved
 These hold for `Int` and `u64`, short of running out of memory. proved.stet states the main ones.
 - **All values come back.** Decoding what `encode` returns succeeds and gives the same values, by `decode` or into any buffer that has room.
@@ -98,6 +111,10 @@ These hold for `Int` and `u64`, short of running out of memory. proved.stet stat
 - **The size that's predicted is the size that's written.** A plan's `write` appends exactly `size` bytes, and leaves the earlier ones alone. Every one of them, padding included, is the byte that the format gives for the plan's blocks, so no packer can leave any of its room unwritten.
 - **Outliers cost little.** Take a block of two or more values, and any range of 2^w numbers that has some of them. The block takes at most w bits for each value (rounded up to a byte in all), 9 bytes for each value outside that range, and 14 bytes more. One or two such outliers never make a full block wider than w.
 - **The decoder accepts exactly the arrays that the format describes,** if they have the right type and few enough values, and gives the format's values for them. That's so on one thread or several. It doesn't check the bits that carry nothing, such as padding, though FORMAT.md has them written as 0. When `decode_into` or `decode_into_in_parallel` succeeds, it has left the rest of the buffer alone.
+- **A view gives what a whole decode does,** for any bytes. They open exactly when they decode, with the same count. A value, a range or a list of positions is then the decoded array's at those positions.
+- **A read fails only when it should,** and with the kind of failure that's described above. A failed one leaves the buffer untouched, and a good one leaves the rest of it alone.
+- **A search of values that never decrease finds the first** from its start that's at least the target, in their own type's order. On any array it gives a position as described above.
+- No input can make `open` panic or run forever, and no position, range, target or buffer can do that to a read or a search. Reads and searches never allocate.
 - No array can make `encode`, `plan` or `write` panic or run forever, and no input can do that to `decode`, `decode_into`, `decode_into_in_parallel` or `value_count`. `decode_into` and `value_count` never allocate.
 - `decode` never returns more than `max_values` values. Neither it nor `value_count` gives more than 128 for each byte of input.
 
@@ -107,7 +124,9 @@ To the proofs, the format is codec/format.stet and the offers are codec/offers.s
 - **That those two files say what FORMAT.md does.** A plain version, which shares no code with the package, prices every form and width and has to write the same bytes, and reads them back a bit at a time.
 - **Which block wins a tie.** The plain version checks that too, and the large array's bytes have to be the ones that the first version wrote.
 - **That more than two outliers don't widen a block,** or any in a short block, on a line or in a running total. That's tested on generated blocks with up to eight. NOTES.md has the cases where a wider block is smaller, and so is chosen.
-- Which failure damaged input gets, and that it's the same on several threads.
+- Which failure damaged input gets, and that it's the same on several threads and from `open`.
+- That threads can read one view at once.
 - That optimized builds give the same bytes and values with and without AVX-512, on 1, 2, 3 and 8 cores (test/builds.sh). No test runs on arm64, or without AVX2.
 - **That decoding keeps up with copying** (test/speed.sh). On 32,768 values, `decode_into` may take at most 2.8 times as long as a copy, or 4.5 times if they're in arrays of 200. Without AVX-512 the limits are 3.8 and 14. Those are for eight common shapes. Noise of every width is timed too, around a level, a line and a running total, with no outliers and with 2%, and its limits are each 1.5 higher. The speed of encoding, and of decoding on several threads, is only measured by hand.
+- **That views are quick** (test/speed.sh). On 8 million values of eight shapes, opening may take no longer than a whole decode, a long range 1.5 times as long, and every eighth position twice as long. One value may take as long as 2.5 blocks of that decode, and a search as long as 30. A view's memory is only measured by hand.
 - That another project can add the package and release a program that makes every call (slow/user.sh). That takes about ten minutes, so the gate doesn't run it.

@@ -2,6 +2,8 @@
 //
 //     bytes = intblocks.encode(readings)
 //     same = intblocks.decode<Int>(bytes)
+//     view = intblocks.open<Int>(bytes)
+//     tenth = view.value_at(9)
 //
 // Each block of 256 values is stored in whichever form and width take the fewest bytes. FORMAT.md
 // describes those bytes. They have no checksum, so a flipped bit can give wrong values.
