@@ -118,6 +118,8 @@ These hold for `Int` and `u64`, short of running out of memory. proved.stet stat
 - No array can make `encode`, `plan` or `write` panic or run forever, and no input can do that to `decode`, `decode_into`, `decode_into_in_parallel` or `value_count`. `decode_into` and `value_count` never allocate.
 - `decode` never returns more than `max_values` values. Neither it nor `value_count` gives more than 128 for each byte of input.
 
+A view's reads and searches share one call of `panic` with `decode` and `decode_into_in_parallel`. It's proved to be unreachable, but `must not panic` refuses any such call, so put `claim never panics` on your own function instead.
+
 To the proofs, the format is codec/format.stet and the offers are codec/offers.stet. Those share a few small formulas with the code, such as the zigzag code and a patch. A slip there couldn't lose values or misstate a size, but it could change the bytes. The proofs also take Stet's own libraries on trust, and assume that a parallel loop gives a plain loop's result. Their lemmas are in codec/proofs/.
 
 ## What's only tested
