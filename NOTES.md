@@ -1,7 +1,7 @@
 # Notes
 
 ## Open questions about the spec
-None. The owner has settled the earlier ones, all as built, and they're among the rules below.
+- **What should happen to a value that the type asked for can't hold,** which is a negative one read as unsigned, or one of 2^63 or more read as signed? The ticket for reading either type doesn't say. Any value given for it would break rule 1, so the whole array is refused with `:wrong_type`, as it was before. By rule 11 it doesn't open either, even to read values that do fit.
 
 ## What must always hold
 1. I get back exactly the values that I put in, even when their differences overflow.
@@ -10,14 +10,18 @@ None. The owner has settled the earlier ones, all as built, and they're among th
 4. A few outliers, high or low, don't widen the other values in their block, except where rule 2 needs that.
 5. No bytes, position, range or target can crash my program or hang it, and nor can any array that I encode.
 6. Decoding takes not much longer than copying the values would, unless the array is tiny or rule 2 gives it many patches.
-7. I can release a program that makes every call.
+7. I can release a program that makes every call, and reads each type as the other.
 8. Whatever I read through a view is exactly what a whole decode has at those positions, for any bytes that decode.
 9. A search of values that never decrease finds the first one from its start that's at least the target.
+10. An array whose values all fit the type that I ask for gives me those same numbers, whichever type it was written in.
+11. Given room enough, the three ways of decoding and opening a view all accept the same bytes for the type that I ask for.
+12. Bytes that are damaged, or hold too many values, give the same failure whichever type I ask for.
 
 ## Other rules
 - The offers are those in FORMAT.md: one base for each form and width, and one line for each block. One that isn't offered can be cheaper: 250 values of `floor(2.5 × i)` take 37 bytes, where their exact line would take 6.
 - The fewest bytes win over narrowness. All of a block's patches have one width, so one huge outlier and four that only just miss the width can widen it by a bit, and with sixteen that miss it, by four bits. And an outlier in a running total spoils two differences, so a wider form with half the patches can win.
 - The fewest bytes win over decoding speed. Hashes that are a fifth zeros get a patch each, which saves about 10% and takes 5 times as long as a copy to decode, in place of 1.4.
+- Reading as the other type may take a little longer than decoding as the array's own type and converting each value, but not much. Rule 6 is for an array's own type, which pays nothing for this.
 - The format is the package's own, and needn't match another library's.
 - A failed `decode_into` or `decode_into_in_parallel` may have overwritten part of the buffer, unless it failed with `:wrong_type` or `:too_many_values`.
 - The decoder accepts bytes that the encoder wouldn't write if they have one meaning, such as a padded varint or a width that's larger than needed.
