@@ -281,6 +281,8 @@ pub fn open<T: Word>(input: [u8]) -> View<T> fails DecodeError {
   view.of_rest<T>(source, count)
 }
 
+// Reads the preamble. An array of the other type is also checked to its end here, so that one whose
+// values don't fit is refused before any of them is written.
 fn read_count<T: Word>(edit source: Reader, max_values: Size) -> Size fails DecodeError {
   proved require source.at == 0
   claim if succeeds {
@@ -298,7 +300,7 @@ fn read_count<T: Word>(edit source: Reader, max_values: Size) -> Size fails Deco
   claim if fails { not can_decode<T>((old source).input, max_values) }
 
   preamble = source.read_preamble()
-  if preamble.is_signed != T.is_signed { fail :wrong_type }
   if preamble.count > max_values { fail :too_many_values(preamble.count) }
+  if preamble.is_signed != T.is_signed { source.check_fit(preamble.count) }
   preamble.count
 }

@@ -44,7 +44,7 @@ test "a limit on the number of values is exact" {
   expect decode<Int>(encode([1, 2, 3]), 2) fails :too_many_values(3)
 }
 
-test "values can't be read as the other type" {
+test "values can't be read as a type that can't hold them" {
   expect decode<u64>(encode([-1])) fails :wrong_type
   expect decode<Int>(encode([u64.max_value()])) fails :wrong_type
 }

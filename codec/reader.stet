@@ -20,7 +20,7 @@ pub type DecodeError =
   | truncated(Size)
   | malformed(Size)
   | trailing_bytes(Size)
-  | wrong_type             // Signed values were asked for as unsigned, or the reverse.
+  | wrong_type             // A value doesn't fit the type that was asked for.
   | too_many_values(Size)  // This has how many there are.
 
 DecodeError is Shown {
@@ -29,7 +29,7 @@ DecodeError is Shown {
       :truncated(offset) => "the input ends inside the part that starts at byte {offset}"
       :malformed(offset) => "the part that starts at byte {offset} can't be right"
       :trailing_bytes(offset) => "there's more data after the last block, at byte {offset}"
-      :wrong_type => "the values are signed and were read as unsigned, or the reverse"
+      :wrong_type => "a value is negative and was read as unsigned, or is too large to be signed"
       :too_many_values(count) =>
         "the input has {count} values, which is over max_values or the buffer's size"
     }
@@ -223,6 +223,28 @@ pub fn Reader.find_blocks(edit self, count: Size) -> List<Size> fails DecodeErro
   var last_values = [u64(0); block_size]
   @read_blocks(edit last_values[..count % block_size])
   starts
+}
+
+// Fails wherever `read_blocks` would, and in the same way. Only after that does it fail for a value
+// that one of the types can't hold.
+pub fn Reader.check_fit(self, count: Size) fails DecodeError {
+  var source = copy self
+  fits = source.next_blocks_fit(count)
+  if source.at < @input.size { fail :trailing_bytes(source.at) }
+  if not fits { fail :wrong_type }
+}
+
+// Decodes this many values without keeping them, and returns whether both types can hold them all.
+simd fn Reader.next_blocks_fit(edit self, count: Size) -> Bool fails DecodeError {
+  simd512.enable()
+  var values = [u64(0); block_size], all_bits = u64(0)
+  for number in 0..count.ceil_div(block_size) {
+    size = min(block_size, count - block_size * number)
+    @read_next_blocks(edit values[..size])
+    for value in values[..size] { all_bits |= value }
+  }
+
+  all_bits < u64(1) << 63
 }
 
 // Decodes blocks that are already known to be well formed.

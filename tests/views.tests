@@ -12,11 +12,12 @@ test "a view knows its count" {
   expect intblocks.open<Int>(bytes).count == count
 }
 
-test "bytes of the other type, or with one too few or too many, don't open" {
-  bytes = id_bytes()
-  expect intblocks.open<u64>(bytes) fails :wrong_type
-  expect intblocks.decode<u64>(bytes) fails :wrong_type
+test "bytes that the type can't hold, or with one too few or too many, don't open" {
+  negative = intblocks.encode(List.filled_by(1000, i => 3 * i - 1))
+  expect intblocks.open<u64>(negative) fails :wrong_type
+  expect intblocks.decode<u64>(negative) fails :wrong_type
 
+  bytes = id_bytes()
   shorter = bytes[..bytes.size - 1]
   expect intblocks.open<Int>(shorter) fails :truncated(34)
   expect intblocks.decode<Int>(shorter) fails :truncated(34)
