@@ -7,8 +7,15 @@ import random
 fn main() {
   values = every_form_and_width()
   check_large_array(values)
-  check_view(values)
-  check_view(values.map(value => u64.wrap(value)))
+  check_view(intblocks.encode(values), values)
+  unsigned = values.map(value => u64.wrap(value))
+  check_view(intblocks.encode(unsigned), unsigned)
+
+  // Both types can hold these.
+  halves = unsigned.map(value => value >> 1)
+  signed_halves = halves.map(value => Int(value))
+  check_other_type(halves, signed_halves)
+  check_other_type(signed_halves, halves)
   check_short_arrays(values)
 }
 
@@ -72,8 +79,7 @@ fn check_large_array(values: [Int]) {
 }
 
 // The threads share one view. Their parts start at every place in a block.
-fn check_view<T: Word + Ordered>(values: [T]) {
-  bytes = intblocks.encode(values)
+fn check_view<T: Word + Ordered>(bytes: [u8], values: [T]) {
   view = intblocks.open<T>(bytes)
   var buffer = List.filled(view.count, T.from_bits(1))
   buffer.parallel_chunks(777, (start, edit part) => {
@@ -93,6 +99,33 @@ fn check_view<T: Word + Ordered>(values: [T]) {
   })
 
   if buffer != values { panic("the values didn't come back in ranges") }
+}
+
+fn check_other_type<Written: Word, T: Word + Ordered>(written: [Written], values: [T]) {
+  bytes = intblocks.encode(written)
+  check_view(bytes, values)
+  if intblocks.decode<T>(bytes) != values { panic("the values didn't convert") }
+
+  var alone = List.filled(values.size, T.from_bits(1)), shared = copy alone
+  _ = intblocks.decode_into(bytes, edit alone)
+  _ = intblocks.decode_into_in_parallel(bytes, edit shared)
+  if alone != values or shared != values { panic("the values didn't convert into a buffer") }
+
+  // The check is vector code, so a value that doesn't fit is tried at each place in a block.
+  for position in 0..511 { check_refusal<Written, T>(written[..511], position) }
+  check_refusal<Written, T>(written, written.size - 1)
+}
+
+fn check_refusal<Written: Word, T: Word>(written: [Written], position: Int) {
+  var spoiled = copy written
+  spoiled[position] = Written.from_bits(u64(1) << 63)
+  var buffer = List.filled(written.size, T.from_bits(1))
+  _ = intblocks.decode_into_in_parallel(intblocks.encode(spoiled), edit buffer) catch :wrong_type {
+    if buffer.any(value => value.to_bits() != 1) { panic("a refusal changed the buffer") }
+    return
+  }
+
+  panic("the value at {position} doesn't fit, and wasn't refused")
 }
 
 // A block of under 256 values has its own code for packing, unpacking and sorting.

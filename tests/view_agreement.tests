@@ -1,4 +1,4 @@
-// Compares views with a whole decode, on bytes that the encoder wouldn't write.
+// Compares views and the other type with a whole decode, on bytes that the encoder wouldn't write.
 
 import intblocks { DecodeError, Word }
 import leb128
@@ -65,6 +65,80 @@ test "a damaged array opens or fails as it decodes" (seed: u64) {
     damaged[at] ^= u8(1) << rng.below(8)
     expect_same_outcome(damaged)
   }
+}
+
+type Reading = numbers(List<i128>) | refused(DecodeError)
+
+// This is what a user had to do: decode the bytes as their own type, and convert each value.
+fn read_by_hand(bytes: [u8], room: Size) -> Reading {
+  numbers = (if bytes.first() == 1 {
+    intblocks.decode<Int>(bytes, room).map(value => i128(value))
+  } else {
+    intblocks.decode<u64>(bytes, room).map(value => i128(value))
+  }) catch e {
+    return :refused(e)
+  }
+
+  if numbers.all(n => 0 <= n <= Int.max_value()) {
+    :numbers(numbers)
+  } else {
+    :refused(:wrong_type)
+  }
+}
+
+fn expect_read_as_by_hand<T: Word>(bytes: [u8], room: Size, number_of: fn(T) -> i128) {
+  expected = read_by_hand(bytes, room)
+  decoded = Reading.numbers(intblocks.decode<T>(bytes, room).map(number_of)) catch e { :refused(e) }
+  expect decoded == expected
+
+  var buffer = List.filled(room, T.from_bits(9))
+  written = Reading.numbers(
+    buffer[..intblocks.decode_into(bytes, edit buffer)].map(number_of)
+  ) catch e {
+    :refused(e)
+  }
+
+  expect written == expected
+  if expected is :refused(:wrong_type) { expect buffer.all(value => number_of(value) == 9) }
+
+  if expected is :refused(:too_many_values(_)) { return }
+  viewed = {
+    view = intblocks.open<T>(bytes)
+    view.read_range(0, view.count, edit buffer)
+    Reading.numbers(buffer[..view.count].map(number_of))
+  } catch DecodeError(e) {
+    :refused(e)
+  }
+
+  expect viewed == expected
+}
+
+// Labels the array with each type in turn, and reads it as the other.
+fn expect_other_type_is_as_by_hand(bytes: [u8], room: Size) {
+  expect_read_as_by_hand<Int>([0] + bytes[1..], room, value => i128(value))
+  expect_read_as_by_hand<u64>([1] + bytes[1..], room, value => i128(value))
+}
+
+test "the other type gives the same numbers or failure, or is refused if one doesn't fit" (
+  seed: u64,
+) {
+  set_time_limit(120s)
+  var rng = random.new(seed)
+
+  // Most arbitrary arrays have a value that doesn't fit, so half of these are made to.
+  var bytes = any_array(edit rng, max_width: 1)
+  if rng.chance(0.5) {
+    bytes = intblocks.encode(intblocks.decode<u64>(bytes).map(value => value >> 1))
+  }
+
+  count = intblocks.value_count(bytes)
+  expect_other_type_is_as_by_hand(bytes, count)
+  expect_other_type_is_as_by_hand(bytes, rng.below(count + 1))
+  expect_other_type_is_as_by_hand(bytes + [0], count)
+  at = 1 + rng.below(bytes.size - 1)
+  expect_other_type_is_as_by_hand(bytes[..at], count)
+  bytes[at] ^= u8(1) << rng.below(8)
+  expect_other_type_is_as_by_hand(bytes, count)
 }
 
 // Returns a position from 0 to the last, which is often at or beside an end or a block's edge.
