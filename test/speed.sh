@@ -1,5 +1,6 @@
 #!/bin/sh
-# Checks that decoding keeps up with copying, and views with decoding, with and without AVX-512.
+# Checks that decoding keeps up with copying, views with decoding, and reading as the other type with
+# converting by hand, with and without AVX-512.
 set -eu
 
 folder=$(mktemp -d)
@@ -10,4 +11,6 @@ for flag in "" --no-avx512; do
   "$folder/limits"
   stet build bench/views.stet $flag -o "$folder/views"
   "$folder/views"
+  stet build bench/other_type.stet $flag -o "$folder/other_type"
+  "$folder/other_type"
 done
