@@ -205,13 +205,21 @@ fn Plan.write_blocks(self, first: Size, end: Size, edit output: [u8]) {
   }
 }
 
-// Whether the input is an array of this type, as FORMAT.md describes, and has few enough values.
+// Whether the input is an array as FORMAT.md describes, with few enough values, which all fit in T.
 spec fn can_decode<T: Word>(input: [u8], max_values: Int) -> Bool {
-  format.decoded(input, T.is_signed) is some(values) and values.size <= max_values
+  format.read_as(input, T.is_signed) is some(values) and values.size <= max_values
 }
 
-// Returns the values that were encoded. They can take 1,024 times as much memory as the input, so
-// pass `max_values` if you don't trust it.
+// Whether all that's wrong with the input is a value that doesn't fit in T.
+spec fn is_misfit<T: Word>(input: [u8], max_values: Int) -> Bool {
+  format.decoded(input, not T.is_signed) is some(values)
+    and values.size <= max_values
+    and not format.fit_both_types(values)
+}
+
+// Returns the values that were encoded, as either type. If T can't hold one of them, it fails with
+// `:wrong_type`. They can take 1,024 times as much memory as the input, so pass `max_values` if you
+// don't trust it.
 pub fn decode<T: Word>(input: [u8], max_values: Size = system.default_decode_limit) -> List<T>
     fails DecodeError {
   claim if succeeds {
@@ -219,7 +227,8 @@ pub fn decode<T: Word>(input: [u8], max_values: Size = system.default_decode_lim
   }
 
   claim succeeds == can_decode<T>(input, max_values)
-  claim if succeeds { format.decoded(input, T.is_signed) == bits_of(result) }
+  claim if is_misfit<T>(input, max_values) { fails :wrong_type }
+  claim if succeeds { format.read_as(input, T.is_signed) == bits_of(result) }
 
   var source = Reader.new(input)
   var values = List.filled(read_count<T>(edit source, max_values), T.from_bits(0))
@@ -231,9 +240,10 @@ pub fn decode<T: Word>(input: [u8], max_values: Size = system.default_decode_lim
 // If the input is damaged, some of the buffer may have been overwritten when the call fails.
 pub fn decode_into<T: Word>(input: [u8], edit buffer: [T]) -> Size fails DecodeError {
   claim succeeds == can_decode<T>(input, buffer.size)
+  claim if is_misfit<T>(input, buffer.size) { fails :wrong_type and identical(buffer, old buffer) }
   claim if succeeds {
     result <= buffer.size
-      and format.decoded(input, T.is_signed) == bits_of(buffer[..result])
+      and format.read_as(input, T.is_signed) == bits_of(buffer[..result])
       and identical(buffer[result..], (old buffer)[result..])
   }
 
@@ -246,9 +256,10 @@ pub fn decode_into<T: Word>(input: [u8], edit buffer: [T]) -> Size fails DecodeE
 // Does what `decode_into` does, but shares a large array among the cores, which allocates a little.
 pub fn decode_into_in_parallel<T: Word>(input: [u8], edit buffer: [T]) -> Size fails DecodeError {
   claim succeeds == can_decode<T>(input, buffer.size)
+  claim if is_misfit<T>(input, buffer.size) { fails :wrong_type and identical(buffer, old buffer) }
   claim if succeeds {
     result <= buffer.size
-      and format.decoded(input, T.is_signed) == bits_of(buffer[..result])
+      and format.read_as(input, T.is_signed) == bits_of(buffer[..result])
       and identical(buffer[result..], (old buffer)[result..])
   }
 
@@ -274,7 +285,8 @@ pub fn value_count(input: [u8]) -> Size fails DecodeError {
 // Checks all of the input, and returns a view that reads parts of it without decoding the rest. It
 // fails just as `decode` would with no limit.
 pub fn open<T: Word>(input: [u8]) -> View<T> fails DecodeError {
-  claim format.decoded(input, T.is_signed) == if succeeds { some(result.bits()) } else { none }
+  claim format.read_as(input, T.is_signed) == if succeeds { some(result.bits()) } else { none }
+  claim if is_misfit<T>(input, Size.largest()) { fails :wrong_type }
 
   var source = Reader.new(input)
   count = read_count<T>(edit source, Size.largest())
@@ -290,7 +302,7 @@ fn read_count<T: Word>(edit source: Reader, max_values: Size) -> Size fails Deco
   }
 
   claim if succeeds {
-    source.rest(result) == format.decoded((old source).input, T.is_signed)
+    source.rest(result) == format.read_as((old source).input, T.is_signed)
   }
 
   claim if succeeds {
@@ -298,6 +310,7 @@ fn read_count<T: Word>(edit source: Reader, max_values: Size) -> Size fails Deco
   }
 
   claim if fails { not can_decode<T>((old source).input, max_values) }
+  claim if is_misfit<T>((old source).input, max_values) { fails :wrong_type }
 
   preamble = source.read_preamble()
   if preamble.count > max_values { fail :too_many_values(preamble.count) }

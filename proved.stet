@@ -45,6 +45,51 @@ pub fn values_come_back_into(
   }
 }
 
+// Read as the other type, the same numbers come back if it can hold them all, and otherwise none
+// do.
+pub fn signed_as_unsigned(signed: [Int]) -> List<u64> {
+  claim if signed.all(value => value >= 0) { succeeds } else { fails :wrong_type }
+  claim if succeeds {
+    result.size == signed.size and every i, value in signed { i128(result[i]) == i128(value) }
+  }
+
+  intblocks.decode<u64>(intblocks.encode(signed))
+}
+
+pub fn unsigned_as_signed(unsigned: [u64]) -> List<Int> {
+  claim if unsigned.all(value => value <= Int.max_value()) { succeeds } else { fails :wrong_type }
+  claim if succeeds {
+    result.size == unsigned.size and every i, value in unsigned { i128(result[i]) == i128(value) }
+  }
+
+  intblocks.decode<Int>(intblocks.encode(unsigned))
+}
+
+// With as much room as `decode` is allowed, a buffer accepts the same bytes and gets the same
+// values.
+pub fn buffers_agree_with_decode(input: [u8], room: Size, is_parallel: Bool) -> Bool {
+  claim result
+
+  buffer_is_as_decoded<Int>(input, room, is_parallel)
+    and buffer_is_as_decoded<u64>(input, room, is_parallel)
+}
+
+fn buffer_is_as_decoded<T: Word + Equal>(input: [u8], room: Size, is_parallel: Bool) -> Bool {
+  claim result
+
+  var buffer = List.filled(room, T.from_bits(0))
+  count: Size? = (if is_parallel {
+    intblocks.decode_into_in_parallel(input, edit buffer)
+  } else {
+    intblocks.decode_into(input, edit buffer)
+  }) catch _ {
+    none
+  }
+
+  values = intblocks.decode<T>(input, room) catch _ { return count is none }
+  count == values.size and buffer[..values.size] == values
+}
+
 // The four rules below hold for both types.
 pub fn views_agree_with_decode(
   input: [u8],

@@ -332,3 +332,15 @@ pub spec fn decoded(input: [u8], is_signed: Bool) -> [u64]? {
   (found, end) = try blocks_at(input, start, Int(count))
   if end == input.size { found } else { none }
 }
+
+// Whether these bits stand for the same numbers in both types.
+pub spec fn fit_both_types(values: [u64]) -> Bool {
+  every bits in values { bits < u64(1) << 63 }
+}
+
+// The values of an input that's exactly one array of either type, if this type can hold them.
+pub spec fn read_as(input: [u8], is_signed: Bool) -> [u64]? {
+  if decoded(input, is_signed) is some(own) { return own }
+  other = try decoded(input, not is_signed)
+  if fit_both_types(other) { other } else { none }
+}

@@ -228,6 +228,12 @@ pub fn Reader.find_blocks(edit self, count: Size) -> List<Size> fails DecodeErro
 // Fails wherever `read_blocks` would, and in the same way. Only after that does it fail for a value
 // that one of the types can't hold.
 pub fn Reader.check_fit(self, count: Size) fails DecodeError {
+  claim if @rest(count) is some(values) {
+    if format.fit_both_types(values) { succeeds } else { fails :wrong_type }
+  } else {
+    fails
+  }
+
   var source = copy self
   fits = source.next_blocks_fit(count)
   if source.at < @input.size { fail :trailing_bytes(source.at) }
@@ -236,15 +242,57 @@ pub fn Reader.check_fit(self, count: Size) fails DecodeError {
 
 // Decodes this many values without keeping them, and returns whether both types can hold them all.
 simd fn Reader.next_blocks_fit(edit self, count: Size) -> Bool fails DecodeError {
-  simd512.enable()
-  var values = [u64(0); block_size], all_bits = u64(0)
-  for number in 0..count.ceil_div(block_size) {
-    size = min(block_size, count - block_size * number)
-    @read_next_blocks(edit values[..size])
-    for value in values[..size] { all_bits |= value }
+  claim @input == old @input
+  claim if format.blocks_at(@input, old @at, count) is some((found, end)) {
+    succeeds and end == @at and result == format.fit_both_types(found)
+  } else {
+    fails
   }
 
-  all_bits < u64(1) << 63
+  simd512.enable()
+  proof format.no_blocks(@input, @at)
+  var values = [u64(0); block_size], fits = true
+  for number in 0..count.ceil_div(block_size) {
+    invariant @input == old @input
+    invariant format.blocks_at(@input, old @at, min(block_size * number, count))
+        is some((found, end))
+      and end == @at
+      and fits == format.fit_both_types(found)
+
+    size = min(block_size, count - block_size * number)
+
+    // This block follows the earlier ones, and the array can't be read without it.
+    proof {
+      format.blocks_in_turn(@input, old @at, block_size * number, size)
+      if block_size * (number + 1) < count {
+        format.blocks_in_turn(
+          @input,
+          old @at,
+          block_size * (number + 1),
+          count - block_size * (number + 1),
+        )
+      }
+    }
+
+    @read_next_blocks(edit values[..size])
+    if has_top_bit(values[..size]) { fits = false }
+  }
+
+  fits
+}
+
+// There's no early return, so that the loop can use vectors.
+inline fn has_top_bit(values: [u64]) -> Bool {
+  claim result == not format.fit_both_types(values)
+
+  var all_bits = u64(0)
+  for i, bits in values {
+    invariant (all_bits < u64(1) << 63) == format.fit_both_types(values[..i])
+
+    all_bits |= bits
+  }
+
+  all_bits >= u64(1) << 63
 }
 
 // Decodes blocks that are already known to be well formed.
