@@ -250,10 +250,8 @@ simd fn Reader.next_blocks_fit(edit self, count: Size) -> Bool fails DecodeError
   }
 
   simd512.enable()
-  proof format.no_blocks(@input, @at)
   var values = [u64(0); block_size], fits = true
   for number in 0..count.ceil_div(block_size) {
-    invariant @input == old @input
     invariant format.blocks_at(@input, old @at, min(block_size * number, count))
         is some((found, end))
       and end == @at
@@ -286,11 +284,7 @@ inline fn has_top_bit(values: [u64]) -> Bool {
   claim result == not format.fit_both_types(values)
 
   var all_bits = u64(0)
-  for i, bits in values {
-    invariant (all_bits < u64(1) << 63) == format.fit_both_types(values[..i])
-
-    all_bits |= bits
-  }
+  for bits in values { all_bits |= bits }
 
   all_bits >= u64(1) << 63
 }
