@@ -29,18 +29,20 @@ try_example 2 "[40, 41, 42, 43]"
 cat > src/main.stet <<'END'
 import me/intblocks
 
-fn comes_back<T: intblocks.Word + Equal>(values: [T]) -> Bool {
+fn comes_back<Written: intblocks.Word, T: intblocks.Word + Equal>(
+  written: [Written],
+  values: [T],
+) -> Bool {
   var bytes = List<u8>()
-  intblocks.plan(values).write(edit bytes)
+  intblocks.plan(written).write(edit bytes)
   count = intblocks.value_count(bytes)
   var first = List.filled(count, values[0]), second = List.filled(count, values[0])
   _ = intblocks.decode_into(bytes, edit first)
   _ = intblocks.decode_into_in_parallel(bytes, edit second)
-  first == values and second == values and intblocks.decode<T>(intblocks.encode(values)) == values
+  first == values and second == values and intblocks.decode<T>(intblocks.encode(written)) == values
 }
 
-fn is_viewed<T: intblocks.Word + Ordered>(low: T, high: T) -> Bool {
-  bytes = intblocks.encode([low, high])
+fn is_viewed<T: intblocks.Word + Ordered>(bytes: [u8], low: T, high: T) -> Bool {
   view = intblocks.open<T>(bytes)
   var range = [low, low], picked = [low, low]
   view.read_range(0, view.count, edit range)
@@ -49,12 +51,43 @@ fn is_viewed<T: intblocks.Word + Ordered>(low: T, high: T) -> Bool {
 }
 
 fn main() {
-  Console.print("{comes_back<Int>([3, -1, 4])} {comes_back<u64>([3, 1, 4])}")
-  Console.print("{is_viewed<Int>(-1, 4)} {is_viewed<u64>(1, 4)}")
+  results = [
+    comes_back<Int, Int>([3, -1, 4], [3, -1, 4]),
+    comes_back<u64, u64>([3, 1, 4], [3, 1, 4]),
+    comes_back<Int, u64>([3, 1, 4], [3, 1, 4]),
+    comes_back<u64, Int>([3, 1, 4], [3, 1, 4]),
+    is_viewed<Int>(intblocks.encode<Int>([-1, 4]), -1, 4),
+    is_viewed<u64>(intblocks.encode<u64>([1, 4]), 1, 4),
+    is_viewed<Int>(intblocks.encode<u64>([1, 4]), 1, 4),
+    is_viewed<u64>(intblocks.encode<Int>([1, 4]), 1, 4),
+  ]
+
+  Console.print("{results.count(is_right => is_right)} are right")
 }
 END
 stet release
-test "$(out/main)" = "$(printf 'true true\ntrue true')"
+test "$(out/main)" = "8 are right"
+
+# These two calls can be made where no panic is allowed, whichever type the bytes have.
+cat > src/counts.stet <<'END'
+must not panic
+
+import me/intblocks
+
+pub fn counts<T: intblocks.Word>(bytes: [u8], edit buffer: [T]) -> (Size, Size) {
+  (intblocks.decode_into(bytes, edit buffer), intblocks.open<T>(bytes).count)
+}
+END
+cat > src/main.stet <<'END'
+import ./counts { counts }
+
+fn main() {
+  var signed = [0], unsigned = [u64(0)]
+  Console.print("{counts([0, 1, 0, 6], edit signed)} {counts([1, 1, 0, 6], edit unsigned)}")
+}
+END
+stet release
+test "$(out/main)" = "(1, 1) (1, 1)"
 
 # A user's own claims may depend on any of the others.
 stet prove deps
