@@ -12,6 +12,8 @@ All arithmetic on values is modulo 2^64, and a signed value stands for its two's
 | How many values there are | varint |
 | A block for each 256 values, and one for any that are left | |
 
+The type is the one that was written. An array can also be read as the other type if no value has its top bit set, since its bits then stand for the same numbers in both.
+
 ## A block
 A block has from 1 to 256 values, and doesn't depend on any other.
 

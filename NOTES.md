@@ -21,7 +21,7 @@
 - The offers are those in FORMAT.md: one base for each form and width, and one line for each block. One that isn't offered can be cheaper: 250 values of `floor(2.5 × i)` take 37 bytes, where their exact line would take 6.
 - The fewest bytes win over narrowness. All of a block's patches have one width, so one huge outlier and four that only just miss the width can widen it by a bit, and with sixteen that miss it, by four bits. And an outlier in a running total spoils two differences, so a wider form with half the patches can win.
 - The fewest bytes win over decoding speed. Hashes that are a fifth zeros get a patch each, which saves about 10% and takes 5 times as long as a copy to decode, in place of 1.4.
-- Reading as the other type may take a little longer than decoding as the array's own type and converting each value, but not much. Rule 6 is for an array's own type, which pays nothing for this.
+- Reading as the other type takes not much longer than decoding as the array's own type and converting each value. Rule 6 is for an array's own type, which isn't checked for values that don't fit.
 - The format is the package's own, and needn't match another library's.
 - A failed `decode_into` or `decode_into_in_parallel` may have overwritten part of the buffer, unless it failed with `:wrong_type` or `:too_many_values`.
 - The decoder accepts bytes that the encoder wouldn't write if they have one meaning, such as a padded varint or a width that's larger than needed.

@@ -27,7 +27,9 @@ fn main() {
 | `value_count(bytes)` | Returns how many values there are, so that you can size that buffer. It doesn't check the blocks. |
 | `open<T>(bytes)` | Returns a `View<T>`, which reads and searches the array without decoding all of it. |
 
-Decoding fails with a `DecodeError` if the bytes are cut short, are malformed, go on after the last block, hold the other type of integer, or hold too many values. There's no checksum, so a flipped bit can give wrong values.
+Decoding fails with a `DecodeError` if the bytes are cut short, are malformed, go on after the last block, hold too many values, or hold one that doesn't fit the type that you ask for. There's no checksum, so a flipped bit can give wrong values.
+
+Ask for the type that you work in, whichever the array was written in. That goes for all three ways of decoding and for `open`, so `decode<Int>(encode<u64>([3, 1, 4]))` gives 3, 1, 4. Both types hold the values from 0 to 2^63 − 1. If an array of the other type has any value outside that range, the call fails with `:wrong_type`, and leaves your buffer untouched. No value is ever wrapped or clamped. Bytes that are damaged, or hold too many values, give the failure that they would as their own type, and not `:wrong_type`.
 
 `encode` and `plan` use several cores for an array of about 2,000 values or more, and `decode` and `decode_into_in_parallel` do from 131,072. The results are the same on any number of cores, and `STET_CORES` limits how many a program uses.
 
@@ -59,7 +61,7 @@ fn main() {
 }
 ```
 
-`open` accepts just the bytes that `decode` does with no limit, and otherwise gives the same failure, so no read meets damage. A view borrows the bytes, and keeps 8 bytes of its own for each block. Reading doesn't change it, so threads can share one. Reads stay on your thread, and never allocate.
+`open` accepts just the bytes that `decode` does with no limit, and otherwise gives the same failure, so no read meets damage or a value that doesn't fit. Targets and buffers have the type that you opened it as. A view borrows the bytes, and keeps 8 bytes of its own for each block. Reading doesn't change it, so threads can share one. Reads stay on your thread, and never allocate.
 
 | Call | What it does |
 |-|-|
@@ -69,7 +71,7 @@ fn main() {
 | `view.read_positions(positions, edit buffer)` | Reads the value at each position into the start of your buffer. They may repeat and come in any order, but a block is decoded each time that they move into it, so ascending ones are fastest. |
 | `view.search(target, start)` | If the values never decrease, returns the first position from `start` on whose value is at least the target, or the count if there's none. `start` may be from 0, its default, to the count. |
 
-A search compares values in their own type's order. On any array, sorted or not, it gives a position from `start` to the count, where the value is at least the target (unless it's the count) and the one before is less (unless it's `start`).
+A search compares values in the order of the view's type. On any array, sorted or not, it gives a position from `start` to the count, where the value is at least the target (unless it's the count) and the one before is less (unless it's `start`).
 
 A read fails with a `ReadError`. That's `:bad_position` for a position or a search's start that's outside the array, and `:bad_range` for a range that goes outside it or ends before it starts. It's only `:buffer_too_small` if the positions are good. A failed read leaves your buffer untouched, and a good one leaves the rest of it alone.
 
@@ -102,18 +104,29 @@ These are the best times for a view of 8 million values, on one core with AVX-51
 | Sorted timestamps | 4.1 ms | 0.50 ms | 4.1 ms | 3.7 ms | 170 ns | 1.6 µs |
 | Random hashes | 7.4 ms | 0.53 ms | 7.3 ms | 5.3 ms | 250 ns | 1.3 µs |
 
-Opening reads each block's header, and only decodes a short last block. `value_at` decodes one block on each call, so use a range or a list for neighbors. A search halves what's left at each step, and decodes at most one block for each.
+Opening an array as its own type reads each block's header, and only decodes a short last block. `value_at` decodes one block on each call, so use a range or a list for neighbors. A search halves what's left at each step, and decodes at most one block for each.
+
+An array of the other type is first decoded a block at a time, on your thread, to check that its values fit. A view of it then runs the same code as any other. The table has each call's time over that of decoding as the array's own type and converting each value, for seven shapes, with and without AVX-512. To repeat it, build with `stet build bench/other_type.stet -o tmp/other_type`, and run `tmp/other_type`.
+
+| Values in an array | `decode` | `decode_into` | In parallel | `open` |
+|-|-:|-:|-:|-:|
+| 2 million | 0.4 to 0.7 | 0.3 to 0.6 | 0.3 to 0.6 | 0.1 to 0.3 |
+| 200 | 1.0 to 1.8 | 1.3 to 2.0 | 1.3 to 2.0 | 1.0 to 1.8 |
+
+It's up to 1.6 for an array of a few thousand values if nearly half have patches, and up to 2.4 for an array of ten.
 
 ## What's proved
 These hold for `Int` and `u64`, short of running out of memory. proved.stet states the main ones.
 - **All values come back.** Decoding what `encode` returns succeeds and gives the same values, by `decode` or into any buffer that has room.
+- **The other type gives the same numbers, or none.** Decoding what `encode` returns as the other type succeeds exactly when that type can hold every value, and then each is the same number. Otherwise all three ways of decoding, given room, and `open` fail with `:wrong_type`, and a buffer is untouched.
+- **All four calls accept the same bytes** for the type that you ask for, given room, and give the same values.
 - **Each block is the cheapest on offer.** No form or width that FORMAT.md offers takes fewer bytes, counting its patches. That covers the median that gives the line, the sorting network, and the lower bounds from pairs and from keys.
 - **The size that's predicted is the size that's written.** A plan's `write` appends exactly `size` bytes, and leaves the earlier ones alone. Every one of them, padding included, is the byte that the format gives for the plan's blocks, so no packer can leave any of its room unwritten.
 - **Outliers cost little.** Take a block of two or more values, and any range of 2^w numbers that has some of them. The block takes at most w bits for each value (rounded up to a byte in all), 9 bytes for each value outside that range, and 14 bytes more. One or two such outliers never make a full block wider than w.
-- **The decoder accepts exactly the arrays that the format describes,** if they have the right type and few enough values, and gives the format's values for them. That's so on one thread or several. It doesn't check the bits that carry nothing, such as padding, though FORMAT.md has them written as 0. When `decode_into` or `decode_into_in_parallel` succeeds, it has left the rest of the buffer alone.
+- **The decoder accepts exactly the arrays that the format describes,** if they have few enough values and those all fit the type that you ask for, and gives the format's values for them. That's so on one thread or several. It doesn't check the bits that carry nothing, such as padding, though FORMAT.md has them written as 0. When `decode_into` or `decode_into_in_parallel` succeeds, it has left the rest of the buffer alone.
 - **A view gives what a whole decode does,** for any bytes. They open exactly when they decode, with the same count. A value, a range or a list of positions is then the decoded array's at those positions.
 - **A read fails only when it should,** and with the kind of failure that's described above. A failed one leaves the buffer untouched, and a good one leaves the rest of it alone.
-- **A search of values that never decrease finds the first** from its start that's at least the target, in their own type's order. On any array it gives a position as described above.
+- **A search of values that never decrease finds the first** from its start that's at least the target, in the order of the view's type. On any array it gives a position as described above.
 - No input can make `open` panic or run forever, and no position, range, target or buffer can do that to a read or a search. Reads and searches never allocate.
 - No array can make `encode`, `plan` or `write` panic or run forever, and no input can do that to `decode`, `decode_into`, `decode_into_in_parallel` or `value_count`. `decode_into` and `value_count` never allocate.
 - `decode` never returns more than `max_values` values. Neither it nor `value_count` gives more than 128 for each byte of input.
@@ -126,9 +139,10 @@ To the proofs, the format is codec/format.stet and the offers are codec/offers.s
 - **That those two files say what FORMAT.md does.** A plain version, which shares no code with the package, prices every form and width and has to write the same bytes, and reads them back a bit at a time.
 - **Which block wins a tie.** The plain version checks that too, and the large array's bytes have to be the ones that the first version wrote.
 - **That more than two outliers don't widen a block,** or any in a short block, on a line or in a running total. That's tested on generated blocks with up to eight. NOTES.md has the cases where a wider block is smaller, and so is chosen.
-- Which failure damaged input gets, and that it's the same on several threads and from `open`.
+- Which failure damaged input gets, or input with too many values, and that it's the same on several threads, from `open` and for either type.
 - That threads can read one view at once.
 - That optimized builds give the same bytes and values with and without AVX-512, on 1, 2, 3 and 8 cores (test/builds.sh). No test runs on arm64, or without AVX2.
 - **That decoding keeps up with copying** (test/speed.sh). On 32,768 values, `decode_into` may take at most 2.8 times as long as a copy, or 4.5 times if they're in arrays of 200. Without AVX-512 the limits are 3.8 and 14. Those are for eight common shapes. Noise of every width is timed too, around a level, a line and a running total, with no outliers and with 2%, and its limits are each 1.5 higher. The speed of encoding, and of decoding on several threads, is only measured by hand.
 - **That views are quick** (test/speed.sh). On 8 million values of eight shapes, opening may take no longer than a whole decode, a long range 1.5 times as long, and every eighth position twice as long. One value may take as long as 2.5 blocks of that decode, and a search as long as 30. A view's memory is only measured by hand.
-- That another project can add the package and release a program that makes every call (slow/user.sh). That takes about ten minutes, so the gate doesn't run it.
+- **That reading as the other type keeps up with converting by hand** (test/speed.sh). Each of the four calls may take 1.5 times as long on 2 million values, and 2.5 times on arrays of 200. Only unsigned values read as signed are timed, since the same check runs both ways.
+- That another project can add the package and release a program that makes every call, and reads each type as the other (slow/user.sh). That takes about ten minutes, so the gate doesn't run it.
