@@ -119,11 +119,12 @@ It's up to 1.6 for an array of a few thousand values if nearly half have patches
 These hold for `Int` and `u64`, short of running out of memory. proved.stet states the main ones.
 - **All values come back.** Decoding what `encode` returns succeeds and gives the same values, by `decode` or into any buffer that has room.
 - **The other type gives the same numbers, or none.** Decoding what `encode` returns as the other type succeeds exactly when that type can hold every value, and then each is the same number. Otherwise all three ways of decoding, given room, and `open` fail with `:wrong_type`, and a buffer is untouched.
-- **All four calls accept the same bytes** for the type that you ask for, given room, and give the same values.
-- **Each block is the cheapest on offer.** No form or width that FORMAT.md offers takes fewer bytes, counting its patches. That covers the median that gives the line, the sorting network, and the lower bounds from pairs and from keys.
-- **The size that's predicted is the size that's written.** A plan's `write` appends exactly `size` bytes, and leaves the earlier ones alone. Every one of them, padding included, is the byte that the format gives for the plan's blocks, so no packer can leave any of its room unwritten.
-- **Outliers cost little.** Take a block of two or more values, and any range of 2^w numbers that has some of them. The block takes at most w bits for each value (rounded up to a byte in all), 9 bytes for each value outside that range, and 14 bytes more. One or two such outliers never make a full block wider than w.
-- **The decoder accepts exactly the arrays that the format describes,** if they have few enough values and those all fit the type that you ask for, and gives the format's values for them. That's so on one thread or several. It doesn't check the bits that carry nothing, such as padding, though FORMAT.md has them written as 0. When `decode_into` or `decode_into_in_parallel` succeeds, it has left the rest of the buffer alone.
+- **The three ways of decoding and `open` accept the same bytes** for the type that you ask for, given room, and give the same values.
+- **Each block is the cheapest on offer.** No form or width that FORMAT.md offers takes fewer bytes, counting its patches.
+- **The size that's predicted is the size that's written.** A plan's `write` appends exactly `size` bytes, and leaves the earlier ones alone. They're exactly the bytes that the format gives for the plan's blocks, padding included.
+- **Outliers cost little.** Take a block of two or more values, and any range of 2^w numbers that has some of them. Call the rest outliers. The block takes at most w bits for each value (with the total rounded up to a byte), plus 9 bytes for each outlier, plus 14 bytes. One or two outliers never make a block of 256 wider than w bits.
+- **The decoder accepts exactly the arrays that the format describes,** if they have few enough values and those all fit the type that you ask for, and gives the format's values for them. That's so on one thread or several. It doesn't check the bits that carry nothing, such as padding, though FORMAT.md has them written as 0.
+- **A decode into your buffer leaves the rest of it alone,** if it succeeds. One that fails for damaged bytes may already have overwritten some of the buffer.
 - **A view gives what a whole decode does,** for any bytes. They open exactly when they decode, with the same count. A value, a range or a list of positions is then the decoded array's at those positions.
 - **A read fails only when it should,** and with the kind of failure that's described above. A failed one leaves the buffer untouched, and a good one leaves the rest of it alone.
 - **A search of values that never decrease finds the first** from its start that's at least the target, in the order of the view's type. On any array it gives a position as described above.
@@ -131,15 +132,15 @@ These hold for `Int` and `u64`, short of running out of memory. proved.stet stat
 - No array can make `encode`, `plan` or `write` panic or run forever, and no input can do that to `decode`, `decode_into`, `decode_into_in_parallel` or `value_count`. `decode_into` and `value_count` never allocate.
 - `decode` never returns more than `max_values` values. Neither it nor `value_count` gives more than 128 for each byte of input.
 
-A view's reads and searches share one call of `panic` with `decode` and `decode_into_in_parallel`. It's proved to be unreachable, but `must not panic` refuses any such call, so put `claim never panics` on your own function instead.
+Though no call can panic, a module of yours that says `must not panic` can only use `decode_into`, `value_count` and `open`. A release refuses the other calls there, including `encode` and a view's reads. For those, put `claim never panics` on your own function instead.
 
-To the proofs, the format is codec/format.stet and the offers are codec/offers.stet. Those share a few small formulas with the code, such as the zigzag code and a patch. A slip there couldn't lose values or misstate a size, but it could change the bytes. The proofs also take Stet's own libraries on trust, and assume that a parallel loop gives a plain loop's result. Their lemmas are in codec/proofs/.
+The proofs don't read FORMAT.md itself. They use two files that restate it: codec/format.stet for the bytes, and codec/offers.stet for the forms and widths on offer. Those share a few small formulas with the code, such as the zigzag code and a patch. A slip there couldn't lose values or misstate a size, but it could change the bytes. The proofs also take Stet's own libraries on trust, and assume that a parallel loop gives a plain loop's result. Their lemmas are in codec/proofs/.
 
 ## What's only tested
 - **That those two files say what FORMAT.md does.** A plain version, which shares no code with the package, prices every form and width and has to write the same bytes, and reads them back a bit at a time.
 - **Which block wins a tie.** The plain version checks that too, and the large array's bytes have to be the ones that the first version wrote.
 - **That more than two outliers don't widen a block,** or any in a short block, on a line or in a running total. That's tested on generated blocks with up to eight. NOTES.md has the cases where a wider block is smaller, and so is chosen.
-- Which failure damaged input gets, or input with too many values, and that it's the same on several threads, from `open` and for either type.
+- Which failure damaged input gets, or input with too many values, and that it's the same on several threads, from `open` and for either type. That too many values leave your buffer untouched.
 - That threads can read one view at once.
 - That optimized builds give the same bytes and values with and without AVX-512, on 1, 2, 3 and 8 cores (test/builds.sh). No test runs on arm64, or without AVX2.
 - **That decoding keeps up with copying** (test/speed.sh). On 32,768 values, `decode_into` may take at most 2.8 times as long as a copy, or 4.5 times if they're in arrays of 200. Without AVX-512 the limits are 3.8 and 14. Those are for eight common shapes. Noise of every width is timed too, around a level, a line and a running total, with no outliers and with 2%, and its limits are each 1.5 higher. The speed of encoding, and of decoding on several threads, is only measured by hand.
