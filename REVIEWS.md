@@ -1,5 +1,24 @@
 # Reviews
 
+## 2027-01-07: a second look, at memory, outliers on a line and other ways to ship
+No bug was found.
+
+### For the owner to decide
+- **One flipped bit can end the program, if `decode` has no `max_values`.** Encode 300 million signed values below 1,000, which takes 380 MB, and flip the top bit of byte 5. The count then reads as 34,659,738,368, and `decode<Int>` stops the program for lack of memory, on a machine with 24 GiB. `open<Int>` and `decode<u64>` fail with `:malformed` at byte 7. Changing two bytes of a 32 MB array did the same. README.md says to pass `max_values` for input that you don't trust, and that works. But a user may trust their own file, and NOTES.md's rules 5 and 12 make no exception for memory.
+- **One outlier often widens a block of timestamps by a bit.** Take the 256 values 1,800,000,000 + 1,000i + `rng.below(16)`, from `random.new(140)`. They're a line of width 4 with no patches, in 139 bytes. With value 100 set to 0 they have width 5 and take 177, where the same line with one patch would take 145. That line is no longer offered, since the outlier moves the median. One 0 at a random place widened 12% of 20,000 such blocks, 2% with jitter below 1,000, and none with jitter below 10, 50 or 100. It was never by more than a bit. In most of them the slope was already slightly off. This follows FORMAT.md, and is close to cases that you've settled. But README.md says it's tested that outliers don't widen a line, and that test allows the extra bit.
+- **`encode` uses one core inside `tasks.isolated`,** where README.md says that it uses several. Three million values took 0.5 to 0.7 s there, and 0.14 to 0.19 s in main. Stet's CORES.md says that's so for any parallel loop, and in a server's request too, so it would go for `decode_into_in_parallel` as well.
+- **A user's library for Python, Rust or Go can't pass on the package's failures.** An `export fn` that says `fails intblocks.DecodeError` is refused, since that type is in a private module. Failing with a type of their own works, and C and Wasm need no such step.
+- **As JavaScript it's about 100 times slower.** test/large.stet takes 48 s there, 2 s as Wasm and 0.4 s natively. README.md promises nothing for either.
+
+### Tried, with nothing found
+- A caller in C that put the values, bytes and buffers right against unreadable pages, at either end. A million arrays of up to 200,000 values, many with ties, were each read whole, with a byte changed and cut short. Nothing went out of bounds, and the bytes and values were the same with and without AVX-512. So were 3,000 of them under valgrind. Encoding and decoding in parallel also worked after a `fork`.
+- test/large.stet as JavaScript, as Wasm, and with `--dev` and `--min`. Node 22 itself crashed on the WASI build until it was given `--no-turbo-fast-api-calls`. This machine's Stet can't build for arm64, so that's still untried.
+- Encoding and decoding in a canceled task, past a deadline, and again after each of 89 stops for CPU time or memory.
+- Twenty more shapes, such as null markers, two interleaved series and floats' bits, in arrays of 20 to 32,768, into buffers on and off a cache line. None was far from README.md's times.
+- Reading as `Size` or another ranged or distinct Int, changing a plan's blocks or a view's count, and changing the values under a plan. None of those compiles.
+- `stet release` and `stet publish` of the package, and releasing README.md's view example from the published archive. `publish` passes, but can't prove the claims for every importer, so each user proves them again.
+- Releasing a user's libraries for Python and Wasm, and a program that saves several arrays in one file, keeps a view of each and claims its own round trip.
+
 ## 2027-01-07: views, and reading as the other type
 No bug was found.
 
