@@ -1,7 +1,7 @@
 # Notes
 
 ## Open questions about the spec
-- **What should happen to a value that the type asked for can't hold,** which is a negative one read as unsigned, or one of 2^63 or more read as signed? The ticket for reading either type doesn't say. Any value given for it would break rule 1, so the whole array is refused with `:wrong_type`, as it was before. By rule 11 it doesn't open either, even to read values that do fit.
+None.
 
 ## What must always hold
 1. I get back exactly the values that I put in, even when their differences overflow.
@@ -16,6 +16,7 @@
 10. An array whose values all fit the type that I ask for gives me those same numbers, whichever type it was written in.
 11. Given room enough, the three ways of decoding and opening a view all accept the same bytes for the type that I ask for.
 12. Bytes that are damaged, or hold too many values, give the same failure whichever type I ask for.
+13. An array with any value that my type can't hold is refused whole, with `:wrong_type`, by opening too.
 
 ## Other rules
 - The offers are those in FORMAT.md: one base for each form and width, and one line for each block. One that isn't offered can be cheaper: 250 values of `floor(2.5 × i)` take 37 bytes, where their exact line would take 6.
