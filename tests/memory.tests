@@ -1,6 +1,9 @@
 // Damaged bytes give a failure, and don't take the memory that their count asks for.
 
-import intblocks { DecodeError }
+import intblocks { DecodeError, Word }
+import leb128
+import random
+import sim
 import tasks
 
 // This states 134,217,728 signed values, which would take 1 GiB.
@@ -52,4 +55,87 @@ test "a limit and value_count go by the stated count, whether or not the blocks 
   expect intblocks.decode<Int>(bytes, 1000) fails :too_many_values(134_217_728)
   expect intblocks.decode<u64>(bytes, 1000) fails :too_many_values(134_217_728)
   expect intblocks.value_count(bytes) == 134_217_728
+}
+
+// Returns the bytes of a full block of any form. Most are only a few, so its values take far more.
+fn any_small_block(edit rng: random.Rng) -> List<u8> {
+  match rng.below(5) {
+    0 => [0, u8(rng.below(128))]
+    1 => [1, 0, 0, 1, 8, u8.wrap(rng.next()), 2]
+    2 => [2, 0, 2, 0, 0]
+    3 => [3, 2, 128, 0, 0, 0]
+    else => concat([[1, 0, 1, 0], [u8.wrap(rng.next()); 32]])
+  }
+}
+
+// Returns a sound array of either type, with up to 4 million values.
+fn any_sound_array(edit rng: random.Rng) -> List<u8> {
+  count = rng.below(1 << 22) >> rng.below(5)
+  var bytes: List<u8> = [u8(rng.below(2))]
+  leb128.put(edit bytes, u64(count))
+  blocks = List.filled_by(1 + rng.below(3), _ => any_small_block(edit rng))
+  for _ in 0..count / 256 { bytes.extend(blocks[rng.below(blocks.size)]) }
+
+  // A short block has one more way to be damaged, which is a patch beyond its end.
+  if count % 256 > 0 { bytes.extend([1, 0, 0, 1, 8, u8(count % 256 - 1), 2]) }
+  bytes
+}
+
+type Damage = flipped_bit | changed_byte | cut_short | byte_added | other_count
+
+// The damage is usually near an end, where the count and the short block are.
+fn damage(edit rng: random.Rng, edit bytes: List<u8>, kind: Damage) {
+  near = rng.below(min(bytes.size, 8))
+  at = [near, bytes.size - 1 - near, rng.below(bytes.size)][rng.below(3)]
+  match kind {
+    :flipped_bit => bytes[at] ^= u8(1) << rng.below(8)
+    :changed_byte => bytes[at] = u8.wrap(rng.next())
+    :cut_short => bytes.truncate(at)
+    :byte_added => bytes.insert(at, 0)
+    :other_count => {
+      var blocks_start = 1, restated = copy bytes[..1]
+      _ = leb128.read(bytes, edit blocks_start)
+      leb128.put(edit restated, u64(rng.below(128 * bytes.size)))
+      bytes = restated + bytes[blocks_start..]
+    }
+  }
+}
+
+// Returns how the call fails, and expects it to have asked for little memory on the way.
+fn cheap_failure_of(bytes: [u8], call: fn() fails DecodeError) -> DecodeError? {
+  var failure: DecodeError? = none
+  allocated = sim.bytes_allocated(() => call() catch e { failure = e })
+  expect allocated <= 4 * bytes.size + 1_100_000
+  failure
+}
+
+fn expect_cheap_failures<T: Word>(bytes: [u8], failure: DecodeError) {
+  expect cheap_failure_of(bytes, () => _ = intblocks.open<T>(bytes)) == failure
+  expect cheap_failure_of(bytes, () => _ = intblocks.decode<T>(bytes)) == failure
+
+  var buffer = List.filled(intblocks.value_count(bytes) catch _ { 0 }, T.from_bits(0))
+  expect cheap_failure_of(bytes, () => _ = intblocks.decode_into(bytes, edit buffer)) == failure
+  expect cheap_failure_of(bytes, () => _ = intblocks.decode_into_in_parallel(bytes, edit buffer))
+    == failure
+}
+
+test "any damage fails alike in every call and type, in memory that's in proportion" (
+  seed: u64,
+  kind: Damage,
+) {
+  set_time_limit(120s)
+  var rng = random.new(seed)
+  var bytes = any_sound_array(edit rng)
+  damage(edit rng, edit bytes, kind)
+
+  // There's no checksum, so the bytes may still be sound for the type that they state.
+  _ = (if bytes.first() == 1 {
+    intblocks.open<Int>(bytes).count
+  } else {
+    intblocks.open<u64>(bytes).count
+  }) catch failure {
+    expect_cheap_failures<Int>(bytes, failure)
+    expect_cheap_failures<u64>(bytes, failure)
+    return
+  }
 }
