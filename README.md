@@ -21,13 +21,17 @@ fn main() {
 |-|-|
 | `encode(values)` | Returns the compressed bytes. |
 | `plan(values)` | Chooses how to store each block, and writes nothing. The plan's `size` is the exact number of bytes, `blocks` has each choice, and `write(edit output)` appends the bytes to a list. |
-| `decode<T>(bytes, max_values)` | Returns the values. They can take 1,024 times as much memory as the bytes, so pass `max_values` for input that you don't trust. By default there's no limit. |
+| `decode<T>(bytes, max_values)` | Returns the values, or fails if there are more than `max_values`. By default there's no limit. |
 | `decode_into(bytes, edit buffer)` | Decodes into the start of a buffer of yours, and returns how many values there were. It stays on your thread, and never allocates. |
 | `decode_into_in_parallel(bytes, edit buffer)` | The same, but it shares a large array among the cores, which allocates a little. This is the fastest way. |
-| `value_count(bytes)` | Returns how many values there are, so that you can size that buffer. It doesn't check the blocks. |
+| `value_count(bytes)` | Returns how many values the bytes say that they have. It doesn't check the blocks. |
 | `open<T>(bytes)` | Returns a `View<T>`, which reads and searches the array without decoding all of it. |
 
 Decoding fails with a `DecodeError` if the bytes are cut short, are malformed, go on after the last block, hold too many values, or hold one that doesn't fit the type that you ask for. There's no checksum, so a flipped bit can give wrong values.
+
+Damaged bytes fail to decode just as they fail to open, whatever count they state, except that a count over your limit or your buffer's size fails for that first. On the way they take at most four times their size in memory, plus about a megabyte. Two things can still use up your memory:
+- **A sound array can be too large.** Its values can take 1,024 times as much memory as its bytes. `max_values` is the guard against that, so pass it unless you know that the array will fit.
+- **A buffer that's sized by `value_count` can be huge,** since one flipped bit can multiply the count. For a count that you can trust, use `open<T>(bytes).count`, which checks every block first. That's the number of values that a decode gives, so it can still be more than you have room for.
 
 Ask for the type that you work in, whichever the array was written in. That goes for all three ways of decoding and for `open`, so `decode<Int>(encode<u64>([3, 1, 4]))` gives 3, 1, 4. Both types hold the values from 0 to 2^63 − 1. If an array of the other type has any value outside that range, the call fails with `:wrong_type`, and leaves your buffer untouched. No value is ever wrapped or clamped. Bytes that are damaged, or hold too many values, give the failure that they would as their own type, and not `:wrong_type`.
 
@@ -141,6 +145,7 @@ The proofs don't read FORMAT.md itself. They use two files that restate it: code
 - **Which block wins a tie.** The plain version checks that too, and the large array's bytes have to be the ones that the first version wrote.
 - **That more than two outliers don't widen a block,** or any in a short block, on a line or in a running total. That's tested on generated blocks with up to eight. NOTES.md has the cases where a wider block is smaller, and so is chosen.
 - Which failure damaged input gets, or input with too many values, and that it's the same on several threads, from `open` and for either type. That too many values leave your buffer untouched.
+- **That damaged bytes take little memory.** Generated arrays of up to 4 million values are damaged in five ways, and every allocation by `open` and the three ways of decoding is counted, as both types. Three that state 134 million values have to fail within 64 MiB.
 - That threads can read one view at once.
 - That optimized builds give the same bytes and values with and without AVX-512, on 1, 2, 3 and 8 cores (test/builds.sh). No test runs on arm64, or without AVX2.
 - **That decoding keeps up with copying** (test/speed.sh). On 32,768 values, `decode_into` may take at most 2.8 times as long as a copy, or 4.5 times if they're in arrays of 200. Without AVX-512 the limits are 3.8 and 14. Those are for eight common shapes. Noise of every width is timed too, around a level, a line and a running total, with no outliers and with 2%, and its limits are each 1.5 higher. The speed of encoding, and of decoding on several threads, is only measured by hand.

@@ -218,8 +218,8 @@ spec fn is_misfit<T: Word>(input: [u8], max_values: Int) -> Bool {
 }
 
 // Returns the values that were encoded, as either type. If T can't hold one of them, it fails with
-// `:wrong_type`. They can take 1,024 times as much memory as the input, so pass `max_values` if you
-// don't trust it.
+// `:wrong_type`. Damaged input fails before much is allocated. But sound input can take 1,024 times
+// its size in memory, so pass `max_values` if that could be too much.
 pub fn decode<T: Word>(input: [u8], max_values: Size = system.default_decode_limit) -> List<T>
     fails DecodeError {
   claim if succeeds {
@@ -231,9 +231,8 @@ pub fn decode<T: Word>(input: [u8], max_values: Size = system.default_decode_lim
   claim if succeeds { format.read_as(input, T.is_signed) == bits_of(result) }
 
   var source = Reader.new(input)
-  var values = List.filled(read_count<T>(edit source, max_values), T.from_bits(0))
-  source.read_in_parallel(edit values)
-  values
+  count = read_count<T>(edit source, max_values)
+  source.read_list<T>(count)
 }
 
 // Decodes into the start of the buffer, without allocating, and returns how many values there were.
@@ -269,7 +268,8 @@ pub fn decode_into_in_parallel<T: Word>(input: [u8], edit buffer: [T]) -> Size f
   count
 }
 
-// Returns how many values the input says that it has, without reading its blocks.
+// Returns how many values the input says that it has, without reading its blocks. If it's damaged,
+// that can be huge. For a count that's been checked, use `open<T>(input).count`.
 pub fn value_count(input: [u8]) -> Size fails DecodeError {
   claim every is_signed: Bool {
     if format.decoded(input, is_signed) is some(values) { succeeds and result == values.size }

@@ -120,67 +120,100 @@ inline fn Reader.read_next_blocks<T: Word>(edit self, edit values: [T]) fails De
 // A thread decodes this many blocks at a time.
 const blocks_per_part = 128
 
-// Does what `read_blocks` does, on several threads if there's enough work to pay for waking them.
+// Fewer values than this don't pay for waking threads. They take less than 1 MiB.
+const min_count_to_share = 4 * blocks_per_part * block_size
+
+// Does what `read_blocks` does, on several threads if there's enough work.
 pub inline fn Reader.read_in_parallel<T: Word>(edit self, edit values: [T]) fails DecodeError {
   claim (old self).rest(values.size) == if succeeds { some(bits_of(values)) } else { none }
 
-  if values.size < 4 * blocks_per_part * block_size {
-    @read_blocks(edit values)
-  } else {
-    @read_parts(edit values, blocks_per_part)
-  }
+  if values.size < min_count_to_share { return @read_blocks(edit values) }
+  @read_parts(@find_parts(values.size, blocks_per_part), edit values, blocks_per_part)
 }
 
-// The format has no index, so this goes through the headers first to find where each part starts.
-fn Reader.read_parts<T: Word>(edit self, edit values: [T], part_blocks: Size) fails DecodeError {
-  require 1 <= part_blocks <= blocks_per_part
-  claim (old self).rest(values.size) == if succeeds { some(bits_of(values)) } else { none }
+// Does the same, into a new list. A damaged count can be huge, so a large list is only made once
+// all the blocks have been checked.
+pub inline fn Reader.read_list<T: Word>(edit self, count: Size) -> List<T> fails DecodeError {
+  claim (old self).rest(count) == if succeeds { some(bits_of(result)) } else { none }
 
-  part_size = part_blocks * block_size
-  var parts = List<Reader>()
-  proof format.no_blocks(@input, @at)
-  for number in 0..values.size / part_size {
-    invariant @input == old @input
-      and parts.size == number
-      and @is_after(old self, number * part_size)
-    invariant every k, source in parts { source.is_after(old self, k * part_size) }
-
-    proof {
-      prove (number + 1) * part_size <= values.size
-      prove number * part_size == block_size * (number * part_blocks)
-      format.blocks_in_turn(@input, old @at, number * part_size, part_size)
-      format.blocks_in_turn(
-        @input,
-        old @at,
-        (number + 1) * part_size,
-        values.size - (number + 1) * part_size,
-      )
-    }
-
-    parts.push(self)
-    @skip_full_blocks(part_blocks)
+  if count < min_count_to_share {
+    var values = List.filled(count, T.from_bits(0))
+    @read_blocks(edit values)
+    return values
   }
 
-  shared_size = parts.size * part_size
-  values[..shared_size].parallel_chunks(part_size, (start, edit part) => {
-    invariant format.blocks_at(@input, old @at, min(start, shared_size)) is some((found, _))
-      and found == bits_of(values[..min(start, shared_size)])
+  parts = @find_parts(count, blocks_per_part)
+  var values = List.filled(count, T.from_bits(0))
+  @read_parts(parts, edit values, blocks_per_part)
+  values
+}
+
+// The format has no index, so this goes through the headers to find where each part starts. The
+// last part has whatever is left. It fails wherever `read_blocks` would, and in the same way.
+fn Reader.find_parts(self, count: Size, part_blocks: Size) -> List<Reader> fails DecodeError {
+  require 1 <= part_blocks <= blocks_per_part
+  claim succeeds == (@rest(count) is not none)
+  claim if succeeds { result.size == count / (part_blocks * block_size) + 1 }
+  claim if succeeds { @has_parts(result, part_blocks * block_size) }
+
+  part_size = part_blocks * block_size
+  var source = copy self, parts = List<Reader>()
+  proof format.no_blocks(@input, @at)
+  for number in 0..count / part_size {
+    invariant parts.size == number and source.is_after(self, number * part_size)
+    invariant @has_parts(parts, part_size)
 
     proof {
-      prove start == start / part_size * part_size and start + part_size <= shared_size
+      prove (number + 1) * part_size <= count
+      prove number * part_size == block_size * (number * part_blocks)
+      format.blocks_in_turn(@input, @at, number * part_size, part_size)
+      format.blocks_in_turn(@input, @at, (number + 1) * part_size, count - (number + 1) * part_size)
+    }
+
+    parts.push(source)
+    source.skip_full_blocks(part_blocks)
+  }
+
+  // The array is its full parts and then what's left.
+  left = count - parts.size * part_size
+  proof {
+    prove count - left == block_size * (parts.size * part_blocks)
+    format.blocks_in_turn(@input, @at, count - left, left)
+    format.blocks_in_turn(@input, source.at, left / block_size * block_size, left % block_size)
+  }
+
+  parts.push(source)
+  source.skip_full_blocks(left / block_size)
+  source.check_last_block(left % block_size)
+  parts
+}
+
+// Whether each reader is at the start of its part of the rest of the input.
+spec fn Reader.has_parts(self, parts: [Reader], part_size: Int) -> Bool {
+  every k, part in parts { part.is_after(self, k * part_size) }
+}
+
+// Decodes the parts that `find_parts` found, on several threads.
+fn Reader.read_parts<T: Word>(self, parts: [Reader], edit values: [T], part_blocks: Size) {
+  require 1 <= part_blocks <= blocks_per_part
+  require parts.size == values.size / (part_blocks * block_size) + 1
+  proved require @rest(values.size) is not none and @has_parts(parts, part_blocks * block_size)
+  claim @rest(values.size) == bits_of(values)
+
+  part_size = part_blocks * block_size
+  spec count = values.size
+  spec whole = @rest(count) else []
+  values.parallel_chunks(part_size, (start, edit part) => {
+    invariant every i in 0..min(start, count) { values[i].to_bits() == whole[i] }
+
+    proof {
+      prove start == start / part_size * part_size
       prove start == block_size * (start / part_size * part_blocks)
-      format.blocks_in_turn(@input, old @at, start, part_size)
-      format.blocks_in_turn(@input, old @at, start + part_size, shared_size - start - part_size)
+      format.blocks_alone(@input, @at, count, start, start + part.size)
     }
 
     parts[start / part_size].read_checked_blocks(edit part)
   })
-
-  prove shared_size == block_size * (parts.size * part_blocks)
-  proof format.blocks_in_turn(@input, old @at, shared_size, values.size - shared_size)
-  spec first_values = bits_of(values[..shared_size])
-  @read_blocks(edit values[shared_size..])
-  prove bits_of(values) == first_values + bits_of(values[shared_size..])
 }
 
 // Returns where each block in the rest of the input starts. It fails wherever `read_blocks` would,
@@ -218,11 +251,19 @@ pub fn Reader.find_blocks(edit self, count: Size) -> List<Size> fails DecodeErro
   // The array is its full blocks and then what's left.
   proof format.blocks_in_turn(@input, old @at, block_size * full_count, count % block_size)
 
-  // A short block can't be skipped, since it may have a patch beyond its end.
   if full_count < starts.size { starts[full_count] = @at }
-  var last_values = [u64(0); block_size]
-  @read_blocks(edit last_values[..count % block_size])
+  @check_last_block(count % block_size)
   starts
+}
+
+// Checks what follows the full blocks. A short block can't be skipped, since it may have a patch
+// beyond its end.
+inline fn Reader.check_last_block(edit self, count: Size) fails DecodeError {
+  require count < block_size
+  claim succeeds == ((old self).rest(count) is not none)
+
+  var values = [u64(0); block_size]
+  @read_blocks(edit values[..count])
 }
 
 // Fails wherever `read_blocks` would, and in the same way. Only after that does it fail for a value

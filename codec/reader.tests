@@ -116,7 +116,8 @@ test "a varint of each length is read, with or without bytes after it" {
 fn outcome(input: [u8], part_blocks: Size?) -> (List<u64>, DecodeError?) {
   var reader = Reader.new(input), values = List.filled(5 * 256 + 3, u64(9))
   if part_blocks is some(count) {
-    reader.read_parts(edit values, count) catch e { return ([], e) }
+    parts = reader.find_parts(values.size, count) catch e { return ([], e) }
+    reader.read_parts(parts, edit values, count)
   } else {
     reader.read_blocks(edit values) catch e { return ([], e) }
   }
