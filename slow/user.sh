@@ -89,5 +89,10 @@ END
 stet release
 test "$(out/main)" = "(1, 1) (1, 1)"
 
+# A library for another language can pass on the package's failures.
+sed 's|^import intblocks|import me/intblocks|' "$package/test/host/columns.stet" > src/columns.stet
+stet release --lib python src/columns.stet -o dist
+python3 "$package/test/host/caller.py" dist/*.whl
+
 # A user's own claims may depend on any of the others.
 stet prove deps
