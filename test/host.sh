@@ -1,5 +1,6 @@
 #!/bin/sh
-# Builds a user's library for Python, and calls it. slow/user.sh releases the same one.
+# Checks that every language accepts a user's library, and calls it from Python. slow/user.sh
+# releases the same one.
 set -eu
 
 folder=$(mktemp -d)
@@ -12,5 +13,6 @@ cp -R intblocks.stet codec "$folder/intblocks"
 cp package.stet test/host/columns.stet "$folder"
 printf '\nfolder intblocks restricted\n' >> "$folder/package.stet"
 
+stet check --lib python,rust,go,swift,kotlin,js,wasm,c "$folder/columns.stet"
 stet build --lib python "$folder/columns.stet" -o "$folder/dist"
 python3 test/host/caller.py "$folder"/dist/*.whl
