@@ -79,6 +79,9 @@ A search compares values in the order of the view's type. On any array, sorted o
 
 A read fails with a `ReadError`. That's `:bad_position` for a position or a search's start that's outside the array, and `:bad_range` for a range that goes outside it or ends before it starts. It's only `:buffer_too_small` if the positions are good. A failed read leaves your buffer untouched, and a good one leaves the rest of it alone.
 
+## In a library for another language
+An `export fn` of yours can say `fails intblocks.DecodeError`, `fails intblocks.ReadError` or both. Your callers then get the package's own failure, with its kind, its number and its message. [test/host/columns.stet](test/host/columns.stet) is such a library, and [test/host/caller.py](test/host/caller.py) calls it from Python.
+
 ## Speed
 These are nanoseconds for each value, on four cores of a shared 2 GHz Xeon with AVX-512, where times drift by half from one hour to the next. Each column has 8 million values: half in one array, a quarter in pages of 4,096, and a quarter in short arrays of 20 to 1,000. Decoding is by `decode_into`. To repeat them, build with `stet build bench/store.stet -o tmp/store`, and run `tmp/store 8000000`, with `parallel` after it for `decode_into_in_parallel`.
 
@@ -151,4 +154,5 @@ The proofs don't read FORMAT.md itself. They use two files that restate it: code
 - **That decoding keeps up with copying** (test/speed.sh). On 32,768 values, `decode_into` may take at most 2.8 times as long as a copy, or 4.5 times if they're in arrays of 200. Without AVX-512 the limits are 3.8 and 14. Those are for eight common shapes. Noise of every width is timed too, around a level, a line and a running total, with no outliers and with 2%, and its limits are each 1.5 higher. The speed of encoding, and of decoding on several threads, is only measured by hand.
 - **That views are quick** (test/speed.sh). On 8 million values of eight shapes, opening may take no longer than a whole decode, a long range 1.5 times as long, and every eighth position twice as long. One value may take as long as 2.5 blocks of that decode, and a search as long as 30. A view's memory is only measured by hand.
 - **That reading as the other type keeps up with converting by hand** (test/speed.sh). Each of the four calls may take 1.5 times as long on 2 million values, and 2.5 times on arrays of 200. Only unsigned values read as signed are timed, since the same check runs both ways.
-- That another project can add the package and release a program that makes every call, and reads each type as the other (slow/user.sh). That takes about ten minutes, so the gate doesn't run it.
+- That a library for another language can pass on each call's failures (test/host.sh). Python is given every kind. For the other languages, the library is only checked, and isn't run.
+- That another project can add the package, and release both that library for Python and a program that makes every call and reads each type as the other (slow/user.sh). That takes about ten minutes, so the gate doesn't run it.

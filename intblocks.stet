@@ -36,9 +36,46 @@ pub type Form = forms.Form
 pub type Length = block.Length
 pub type Slope = forms.Slope
 pub type Width = fields.Width
-pub type DecodeError = reader.DecodeError
 pub type View<T: Word> = view.View<T>
-pub type ReadError = view.ReadError
+
+// The failures are declared here, and not in codec/, because a user's library for another language
+// can't pass on one that's from a private module, even by an alias.
+
+// The first three cases have the offset in the input of the part that's wrong.
+pub type DecodeError =
+  | truncated(Size)
+  | malformed(Size)
+  | trailing_bytes(Size)
+  | wrong_type             // A value doesn't fit the type that was asked for.
+  | too_many_values(Size)  // This has how many there are.
+
+DecodeError is Shown {
+  fn text(self) -> Text {
+    match self {
+      :truncated(offset) => "the input ends inside the part that starts at byte {offset}"
+      :malformed(offset) => "the part that starts at byte {offset} can't be right"
+      :trailing_bytes(offset) => "there's more data after the last block, at byte {offset}"
+      :wrong_type => "a value is negative and was read as unsigned, or is too large to be signed"
+      :too_many_values(count) =>
+        "the input has {count} values, which is over max_values or the buffer's size"
+    }
+  }
+}
+
+pub type ReadError =
+  | bad_position(Int)       // This has the position.
+  | bad_range               // It isn't all inside the array, or it ends before it starts.
+  | buffer_too_small(Size)  // This has how many values were asked for.
+
+ReadError is Shown {
+  fn text(self) -> Text {
+    match self {
+      :bad_position(position) => "position {position} is outside the array"
+      :bad_range => "the range goes outside the array, or ends before it starts"
+      :buffer_too_small(count) => "the buffer has no room for {count} values"
+    }
+  }
+}
 
 pub fn encode<T: Word>(values: [T]) -> List<u8> {
   claim result.size == plan(values).size

@@ -5,6 +5,7 @@ must only panic explicitly
 import leb128
 import cpu/simd
 import cpu/simd512
+import ../intblocks { DecodeError }
 import ./block { Block, Length, from_zigzag }
 import ./fields { Width, block_size, packed_size }
 import ./format
@@ -14,27 +15,6 @@ import ./patches
 import ./rows { Row, RowNumber, row_size }
 import ./runs
 import ./word { Word, bits_of }
-
-// The first three cases have the offset in the input of the part that's wrong.
-pub type DecodeError =
-  | truncated(Size)
-  | malformed(Size)
-  | trailing_bytes(Size)
-  | wrong_type             // A value doesn't fit the type that was asked for.
-  | too_many_values(Size)  // This has how many there are.
-
-DecodeError is Shown {
-  fn text(self) -> Text {
-    match self {
-      :truncated(offset) => "the input ends inside the part that starts at byte {offset}"
-      :malformed(offset) => "the part that starts at byte {offset} can't be right"
-      :trailing_bytes(offset) => "there's more data after the last block, at byte {offset}"
-      :wrong_type => "a value is negative and was read as unsigned, or is too large to be signed"
-      :too_many_values(count) =>
-        "the input has {count} values, which is over max_values or the buffer's size"
-    }
-  }
-}
 
 pub type Reader { pub readonly input: [u8], pub readonly at: Size } where at <= input.size
 

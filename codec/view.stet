@@ -2,25 +2,11 @@
 
 must only panic explicitly
 
+import ../intblocks { DecodeError, ReadError }
 import ./fields { block_size }
 import ./format
-import ./reader { DecodeError, Reader }
+import ./reader { Reader }
 import ./word { Word, bits_of }
-
-pub type ReadError =
-  | bad_position(Int)       // This has the position.
-  | bad_range               // It isn't all inside the array, or it ends before it starts.
-  | buffer_too_small(Size)  // This has how many values were asked for.
-
-ReadError is Shown {
-  fn text(self) -> Text {
-    match self {
-      :bad_position(position) => "position {position} is outside the array"
-      :bad_range => "the range goes outside the array, or ends before it starts"
-      :buffer_too_small(count) => "the buffer has no room for {count} values"
-    }
-  }
-}
 
 // An array whose bytes have all been checked. It borrows them, so they can't change, and it keeps 8
 // bytes for each block. Reading doesn't change it, so threads can share one.

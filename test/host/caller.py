@@ -3,6 +3,7 @@
 import sys
 import tempfile
 import zipfile
+from array import array
 
 folder = tempfile.TemporaryDirectory()
 zipfile.ZipFile(sys.argv[1]).extractall(folder.name)
@@ -42,16 +43,16 @@ expect_failure(
     lambda: columns.search(digits + bytes([0]), 4, 0),
     DecodeError, "trailing_bytes", [8], "there's more data after the last block, at byte 8")
 expect_failure(
-    lambda: columns.decode_into(bytes([1, 1, 0, 1]), [0]),
+    lambda: columns.decode_into(bytes([1, 1, 0, 1]), array("Q", [0])),
     DecodeError, "wrong_type", [],
     "a value is negative and was read as unsigned, or is too large to be signed")
 expect_failure(
-    lambda: columns.decode_into_in_parallel(digits, [0]),
+    lambda: columns.decode_into_in_parallel(digits, array("Q", [0])),
     DecodeError, "too_many_values", [5],
     "the input has 5 values, which is over max_values or the buffer's size")
 expect_failure(
-    lambda: columns.read_range(digits, 3, 2, [0]),
+    lambda: columns.read_range(digits, 3, 2, array("q", [0])),
     ReadError, "bad_range", [], "the range goes outside the array, or ends before it starts")
 expect_failure(
-    lambda: columns.read_positions(digits, [0, 1], [0]),
+    lambda: columns.read_positions(digits, [0, 1], array("q", [0])),
     ReadError, "buffer_too_small", [2], "the buffer has no room for 2 values")
