@@ -1,7 +1,9 @@
 # intblocks
 Compresses arrays of signed (`Int`) or unsigned (`u64`) 64-bit integers, such as counters, offsets, identifiers and timestamps, and decodes them at close to the speed of copying. Only those two types are supported, so widen narrower integers first, and don't make a type of your own a `Word`.
 
-Each block of 256 values is priced as a constant, as distances from a base, as differences between neighbors and as distances from a straight line, at every width from 0 to 64 bits. It's stored in whichever way takes the fewest bytes. Outliers, high or low, go in a patch list, so they don't widen the rest. [FORMAT.md](FORMAT.md) has the bytes, and exactly what's priced.
+Each block of 256 values is priced as a constant, as distances from a base, as differences between neighbors and as distances from a straight line, at every width from 0 to 64 bits. It's stored in whichever way takes the fewest bytes. Outliers, high or low, go in a patch list, so they usually don't widen the rest. [FORMAT.md](FORMAT.md) has the bytes, and exactly what's priced.
+
+On a line, even one outlier can widen a block. Just one line is priced, its slope is estimated from the values, and an outlier can move that estimate. The 256 timestamps 1,800,000,000 + 1,000i + (i³ mod 251 mod 16) have width 4. With value 100 set to 0 they still do, and take 145 bytes, but with value 128 set to 0 they have width 5, and take 177. With random jitter below 16, one outlier added a bit to 12% of blocks.
 
 ## Using it
 Add it to your project with `stet add PATH/TO/THIS/FOLDER me/intblocks`. Your first `stet release` takes a few minutes, since it proves many of the package's claims again.
@@ -129,7 +131,7 @@ These hold for `Int` and `u64`, short of running out of memory. proved.stet stat
 - **The three ways of decoding and `open` accept the same bytes** for the type that you ask for, given room, and give the same values.
 - **Each block is the cheapest on offer.** No form or width that FORMAT.md offers takes fewer bytes, counting its patches.
 - **The size that's predicted is the size that's written.** A plan's `write` appends exactly `size` bytes, and leaves the earlier ones alone. They're exactly the bytes that the format gives for the plan's blocks, padding included.
-- **Outliers cost little.** Take a block of two or more values, and any range of 2^w numbers that has some of them. Call the rest outliers. The block takes at most w bits for each value (with the total rounded up to a byte), plus 9 bytes for each outlier, plus 14 bytes. One or two outliers never make a block of 256 wider than w bits.
+- **Outliers cost little.** Take a block of two or more values, and any range of 2^w numbers that has some of them. Call the rest outliers. The block takes at most w bits for each value (with the total rounded up to a byte), plus 9 bytes for each outlier, plus 14 bytes. One or two outliers never make a block of 256 wider than w bits. The range is of the values themselves, so this doesn't keep a block as narrow as its jitter around a line.
 - **The decoder accepts exactly the arrays that the format describes,** if they have few enough values and those all fit the type that you ask for, and gives the format's values for them. That's so on one thread or several. It doesn't check the bits that carry nothing, such as padding, though FORMAT.md has them written as 0.
 - **A decode into your buffer leaves the rest of it alone,** if it succeeds. One that fails for damaged bytes may already have overwritten some of the buffer.
 - **A view gives what a whole decode does,** for any bytes. They open exactly when they decode, with the same count. A value, a range or a list of positions is then the decoded array's at those positions.
@@ -146,7 +148,10 @@ The proofs don't read FORMAT.md itself. They use two files that restate it: code
 ## What's only tested
 - **That those two files say what FORMAT.md does.** A plain version, which shares no code with the package, prices every form and width and has to write the same bytes, and reads them back a bit at a time.
 - **Which block wins a tie.** The plain version checks that too, and the large array's bytes have to be the ones that the first version wrote.
-- **That more than two outliers don't widen a block,** or any in a short block, on a line or in a running total. That's tested on generated blocks with up to eight. NOTES.md has the cases where a wider block is smaller, and so is chosen.
+- **How far outliers widen a block, beyond what's proved.** The tests generate blocks of 200 to 256 values with w bits of noise, for w up to 40, and move one to eight of the values by 2^(w + 12) or more. NOTES.md has the cases where a wider block is smaller, and so is chosen.
+  - Around a level, the width has to be at most w. So it does for up to three outliers of any size in a block of 256.
+  - Around a line, whose slope is a whole number, the width may be w + 1, unless there's no noise. So it isn't tested that outliers don't widen a line, and they can.
+  - In a running total, the width has to be at most w if the block is stored as differences. If it's stored in another form, only its size is checked: w bits for each value, plus 18 bytes for each outlier, plus 24.
 - Which failure damaged input gets, or input with too many values, and that it's the same on several threads, from `open` and for either type. That too many values leave your buffer untouched.
 - **That damaged bytes take little memory.** Generated arrays of up to 4 million values are damaged in five ways, and every allocation by `open` and the three ways of decoding is counted, as both types. Three that state 134 million values have to fail within 64 MiB.
 - That threads can read one view at once.

@@ -1,5 +1,5 @@
-// A few outliers, high or low, don't widen the other values in their block. These tests don't look
-// at how a block is priced, so they'd notice a mistake that the plain version shared.
+// How far a few outliers, high or low, may widen the other values in their block. These tests don't
+// look at how a block is priced, so they'd notice a mistake that the plain version shared.
 
 import intblocks { Block }
 import random
@@ -40,7 +40,11 @@ fn add_outliers(edit rng: random.Rng, edit values: [u64], count: Int, min_bits: 
   }
 }
 
-test "up to eight far outliers don't widen a block" (seed: u64, trend: Trend, width: NoiseWidth) {
+test "up to eight far outliers widen a line by at most a bit, and a level not at all" (
+  seed: u64,
+  trend: Trend,
+  width: NoiseWidth,
+) {
   var rng = random.new(seed)
   var values = ordinary_values(edit rng, [256, 200 + rng.below(56)][rng.below(2)], trend, width)
   outlier_count = 1 + rng.below(8)
@@ -84,4 +88,17 @@ test "a block is widened where that takes fewer bytes than its patches would" {
   expect block_for(values).width == 4
   values[200] = 20
   expect block_for(values).width == 5
+}
+
+// A line's slope is an estimate, and an outlier can move it.
+test "one outlier can widen a line, depending on where it is" {
+  (outlier, width, patch_count, size) =
+    each((none, 4, 0, 139), (some(100), 4, 1, 145), (some(128), 5, 1, 177))
+
+  var values = List.filled_by(256, i => 1_800_000_000 + 1000 * i + i * i * i % 251 % 16)
+  if outlier is some(position) { values[position] = 0 }
+  [chosen] = intblocks.plan(values).blocks else panic("there's just one block")
+  expect chosen.form is :line(_) and chosen.width == width and chosen.patch_count == patch_count
+  expect chosen.size() == size
+  expect intblocks.decode<Int>(intblocks.encode(values)) == values
 }
