@@ -9,7 +9,7 @@ None.
 3. The size that I was told before writing is the size that's written.
 4. A few outliers, high or low, don't widen the other values in their block, except where rule 2 needs that. The limit is that a line's slope is an estimate, which even one outlier can move, and the line that's then offered may need a wider block.
 5. No bytes, position, range or target can crash my program or hang it, and nor can any array that I encode. The limit is that a sound array can be too large for memory, and `max_values` is my guard against that.
-6. Decoding takes not much longer than copying the values would, unless the array is tiny or rule 2 gives it many patches.
+6. In a native build, decoding takes not much longer than copying the values would, unless the array is tiny or rule 2 gives it many patches.
 7. I can release a program that makes every call, and reads each type as the other. I can also release a library for another language that passes on both kinds of failure, with their kind, number and message.
 8. Whatever I read through a view is exactly what a whole decode has at those positions, for any bytes that decode.
 9. A search of values that never decrease finds the first one from its start that's at least the target.

@@ -1,5 +1,5 @@
 # intblocks
-Compresses arrays of signed (`Int`) or unsigned (`u64`) 64-bit integers, such as counters, offsets, identifiers and timestamps, and decodes them at close to the speed of copying. Only those two types are supported, so widen narrower integers first, and don't make a type of your own a `Word`.
+Compresses arrays of signed (`Int`) or unsigned (`u64`) 64-bit integers, such as counters, offsets, identifiers and timestamps, and in a native build decodes them at close to the speed of copying. Only those two types are supported, so widen narrower integers first, and don't make a type of your own a `Word`.
 
 Each block of 256 values is priced as a constant, as distances from a base, as differences between neighbors and as distances from a straight line, at every width from 0 to 64 bits. It's stored in whichever way takes the fewest bytes. Outliers, high or low, go in a patch list, so they usually don't widen the rest. [FORMAT.md](FORMAT.md) has the bytes, and exactly what's priced.
 
@@ -25,7 +25,7 @@ fn main() {
 | `plan(values)` | Chooses how to store each block, and writes nothing. The plan's `size` is the exact number of bytes, `blocks` has each choice, and `write(edit output)` appends the bytes to a list. |
 | `decode<T>(bytes, max_values)` | Returns the values, or fails if there are more than `max_values`. By default there's no limit. |
 | `decode_into(bytes, edit buffer)` | Decodes into the start of a buffer of yours, and returns how many values there were. It stays on your thread, and never allocates. |
-| `decode_into_in_parallel(bytes, edit buffer)` | The same, but it shares a large array among the cores, which allocates a little. This is the fastest way. |
+| `decode_into_in_parallel(bytes, edit buffer)` | The same, but it shares a large array among the cores where it can, which allocates a little. This is the fastest way. |
 | `value_count(bytes)` | Returns how many values the bytes say that they have. It doesn't check the blocks. |
 | `open<T>(bytes)` | Returns a `View<T>`, which reads and searches the array without decoding all of it. |
 
@@ -37,7 +37,11 @@ Damaged bytes fail to decode just as they fail to open, whatever count they stat
 
 Ask for the type that you work in, whichever the array was written in. That goes for all three ways of decoding and for `open`, so `decode<Int>(encode<u64>([3, 1, 4]))` gives 3, 1, 4. Both types hold the values from 0 to 2^63 − 1. If an array of the other type has any value outside that range, the call fails with `:wrong_type`, and leaves your buffer untouched. No value is ever wrapped or clamped. Bytes that are damaged, or hold too many values, give the failure that they would as their own type, and not `:wrong_type`.
 
-`encode` and `plan` use several cores for an array of about 2,000 values or more, and `decode` and `decode_into_in_parallel` do from 131,072. The results are the same on any number of cores, and `STET_CORES` limits how many a program uses.
+`encode` and `plan` can use several cores for an array of about 2,000 values or more, and `decode` and `decode_into_in_parallel` can from 131,072. The results are the same on any number of cores, and `STET_CORES` limits how many a program uses. Whatever the array's size, encoding and decoding stay on one core:
+- in a `tasks.isolated` call. Three million values took 0.66 s to encode there, and 0.17 s from main.
+- in a server's request or background work, an item of `tasks.workers`, `cores.compute` or `stet test`.
+- when no other core is idle.
+- in a build for JavaScript or Wasm.
 
 demo/main.stet compresses some timestamps and shows what each block became. Build it with `stet build demo/main.stet -o tmp/demo`, and run `tmp/demo`.
 
@@ -85,6 +89,8 @@ A read fails with a `ReadError`. That's `:bad_position` for a position or a sear
 An `export fn` of yours can say `fails intblocks.DecodeError`, `fails intblocks.ReadError` or both. Your callers then get the package's own failure, with its kind, its number and its message. [test/host/columns.stet](test/host/columns.stet) is such a library, and [test/host/caller.py](test/host/caller.py) calls it from Python.
 
 ## Speed
+All the speeds in this file are for optimized native builds, from `stet build` or `stet release`, and where cores are shared they're for calls from main. Other builds are far slower. test/large.stet takes 0.4 s natively, 2 s as Wasm, and 48 to 75 s as JavaScript.
+
 These are nanoseconds for each value, on four cores of a shared 2 GHz Xeon with AVX-512, where times drift by half from one hour to the next. Each column has 8 million values: half in one array, a quarter in pages of 4,096, and a quarter in short arrays of 20 to 1,000. Decoding is by `decode_into`. To repeat them, build with `stet build bench/store.stet -o tmp/store`, and run `tmp/store 8000000`, with `parallel` after it for `decode_into_in_parallel`.
 
 | Column | Encode: one array | Pages | Short | Decode: one array | In parallel | Pages | Short |

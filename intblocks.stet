@@ -290,6 +290,7 @@ pub fn decode_into<T: Word>(input: [u8], edit buffer: [T]) -> Size fails DecodeE
 }
 
 // Does what `decode_into` does, but shares a large array among the cores, which allocates a little.
+// It stays on one core in an isolated task or a server's request, as `encode` and `decode` do.
 pub fn decode_into_in_parallel<T: Word>(input: [u8], edit buffer: [T]) -> Size fails DecodeError {
   claim succeeds == can_decode<T>(input, buffer.size)
   claim if is_misfit<T>(input, buffer.size) { fails :wrong_type and identical(buffer, old buffer) }
