@@ -138,11 +138,13 @@ fn Reader.find_parts(self, count: Size, part_blocks: Size) -> List<Reader> fails
 
   part_size = part_blocks * block_size
   var source = copy self, parts = List<Reader>()
-  proof format.no_blocks(@input, @at)
   for number in 0..count / part_size {
     invariant parts.size == number and source.is_after(self, number * part_size)
+
+    // Each part that's been found starts where the ones before it end.
     invariant @has_parts(parts, part_size)
 
+    // This part's whole blocks follow the earlier ones, and the array can't be read without it.
     proof {
       prove (number + 1) * part_size <= count
       prove number * part_size == block_size * (number * part_blocks)
