@@ -5,42 +5,39 @@ import leb128
 import random
 import sim
 import tasks
+import ./calls { failure_of }
 
 // This states 134,217,728 signed values, which would take 1 GiB.
 const preamble: List<u8> = [1, 128, 128, 128, 64]
 
 fn zeros(count: Size) -> List<u8> { List.filled(count, 0) }
 
-fn expect_fails_in_64_mib(failure: DecodeError, call: concurrent fn() -> Size fails DecodeError) {
-  _ = tasks.isolated(limits: tasks.Limits { memory: 64 << 20 }, call) catch DecodeError(e) {
-    expect e == failure
-    return
-  }
-
-  panic("damaged bytes were accepted")
+fn expect_refused_in_64_mib(bytes: [u8], failure: DecodeError) {
+  expect_fails_in_64_mib(failure, () => _ = intblocks.decode<Int>(bytes))
+  expect_fails_in_64_mib(failure, () => _ = intblocks.decode<u64>(bytes))
+  expect_fails_in_64_mib(failure, () => _ = intblocks.open<Int>(bytes))
+  expect_fails_in_64_mib(failure, () => _ = intblocks.open<u64>(bytes))
 }
 
-fn expect_refused(bytes: [u8], failure: DecodeError) {
-  expect_fails_in_64_mib(failure, () => intblocks.decode<Int>(bytes).size)
-  expect_fails_in_64_mib(failure, () => intblocks.decode<u64>(bytes).size)
-  expect_fails_in_64_mib(failure, () => intblocks.open<Int>(bytes).count)
-  expect_fails_in_64_mib(failure, () => intblocks.open<u64>(bytes).count)
+fn expect_fails_in_64_mib(failure: DecodeError, call: concurrent fn() fails DecodeError) {
+  limits = tasks.Limits { memory: 64 << 20 }
+  expect tasks.isolated(limits, f: () => failure_of(call)) == failure
 }
 
 test "a huge count before a damaged first block" {
-  expect_refused(preamble + List.filled(1_048_576, u8(255)), :malformed(5))
+  expect_refused_in_64_mib(preamble + List.filled(1_048_576, u8(255)), :malformed(5))
 }
 
 test "a huge count before a damaged last block, in an array of either type" {
   set_time_limit(120s)
   var bytes = preamble + zeros(1_048_574) + [4, 0]
   bytes[0] = each(1, 0)
-  expect_refused(bytes, :malformed(1_048_579))
+  expect_refused_in_64_mib(bytes, :malformed(1_048_579))
 }
 
 test "a huge count with a byte after its last block" {
   set_time_limit(120s)
-  expect_refused(preamble + zeros(1_048_577), :trailing_bytes(1_048_581))
+  expect_refused_in_64_mib(preamble + zeros(1_048_577), :trailing_bytes(1_048_581))
 }
 
 // test/huge.stet decodes it.
@@ -101,22 +98,21 @@ fn damage(edit rng: random.Rng, edit bytes: List<u8>, kind: Damage) {
   }
 }
 
-// Returns how the call fails, and expects it to have asked for little memory on the way.
-fn cheap_failure_of(bytes: [u8], call: fn() fails DecodeError) -> DecodeError? {
-  var failure: DecodeError? = none
-  allocated = sim.bytes_allocated(() => call() catch e { failure = e })
-  expect allocated <= 4 * bytes.size + 1_100_000
-  failure
-}
-
-fn expect_cheap_failures<T: Word>(bytes: [u8], failure: DecodeError) {
-  expect cheap_failure_of(bytes, () => _ = intblocks.open<T>(bytes)) == failure
-  expect cheap_failure_of(bytes, () => _ = intblocks.decode<T>(bytes)) == failure
+// Expects that all four calls fail like this, and ask for little memory on the way.
+fn expect_refused_cheaply<T: Word>(bytes: [u8], failure: DecodeError) {
+  expect_fails_cheaply(bytes, failure, () => _ = intblocks.open<T>(bytes))
+  expect_fails_cheaply(bytes, failure, () => _ = intblocks.decode<T>(bytes))
 
   var buffer = List.filled(intblocks.value_count(bytes) catch _ { 0 }, T.from_bits(0))
-  expect cheap_failure_of(bytes, () => _ = intblocks.decode_into(bytes, edit buffer)) == failure
-  expect cheap_failure_of(bytes, () => _ = intblocks.decode_into_in_parallel(bytes, edit buffer))
-    == failure
+  expect_fails_cheaply(bytes, failure, () => _ = intblocks.decode_into(bytes, edit buffer))
+  expect_fails_cheaply(bytes, failure, () => {
+    _ = intblocks.decode_into_in_parallel(bytes, edit buffer)
+  })
+}
+
+fn expect_fails_cheaply(bytes: [u8], failure: DecodeError, call: fn() fails DecodeError) {
+  allocated = sim.bytes_allocated(() => { expect failure_of(call) == failure })
+  expect allocated <= 4 * bytes.size + 1_100_000
 }
 
 test "any damage fails alike in every call and type, in memory that's in proportion" (
@@ -129,13 +125,12 @@ test "any damage fails alike in every call and type, in memory that's in proport
   damage(edit rng, edit bytes, kind)
 
   // There's no checksum, so the bytes may still be sound for the type that they state.
-  _ = (if bytes.first() == 1 {
-    intblocks.open<Int>(bytes).count
-  } else {
-    intblocks.open<u64>(bytes).count
-  }) catch failure {
-    expect_cheap_failures<Int>(bytes, failure)
-    expect_cheap_failures<u64>(bytes, failure)
-    return
+  own_failure = failure_of(() => {
+    if bytes.first() == 1 { _ = intblocks.open<Int>(bytes) } else { _ = intblocks.open<u64>(bytes) }
+  })
+
+  if own_failure is some(failure) {
+    expect_refused_cheaply<Int>(bytes, failure)
+    expect_refused_cheaply<u64>(bytes, failure)
   }
 }

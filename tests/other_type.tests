@@ -1,43 +1,9 @@
 // Reads arrays as the type that they weren't written in, in cases that are worked by hand.
 
-import intblocks { DecodeError, Word }
+import intblocks { DecodeError }
+import ./calls { expect_not_decoded, expect_read_as, expect_refused }
 
 const digit_bytes: List<u8> = [0, 5, 1, 2, 3, 0, 194, 64]
-
-// Expects that all four calls accept the bytes, and give these values.
-fn expect_read_as<T: Word + Equal>(bytes: [u8], values: [T]) {
-  expect intblocks.decode<T>(bytes) == values
-
-  nines = List.filled(values.size + 2, T.from_bits(9))
-  var alone = copy nines, shared = copy nines, viewed = copy nines
-  expect intblocks.decode_into(bytes, edit alone) == values.size
-  expect intblocks.decode_into_in_parallel(bytes, edit shared) == values.size
-  view = intblocks.open<T>(bytes)
-  expect view.count == values.size
-  view.read_range(0, view.count, edit viewed)
-  expect alone == values + nines[..2] and shared == alone and viewed == alone
-}
-
-// Expects that all three ways of decoding fail like this, given room for this many values. Only
-// damage may leave a buffer changed.
-fn expect_not_decoded<T: Word + Equal>(bytes: [u8], room: Size, failure: DecodeError) {
-  nines = List.filled(room, T.from_bits(9))
-  var buffer = copy nines
-  expect failure_of(() => _ = intblocks.decode<T>(bytes, room)) == failure
-  expect failure_of(() => _ = intblocks.decode_into(bytes, edit buffer)) == failure
-  expect failure_of(() => _ = intblocks.decode_into_in_parallel(bytes, edit buffer)) == failure
-  if failure is :wrong_type | :too_many_values(_) { expect buffer == nines }
-}
-
-fn expect_refused<T: Word + Equal>(bytes: [u8], room: Size, failure: DecodeError) {
-  expect_not_decoded<T>(bytes, room, failure)
-  expect failure_of(() => _ = intblocks.open<T>(bytes)) == failure
-}
-
-fn failure_of(call: fn() fails DecodeError) -> DecodeError? {
-  call() catch e { return e }
-  none
-}
 
 test "unsigned values keep their bytes, and are read as signed" {
   expect intblocks.encode<u64>([3, 1, 4, 1, 5]) == digit_bytes

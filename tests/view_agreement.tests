@@ -3,6 +3,7 @@
 import intblocks { DecodeError, Word }
 import leb128
 import random
+import ./calls { expect_not_decoded, expect_read_as, expect_refused, failure_of }
 
 fn any_run(edit rng: random.Rng, count: Int, width: Int) -> List<u8> {
   List.filled_by((count * width).ceil_div(8), _ => u8.wrap(rng.next()))
@@ -40,15 +41,14 @@ fn any_array(edit rng: random.Rng, max_width: Int = 64) -> List<u8> {
   bytes
 }
 
-type Outcome = count(Int) | refused(DecodeError)
-
-fn expect_same_outcome(bytes: [u8]) {
-  opened = Outcome.count(intblocks.open<u64>(bytes).count) catch e { :refused(e) }
-  decoded = Outcome.count(intblocks.decode<u64>(bytes).size) catch e { :refused(e) }
+fn expect_opens_as_it_decodes(bytes: [u8]) {
+  var opened: Size? = none, decoded: Size? = none
+  expect failure_of(() => { opened = intblocks.open<u64>(bytes).count })
+    == failure_of(() => { decoded = intblocks.decode<u64>(bytes).size })
   expect opened == decoded
 }
 
-test "any bytes open or fail as they decode" (bytes: List<u8>) { expect_same_outcome(bytes) }
+test "any bytes open or fail as they decode" (bytes: List<u8>) { expect_opens_as_it_decodes(bytes) }
 
 test "a damaged array opens or fails as it decodes" (seed: u64) {
   set_time_limit(120s)
@@ -57,66 +57,51 @@ test "a damaged array opens or fails as it decodes" (seed: u64) {
   // The blocks are narrow, so that damage often hits a header.
   bytes = any_array(edit rng, max_width: 1)
   expect intblocks.open<u64>(bytes).count == intblocks.value_count(bytes)
-  expect_same_outcome(bytes + [0])
+  expect_opens_as_it_decodes(bytes + [0])
   for _ in 0..20 {
     at = rng.below(bytes.size)
-    expect_same_outcome(bytes[..at])
+    expect_opens_as_it_decodes(bytes[..at])
     var damaged = copy bytes
     damaged[at] ^= u8(1) << rng.below(8)
-    expect_same_outcome(damaged)
+    expect_opens_as_it_decodes(damaged)
   }
 }
-
-type Reading = numbers(List<i128>) | refused(DecodeError)
 
 // This is what a user had to do: decode the bytes as their own type, and convert each value.
-fn read_by_hand(bytes: [u8], room: Size) -> Reading {
-  numbers = (if bytes.first() == 1 {
-    intblocks.decode<Int>(bytes, room).map(value => i128(value))
-  } else {
-    intblocks.decode<u64>(bytes, room).map(value => i128(value))
-  }) catch e {
-    return :refused(e)
+fn read_by_hand<Own: Word, T: Owned>(bytes: [u8], room: Size, convert: fn(Own) -> T?) -> List<T>
+    fails DecodeError {
+  var converted = List<T>()
+  for value in intblocks.decode<Own>(bytes, room) {
+    converted.push(convert(value) else fail :wrong_type)
   }
 
-  if numbers.all(n => 0 <= n <= Int.max_value()) {
-    :numbers(numbers)
-  } else {
-    :refused(:wrong_type)
-  }
+  converted
 }
 
-fn expect_read_as_by_hand<T: Word>(bytes: [u8], room: Size, number_of: fn(T) -> i128) {
-  expected = read_by_hand(bytes, room)
-  decoded = Reading.numbers(intblocks.decode<T>(bytes, room).map(number_of)) catch e { :refused(e) }
-  expect decoded == expected
+fn expect_read_as_by_hand<Own: Word, T: Word + Equal>(
+  bytes: [u8],
+  room: Size,
+  convert: fn(Own) -> T?,
+) {
+  var values = List<T>()
+  match failure_of(() => { values = read_by_hand(bytes, room, convert) }) {
+    none => {
+      expect_read_as(bytes, values)
 
-  var buffer = List.filled(room, T.from_bits(9))
-  written = Reading.numbers(
-    buffer[..intblocks.decode_into(bytes, edit buffer)].map(number_of)
-  ) catch e {
-    :refused(e)
+      // It's also enough to have just the room that the array's own type had.
+      var buffer = List.filled(room, T.from_bits(9))
+      expect buffer[..intblocks.decode_into(bytes, edit buffer)] == values
+      expect intblocks.decode<T>(bytes, room) == values
+    }
+    some(:too_many_values(count)) => expect_not_decoded<T>(bytes, room, :too_many_values(count))
+    some(failure) => expect_refused<T>(bytes, room, failure)
   }
-
-  expect written == expected
-  if expected is :refused(:wrong_type) { expect buffer.all(value => number_of(value) == 9) }
-
-  if expected is :refused(:too_many_values(_)) { return }
-  viewed = {
-    view = intblocks.open<T>(bytes)
-    view.read_range(0, view.count, edit buffer)
-    Reading.numbers(buffer[..view.count].map(number_of))
-  } catch DecodeError(e) {
-    :refused(e)
-  }
-
-  expect viewed == expected
 }
 
 // Labels the array with each type in turn, and reads it as the other.
 fn expect_other_type_is_as_by_hand(bytes: [u8], room: Size) {
-  expect_read_as_by_hand<Int>([0] + bytes[1..], room, value => i128(value))
-  expect_read_as_by_hand<u64>([1] + bytes[1..], room, value => i128(value))
+  expect_read_as_by_hand<u64, Int>([0] + bytes[1..], room, value => Int.of(value))
+  expect_read_as_by_hand<Int, u64>([1] + bytes[1..], room, value => u64.of(value))
 }
 
 test "the other type gives the same numbers or failure, or is refused if one doesn't fit" (
