@@ -1,4 +1,5 @@
 import random
+import ./tests/samples { jitter }
 
 fn expect_round_trip<T: Word + Equal>(values: [T]) {
   bytes = encode(values)
@@ -62,7 +63,7 @@ test "an unknown type, and bytes after the end, are refused" {
 }
 
 test "outliers above and below don't widen a block" {
-  var values = List.filled_by(256, i => 1000 + i * i * i % 251 % 16)
+  var values = List.filled_by(256, i => 1000 + jitter(i, 16))
   values[0] = each(-5, Int.min_value())
   values[100] = 1 << 40
   values[255] = each(999, Int.max_value())
@@ -73,7 +74,7 @@ test "outliers above and below don't widen a block" {
 
 test "a narrow range stays narrow where it crosses 0 or 2^63" {
   lowest = each(u64.wrap(-8), (u64(1) << 63) - 8)
-  values = List.filled_by(256, i => lowest +% u64(i * i * i % 251 % 16))
+  values = List.filled_by(256, i => lowest +% u64(jitter(i, 16)))
   chosen = plan(values).blocks[0]
   expect chosen.width == 4 and chosen.patch_count == 0
   expect_round_trip(values)
@@ -82,7 +83,7 @@ test "a narrow range stays narrow where it crosses 0 or 2^63" {
 test "a running total is stored as differences" {
   var total = 1 << 50
   values = List.filled_by(256, i => {
-    total += i * i * i % 251 % 8 + 4 * (i / 128)
+    total += jitter(i, 8) + 4 * (i / 128)
     total
   })
 
@@ -106,7 +107,7 @@ test "differences that overflow" {
 
 test "jitter around a fractional slope is stored as a line, even with outliers at its ends" {
   direction = each(1, -1)
-  var values = List.filled_by(256, i => direction * (i * 100_000 / 3) + i * i * i % 251 % 12)
+  var values = List.filled_by(256, i => direction * (i * 100_000 / 3) + jitter(i, 12))
   values[0] = 1 << 60
   values[255] = Int.min_value()
   chosen = plan(values).blocks[0]
@@ -118,7 +119,7 @@ test "jitter around a fractional slope is stored as a line, even with outliers a
 fn every_form() -> List<Int> {
   var total = 0
   List.filled_by(4 * 256 + 9, i => {
-    noise = i * i * i % 251 % 8 + (if i % 100 == 50 { 1 << 30 } else { 0 })
+    noise = jitter(i, 8) + (if i % 100 == 50 { 1 << 30 } else { 0 })
     total += noise
     [7, noise, total, 1000 * i + noise, noise][i / 256]
   })

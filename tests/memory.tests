@@ -1,11 +1,11 @@
 // Damaged bytes give a failure, and don't take the memory that their count asks for.
 
 import intblocks { DecodeError, Word }
-import leb128
 import random
 import sim
 import tasks
 import ./calls { failure_of }
+import ./samples { Damage, any_large_array, damaged }
 
 // This states 134,217,728 signed values, which would take 1 GiB.
 const preamble: List<u8> = [1, 128, 128, 128, 64]
@@ -54,48 +54,10 @@ test "a limit and value_count go by the stated count, whether or not the blocks 
   expect intblocks.value_count(bytes) == 134_217_728
 }
 
-// Returns the bytes of a full block of any form. Most are only a few, so its values take far more.
-fn any_small_block(edit rng: random.Rng) -> List<u8> {
-  match rng.below(5) {
-    0 => [0, u8(rng.below(128))]
-    1 => [1, 0, 0, 1, 8, u8.wrap(rng.next()), 2]
-    2 => [2, 0, 2, 0, 0]
-    3 => [3, 2, 128, 0, 0, 0]
-    else => concat([[1, 0, 1, 0], [u8.wrap(rng.next()); 32]])
-  }
-}
-
-// Returns a sound array of either type, with up to 4 million values.
-fn any_sound_array(edit rng: random.Rng) -> List<u8> {
-  count = rng.below(1 << 22) >> rng.below(5)
-  var bytes: List<u8> = [u8(rng.below(2))]
-  leb128.put(edit bytes, u64(count))
-  blocks = List.filled_by(1 + rng.below(3), _ => any_small_block(edit rng))
-  for _ in 0..count / 256 { bytes.extend(blocks[rng.below(blocks.size)]) }
-
-  // A short block has one more way to be damaged, which is a patch beyond its end.
-  if count % 256 > 0 { bytes.extend([1, 0, 0, 1, 8, u8(count % 256 - 1), 2]) }
-  bytes
-}
-
-type Damage = flipped_bit | changed_byte | cut_short | byte_added | other_count
-
-// The damage is usually near an end, where the count and the short block are.
-fn damage(edit rng: random.Rng, edit bytes: List<u8>, kind: Damage) {
-  near = rng.below(min(bytes.size, 8))
-  at = [near, bytes.size - 1 - near, rng.below(bytes.size)][rng.below(3)]
-  match kind {
-    :flipped_bit => bytes[at] ^= u8(1) << rng.below(8)
-    :changed_byte => bytes[at] = u8.wrap(rng.next())
-    :cut_short => bytes.truncate(at)
-    :byte_added => bytes.insert(at, 0)
-    :other_count => {
-      var blocks_start = 1, restated = copy bytes[..1]
-      _ = leb128.read(bytes, edit blocks_start)
-      leb128.put(edit restated, u64(rng.below(128 * bytes.size)))
-      bytes = restated + bytes[blocks_start..]
-    }
-  }
+// Returns a position that's usually near an end, where the count and the short block are.
+fn any_place_to_damage(edit rng: random.Rng, size: Size) -> Int {
+  near = rng.below(min(size, 8))
+  [near, size - 1 - near, rng.below(size)][rng.below(3)]
 }
 
 // Expects that all four calls fail like this, and ask for little memory on the way.
@@ -121,8 +83,9 @@ test "any damage fails alike in every call and type, in memory that's in proport
 ) {
   set_time_limit(120s)
   var rng = random.new(seed)
-  var bytes = any_sound_array(edit rng)
-  damage(edit rng, edit bytes, kind)
+  sound = any_large_array(edit rng)
+  at = any_place_to_damage(edit rng, sound.size)
+  bytes = damaged(edit rng, sound, kind, at)
 
   // There's no checksum, so the bytes may still be sound for the type that they state.
   own_failure = failure_of(() => {

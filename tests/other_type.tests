@@ -1,7 +1,10 @@
-// Reads arrays as the type that they weren't written in, in cases that are worked by hand.
+// Reads arrays as the type that they weren't written in. Cases that are worked by hand come first,
+// and then generated ones.
 
-import intblocks { DecodeError }
-import ./calls { expect_not_decoded, expect_read_as, expect_refused }
+import intblocks { DecodeError, Word }
+import random
+import ./calls { expect_not_decoded, expect_read_as, expect_refused, failure_of }
+import ./samples { any_array, damaged }
 
 const digit_bytes: List<u8> = [0, 5, 1, 2, 3, 0, 194, 64]
 
@@ -93,4 +96,62 @@ test "damage and too many values come before a value that doesn't fit" {
 test "a failure says that a value doesn't fit" {
   expect "{DecodeError.wrong_type}"
     == "a value is negative and was read as unsigned, or is too large to be signed"
+}
+
+// This is what a user had to do: decode the bytes as their own type, and convert each value.
+fn read_by_hand<Own: Word, T: Owned>(bytes: [u8], room: Size, convert: fn(Own) -> T?) -> List<T>
+    fails DecodeError {
+  var converted = List<T>()
+  for value in intblocks.decode<Own>(bytes, room) {
+    converted.push(convert(value) else fail :wrong_type)
+  }
+
+  converted
+}
+
+fn expect_read_as_by_hand<Own: Word, T: Word + Equal>(
+  bytes: [u8],
+  room: Size,
+  convert: fn(Own) -> T?,
+) {
+  var values = List<T>()
+  match failure_of(() => { values = read_by_hand(bytes, room, convert) }) {
+    none => {
+      expect_read_as(bytes, values)
+
+      // It's also enough to have just the room that the array's own type had.
+      var buffer = List.filled(room, T.from_bits(9))
+      expect buffer[..intblocks.decode_into(bytes, edit buffer)] == values
+      expect intblocks.decode<T>(bytes, room) == values
+    }
+    some(:too_many_values(count)) => expect_not_decoded<T>(bytes, room, :too_many_values(count))
+    some(failure) => expect_refused<T>(bytes, room, failure)
+  }
+}
+
+// Labels the array with each type in turn, and reads it as the other.
+fn expect_other_type_is_as_by_hand(bytes: [u8], room: Size) {
+  expect_read_as_by_hand<u64, Int>([0] + bytes[1..], room, value => Int.of(value))
+  expect_read_as_by_hand<Int, u64>([1] + bytes[1..], room, value => u64.of(value))
+}
+
+test "the other type gives the same numbers or failure, or is refused if one doesn't fit" (
+  seed: u64,
+) {
+  set_time_limit(120s)
+  var rng = random.new(seed)
+
+  // Most arbitrary arrays have a value that doesn't fit, so half of these are made to.
+  var bytes = any_array(edit rng, max_width: 1)
+  if rng.chance(0.5) {
+    bytes = intblocks.encode(intblocks.decode<u64>(bytes).map(value => value >> 1))
+  }
+
+  count = intblocks.value_count(bytes)
+  expect_other_type_is_as_by_hand(bytes, count)
+  expect_other_type_is_as_by_hand(bytes, rng.below(count + 1))
+  expect_other_type_is_as_by_hand(bytes + [0], count)
+  at = 1 + rng.below(bytes.size - 1)
+  expect_other_type_is_as_by_hand(damaged(edit rng, bytes, :cut_short, at), count)
+  expect_other_type_is_as_by_hand(damaged(edit rng, bytes, :flipped_bit, at), count)
 }

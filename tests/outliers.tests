@@ -3,6 +3,7 @@
 
 import intblocks { Block }
 import random
+import ./samples { jitter }
 
 type Trend = level | line | walk
 type NoiseWidth = Int where 0 <= it <= 40
@@ -82,7 +83,7 @@ test "each outlier adds at most nine bytes, however many" (seed: u64, width: Noi
 
 // All of a block's patches have one width, so a far outlier makes the near ones dear.
 test "a block is widened where that takes fewer bytes than its patches would" {
-  var values = List.filled_by(256, i => u64(i * i * i % 251 % 16))
+  var values = List.filled_by(256, i => u64(jitter(i, 16)))
   values[9] = 1 << 62
   for position in [50, 100, 150] { values[position] = 20 }
   expect block_for(values).width == 4
@@ -95,7 +96,7 @@ test "one outlier can widen a line, depending on where it is" {
   (outlier, width, patch_count, size) =
     each((none, 4, 0, 139), (some(100), 4, 1, 145), (some(128), 5, 1, 177))
 
-  var values = List.filled_by(256, i => 1_800_000_000 + 1000 * i + i * i * i % 251 % 16)
+  var values = List.filled_by(256, i => 1_800_000_000 + 1000 * i + jitter(i, 16))
   if outlier is some(position) { values[position] = 0 }
   [chosen] = intblocks.plan(values).blocks else panic("there's just one block")
   expect chosen.form is :line(_) and chosen.width == width and chosen.patch_count == patch_count
