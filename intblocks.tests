@@ -115,6 +115,14 @@ test "jitter around a fractional slope is stored as a line, even with outliers a
   expect_round_trip(values)
 }
 
+test "an exact line that isn't offered is stored as differences" {
+  values = List.filled_by(250, i => 5 * i / 2)
+  [chosen] = plan(values).blocks else panic("there's just one block")
+  expect chosen.form is :differences(_) and chosen.width == 1 and chosen.patch_count == 0
+  expect chosen.size() == 37 and encode(values).size == 40
+  expect_round_trip(values)
+}
+
 // A full block of each form, with patches where it can have them, and then a short block.
 fn every_form() -> List<Int> {
   var total = 0

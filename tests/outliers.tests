@@ -91,6 +91,18 @@ test "a block is widened where that takes fewer bytes than its patches would" {
   expect block_for(values).width == 5
 }
 
+test "one far outlier widens a block by four bits, if sixteen near ones would need patches" {
+  (has_far_outlier, width, patch_count, size) = each((false, 4, 16, 159), (true, 8, 1, 269))
+
+  var values = List.filled_by(256, i => jitter(i, 16))
+  for position in 15..=240 by 15 { values[position] = 255 }
+  if has_far_outlier { values[9] = 1 << 62 }
+  [chosen] = intblocks.plan(values).blocks else panic("there's just one block")
+  expect chosen.form is :offsets and chosen.width == width and chosen.patch_count == patch_count
+  expect chosen.size() == size
+  expect intblocks.decode<Int>(intblocks.encode(values)) == values
+}
+
 // A line's slope is an estimate, and an outlier can move it.
 test "one outlier can widen a line, depending on where it is" {
   (outlier, width, patch_count, size) =
