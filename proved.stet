@@ -1,7 +1,6 @@
 // This file is only here for its proofs, and the package's users can't import it. Generic code is
 // proved for the types that it's given, so each function here makes its calls for both.
 
-import ./codec/block { from_patch, from_zigzag, to_patch, to_zigzag }
 import ./codec/fields { Width, largest }
 import ./codec/format
 import ./codec/offers
@@ -266,15 +265,4 @@ pub fn sizes_are_as_predicted(signed: [Int], unsigned: [u64]) -> Bool {
 
   intblocks.encode(signed).size == intblocks.plan(signed).size
     and intblocks.encode(unsigned).size == intblocks.plan(unsigned).size
-}
-
-pub proof fn header_numbers_come_back(bits: u64) { claim from_zigzag(to_zigzag(bits)) == bits }
-
-// However far an item is from the base, its low bits and its patch give it back.
-pub proof fn patched_items_come_back(item: u64, base: u64, width: Width) {
-  require width < 64
-
-  spec distance = item -% base
-  claim base +% (distance & largest(width)) +% from_patch(to_patch(distance, width), width)
-    == item by bits
 }

@@ -1,6 +1,12 @@
 #!/bin/sh
-# Adds the package to a new project, and releases README.md's examples there. A user's project
-# proves the package's claims again, without proofs/found/, so one that only just passes can fail.
+# Adds the package to a new project, and releases these there:
+# - README.md's two examples.
+# - A program that makes every call, and reads each type as the other.
+# - A program that makes the calls that are allowed under `must not panic`.
+# - A library for Python, which passes on the package's failures.
+#
+# A user's project proves the package's claims again, without proofs/found/, so one that only just
+# passes can fail.
 set -eu
 
 package=$(cd "$(dirname "$0")/.." && pwd)

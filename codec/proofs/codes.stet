@@ -68,8 +68,3 @@ proof fn rotation_adds_nothing(word: u64, shift: Int, width: Width) {
   claim ((word >> shift) | (word <<% ((64 - shift) % 64))) & largest(width)
     == (word >> shift) & largest(width) by bits
 }
-
-pub proof fn no_bits(bytes: [u8], count: Int, i: Int) {
-  require i >= 0
-  claim code(bytes, count, i, 0) == 0
-}

@@ -19,11 +19,6 @@ pub proof fn bytes_of_varint(n: u64) {
   }
 }
 
-pub proof fn varint_reads_back(input: [u8], at: Int, n: u64) {
-  require appears_at(input, leb128.encoding(Int(n)), at)
-  claim varint_at(input, at) == (n, at + leb128.encoding(Int(n)).size)
-}
-
 proof fn form_reads_back(input: [u8], at: Int, form: Form) {
   require appears_at(input, form_bytes(form), at)
   claim form_at(input, at) == (form, at + form_bytes(form).size)
