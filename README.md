@@ -104,7 +104,7 @@ These are nanoseconds for each value, on four cores of a shared 2 GHz Xeon with 
 | Runs of about 40 | 1.8 | 3.2 | 4.8 | 0.90 | 0.37 | 0.38 | 0.50 |
 | Random hashes | 5.3 | 11 | 19 | 1.45 | 0.63 | 0.76 | 1.14 |
 
-bench/main.stet times `decode_into` beside copying. It takes 0.4 to 0.7 times as long as a copy on 30 million values, 1.1 to 1.4 times on 65,536, and up to 5 times on an array that fits in the L1 cache.
+bench/encode_and_decode.stet times `decode_into` beside copying. It takes 0.4 to 0.7 times as long as a copy on 30 million values, 1.1 to 1.4 times on 65,536, and up to 5 times on an array that fits in the L1 cache.
 
 Patches slow decoding down. It takes 3 to 6 times as long as a copy if nearly half the values or more have one, as in a column of hashes with many zeros. An array of ten takes about 3 ns a value to decode, and 120 to encode. Encoding takes 70 to 160 ns a value if nearly half the values are outliers, or they have no typical width, because each form is then sorted in full. An array of 20 can take 300. Without AVX-512, both directions take up to twice as long on long arrays, and up to four times on arrays of under 256 values.
 

@@ -3,19 +3,11 @@
 
 import intblocks
 import ./shapes { Shape, sample }
+import ./timing { repeat_until_fast, seconds }
 
-// A busy machine only adds time, so the fastest rounds are compared, and a call that's too slow
-// gets more rounds.
 const min_rounds = 10
-const patience = 30s
 
 type Call = decode | into | parallel | open
-
-fn seconds<E>(work: fn() fails E) -> F64 fails E {
-  start = Clock.monotonic()
-  work()
-  (Clock.monotonic() - start).float_seconds()
-}
 
 fn read_directly(call: Call, bytes: [u8], edit signed: [Int]) {
   match call {
@@ -42,9 +34,8 @@ fn convert(unsigned: [u64], edit signed: [Int]) {
 // Returns the time to read the arrays directly over the time to read them by hand.
 fn slowdown(call: Call, arrays: [List<u8>], array_size: Size, limit: F64) -> F64 {
   var unsigned = List.filled(array_size, u64(1)), signed = List.filled(array_size, 1)
-  var directly = F64.infinity(), by_hand = F64.infinity(), rounds = 0
-  deadline = Clock.monotonic() + patience
-  while rounds < min_rounds or (directly > limit * by_hand and Clock.monotonic() < deadline) {
+  var directly = F64.infinity(), by_hand = F64.infinity()
+  repeat_until_fast(min_rounds, () => {
     directly = min(directly, seconds(() => {
       for bytes in arrays { read_directly(call, bytes, edit signed) }
     }))
@@ -53,8 +44,8 @@ fn slowdown(call: Call, arrays: [List<u8>], array_size: Size, limit: F64) -> F64
       for bytes in arrays { read_by_hand(call, bytes, edit unsigned, edit signed) }
     }))
 
-    rounds += 1
-  }
+    directly <= limit * by_hand
+  })
 
   directly / by_hand
 }
@@ -81,8 +72,8 @@ fn main() {
       "of {array_size}".pad_end(12) + Call.all.map(call => call.name.pad_start(10)).join("")
     )
     for shape in Shape.all {
-      // Noise takes all 64 bits, so it doesn't fit.
-      if shape is not :noise { check(shape, value_count, array_size, limit) }
+      // Hashes take all 64 bits, so they don't fit.
+      if shape is not :hashes { check(shape, value_count, array_size, limit) }
     }
   }
 }

@@ -3,7 +3,8 @@
 import intblocks { Width }
 import random
 
-pub type Shape = constant | flags | small | outliers | offsets | timestamps | hashes | noise
+// `hashes` have all 64 bits, as in store.stet. `hashes_63` have one fewer, so both types hold them.
+pub type Shape = constant | flags | small | outliers | offsets | timestamps | hashes_63 | hashes
 
 pub fn sample(shape: Shape, count: Size) -> List<u64> {
   var rng = random.new(1), total = 0
@@ -21,8 +22,8 @@ pub fn sample(shape: Shape, count: Size) -> List<u64> {
       u64(total)
     }
     :timestamps => u64(1_800_000_000_000_000 + i * 100_000 / 3 + rng.below(50))
-    :hashes => rng.next() >> 1
-    :noise => rng.next()
+    :hashes_63 => rng.next() >> 1
+    :hashes => rng.next()
   })
 }
 

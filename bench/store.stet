@@ -4,6 +4,7 @@
 
 import intblocks { Word }
 import random
+import ./timing { seconds }
 
 const decode_count = 50
 
@@ -67,12 +68,6 @@ fn cut<T: Word>(values: [T], layout: Layout) -> List<[T]> {
 
 // The times are in seconds.
 type Totals { encoding: F64 = 0.0, decoding: F64 = 0.0, bytes: Int = 0, digest: u64 = 0 }
-
-fn seconds(work: fn()) -> F64 {
-  start = Clock.monotonic()
-  work()
-  (Clock.monotonic() - start).float_seconds()
-}
 
 fn median(times: [F64]) -> F64 { times.sorted_by(time => time)[times.size / 2] }
 

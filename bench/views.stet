@@ -4,6 +4,7 @@
 import intblocks { block_size }
 import random
 import ./shapes { Shape, sample }
+import ./timing { repeat_until_fast, seconds }
 
 const value_count = 8_000_000
 const block_count = F64(value_count / block_size)
@@ -14,10 +15,7 @@ const call_count = 2000
 // The ascending positions are this far apart.
 const stride = 8
 
-// A busy machine only adds time, so the fastest rounds are compared, and a shape that's too slow
-// gets more rounds.
 const min_rounds = 10
-const patience = 30s
 
 // `limit` is the longest that a call may take, in blocks of a whole decode.
 table Job   | limit: F64        | calls: Int {
@@ -27,12 +25,6 @@ table Job   | limit: F64        | calls: Int {
   ascending | 2.0 * block_count | 1
   value     | 2.5               | call_count
   search    | 30.0              | call_count
-}
-
-fn seconds<E>(work: fn() fails E) -> F64 fails E {
-  start = Clock.monotonic()
-  work()
-  (Clock.monotonic() - start).float_seconds()
 }
 
 // Returns the seconds that a call of each job takes.
@@ -64,12 +56,11 @@ fn check(shape: Shape) {
   values = sample(shape, value_count)
   bytes = intblocks.encode(values)
   var buffer = List.filled(value_count, u64(1)), rng = random.new(1)
-  var best = Job.all.map(_ => F64.infinity()), rounds = 0
-  deadline = Clock.monotonic() + patience
-  while rounds < min_rounds or (slow_job(best) is not none and Clock.monotonic() < deadline) {
+  var best = Job.all.map(_ => F64.infinity())
+  repeat_until_fast(min_rounds, () => {
     for i, time in time_round(values, bytes, edit buffer, edit rng) { best[i] = min(best[i], time) }
-    rounds += 1
-  }
+    slow_job(best) is none
+  })
 
   figures = best.map(time => (time * 1e6).to_fixed(2).pad_start(11))
   Console.print(shape.name.pad_end(12) + figures.join(""))

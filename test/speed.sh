@@ -7,10 +7,8 @@ folder=$(mktemp -d)
 trap 'rm -rf "$folder"' EXIT
 
 for flag in "" --no-avx512; do
-  stet build bench/limits.stet $flag -o "$folder/limits"
-  "$folder/limits"
-  stet build bench/views.stet $flag -o "$folder/views"
-  "$folder/views"
-  stet build bench/other_type.stet $flag -o "$folder/other_type"
-  "$folder/other_type"
+  for name in decode_beside_copy views other_type; do
+    stet build "bench/$name.stet" $flag -o "$folder/$name"
+    "$folder/$name"
+  done
 done

@@ -2,28 +2,19 @@
 
 import intblocks
 import ./shapes { Shape, Trend, of_width, sample }
+import ./timing { repeat_until_fast, seconds }
 
 // These fit in the L2 cache, so that memory's speed doesn't hide the decoder's.
 const value_count = 1 << 15
 
-// A busy machine only adds time, so the fastest rounds are compared, and a shape that's too slow
-// gets more rounds.
 const min_rounds = 200
-const patience = 30s
-
-fn seconds(work: fn()) -> F64 {
-  start = Clock.monotonic()
-  work()
-  (Clock.monotonic() - start).float_seconds()
-}
 
 // Returns decoding's time over copying's, for values that are cut into arrays of this size.
 fn slowdown(values: [u64], array_size: Size, limit: F64) -> F64 {
   encoded = values.chunks(array_size).map(array => intblocks.encode(array))
   var buffer = List.filled(values.size, u64(1))
-  var copying = F64.infinity(), decoding = F64.infinity(), rounds = 0
-  deadline = Clock.monotonic() + patience
-  while rounds < min_rounds or (decoding > limit * copying and Clock.monotonic() < deadline) {
+  var copying = F64.infinity(), decoding = F64.infinity()
+  repeat_until_fast(min_rounds, () => {
     copying = min(copying, seconds(() => buffer.copy_from(values)))
     buffer.fill(1)
     decoding = min(decoding, seconds(() => {
@@ -35,8 +26,8 @@ fn slowdown(values: [u64], array_size: Size, limit: F64) -> F64 {
     }))
 
     if buffer != values { panic("the values didn't come back") }
-    rounds += 1
-  }
+    decoding <= limit * copying
+  })
 
   decoding / copying
 }

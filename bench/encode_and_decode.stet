@@ -1,8 +1,9 @@
-// Times decoding beside copying, for arrays of several shapes. Its argument is how many values each
-// array has.
+// Times encoding, copying and decoding, for arrays of several shapes. Its argument is how many
+// values each array has.
 
 import intblocks
 import ./shapes { Shape, sample }
+import ./timing { seconds }
 
 // Returns the nanoseconds for each value in the fastest round, which is the least disturbed. A
 // round repeats the work until it has handled about `round_size` values.
@@ -10,9 +11,9 @@ fn time_per_value(count: Size, round_size: Size, work: fn()) -> F64 {
   repeats = round_size.ceil_div(count)
   var best = F64.infinity()
   for _ in 0..7 {
-    start = Clock.monotonic()
-    for _ in 0..repeats { work() }
-    best = min(best, (Clock.monotonic() - start).float_seconds())
+    best = min(best, seconds(() => {
+      for _ in 0..repeats { work() }
+    }))
   }
 
   best * 1e9 / F64(repeats * count)
@@ -26,7 +27,7 @@ fn main() -> u8 {
     return 0
   }
 
-  Log.line("usage: bench COUNT")
+  Log.line("usage: encode_and_decode COUNT")
   2
 }
 
