@@ -13,15 +13,13 @@ pub module
 // proved.stet shows that no call panics. Some guards here need claims for that, so a `must` line
 // would stop users' releases, which slow/user.sh tries.
 
-import parallel
 import system
 import ./codec/block
+import ./codec/encoder
 import ./codec/fields
 import ./codec/format
 import ./codec/forms
-import ./codec/offers
 import ./codec/reader { Reader }
-import ./codec/search
 import ./codec/view
 import ./codec/word { bits_of }
 import ./codec/writer
@@ -96,57 +94,23 @@ pub type Plan<T: Word> {
   claim every i, chosen in @blocks {
     chosen.count == min(block_size, @values.size - i * block_size)
   }
-  claim every i, chosen in @blocks { is_chosen_for(chosen, bits_of(@values), i) }
+  claim every i, chosen in @blocks { encoder.is_chosen_for(chosen, bits_of(@values), i) }
   claim @size == writer.preamble_size(@values.size) + @blocks.sum(chosen => chosen.size())
-
-// Waking threads takes as long as choosing a few blocks, or writing a few dozen.
-const min_blocks_to_share = 8
-const blocks_per_part = 32
 
 // Chooses how to store each block, which is most of the work of encoding, and writes nothing.
 pub fn plan<T: Word>(values: [T]) -> Plan<T> {
   claim identical(result.values, values)
 
-  count = values.size.ceil_div(block_size)
-  var blocks = List.filled(count, Block { form: :constant, count: 1, base: 0 })
-  if count < min_blocks_to_share {
-    choose_blocks(values, 0, edit blocks)
-  } else {
-    blocks.parallel_chunks(min(count.ceil_div(4), blocks_per_part), (first, edit part) => {
-      invariant every i in 0..min(first, blocks.size) {
-        is_chosen_for(blocks[i], bits_of(values), i)
-      }
-
-      choose_blocks(values, first, edit part)
-    })
-  }
-
+  blocks = encoder.choose(values)
   var size = writer.preamble_size(values.size)
   for i, chosen in blocks {
-    invariant size <= 11 + 5000 * i  // So the total can't overflow.
+    // So the total can't overflow.
+    invariant size <= writer.max_preamble_size + block.max_size * i
 
     size += chosen.size()
   }
 
   Plan { values, blocks, size }
-}
-
-// Whether a block can hold the values that have its number, and no offer for them is smaller.
-spec fn is_chosen_for(chosen: Block, values: [u64], number: Int) -> Bool {
-  own = format.chunk(values, number)
-  offers.suits(chosen, own) and offers.is_cheapest(chosen, own)
-}
-
-// Chooses the blocks from the one that's numbered `first` on.
-fn choose_blocks<T: Word>(values: [T], first: Size, edit blocks: [Block]) {
-  require first + blocks.size <= values.size.ceil_div(block_size)
-  claim every i in 0..blocks.size { is_chosen_for(blocks[i], bits_of(values), first + i) }
-
-  for i in 0..blocks.size {
-    prove bits_of(values.chunk_up_to(first + i, block_size))
-      == format.chunk(bits_of(values), first + i)
-    blocks[i] = search.cheapest(values.chunk_up_to(first + i, block_size))
-  }
 }
 
 // The type, the count, and then each block as it was chosen.
@@ -155,7 +119,8 @@ spec fn Plan.bytes(self) -> [u8] {
     format.array_reads_back(T.is_signed, @blocks, bits_of(@values))
   }
 
-  format.preamble_bytes(T.is_signed, @values.size) + @bytes_of(0, @blocks.size)
+  format.preamble_bytes(T.is_signed, @values.size)
+    + format.blocks_bytes(@blocks, bits_of(@values), 0, @blocks.size)
 }
 
 // Appends the bytes that `encode` would return.
@@ -167,79 +132,7 @@ pub fn Plan.write(self, edit output: List<u8>) {
   writer.write_preamble(T.is_signed, @values.size, edit output)
   start = output.size
   output.grow_by(@size - writer.preamble_size(@values.size), 0)
-  if @blocks.size < 2 * blocks_per_part {
-    @write_blocks(0, @blocks.size, edit output[start..])
-  } else {
-    @write_in_parallel(edit output[start..])
-  }
-}
-
-fn Plan.write_in_parallel(self, edit output: [u8]) {
-  proved require output.size == @offset_of(@blocks.size)
-  claim output == @bytes_of(0, @blocks.size)
-
-  bounds = @part_bounds()
-  prove every k in 1..bounds.size { 0 <= bounds[k - 1] <= bounds[k] <= output.size }
-  parallel.parts(edit output, bounds, (number, edit part) => {
-    invariant output[..bounds[number]] == @bytes_of(0, @part_start(number))
-
-    (first, end) = (@part_start(number), @part_start(number + 1))
-    proof format.bytes_in_turn(@blocks, bits_of(@values), first, end)
-    @write_blocks(first, end, edit part)
-  })
-}
-
-// Returns where each part's bytes start, and then where the last one's end.
-fn Plan.part_bounds(self) -> List<Int> {
-  claim result.size == @blocks.size.ceil_div(blocks_per_part) + 1
-  claim every k, bound in result { bound == @offset_of(@part_start(k)) }
-
-  var bounds: List<Int> = [0]
-  for number in 0..@blocks.size.ceil_div(blocks_per_part) {
-    invariant bounds.size == number + 1
-
-    var end = bounds[number]
-    for i in @part_start(number)..@part_start(number + 1) {
-      invariant end == @offset_of(i)
-
-      end += @blocks[i].size()
-    }
-
-    bounds.push(end)
-  }
-
-  bounds
-}
-
-// Returns the number of the first block of a part that a thread writes.
-fn Plan.part_start(self, number: Size) -> Size { min(number * blocks_per_part, @blocks.size) }
-
-spec fn Plan.offset_of(self, block_number: Int) -> Int {
-  @blocks[..block_number].sum(chosen => chosen.size())
-}
-
-spec fn Plan.bytes_of(self, first: Int, end: Int) -> [u8] {
-  require 0 <= first <= end <= @blocks.size
-
-  format.blocks_bytes(@blocks, bits_of(@values), first, end)
-}
-
-fn Plan.write_blocks(self, first: Size, end: Size, edit output: [u8]) {
-  require first <= end <= @blocks.size
-  proved require output.size == @offset_of(end) - @offset_of(first)
-  claim output == @bytes_of(first, end)
-
-  var at = 0
-  for i in first..end {
-    invariant at == @offset_of(i) - @offset_of(first)
-    invariant output[..at] == @bytes_of(first, i)
-
-    chosen = @blocks[i]
-    next = at + chosen.size()
-    prove bits_of(@values.chunk_up_to(i, block_size)) == format.chunk(bits_of(@values), i)
-    writer.write_block(chosen, @values.chunk_up_to(i, block_size), edit output[at..next])
-    at = next
-  }
+  encoder.write(@blocks, @values, edit output[start..])
 }
 
 // Whether the input is an array as FORMAT.md describes, with few enough values, which all fit in T.

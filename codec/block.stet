@@ -11,6 +11,13 @@ pub type Length = Int where 1 <= it <= block_size
 // The bytes in the smallest block, which is a constant near 0.
 pub const min_size = 2
 
+// A line's header is the longest, with two varints and five single bytes.
+const max_header_size = 2 * leb128.max_size + 5
+
+// No block is larger, since each value has at most a code of 8 bytes, and a patch of 8 with a byte
+// for its position.
+pub const max_size = max_header_size + (8 + 8 + 1) * block_size
+
 // Each item is stored as its distance from the base. One that doesn't fit in the width keeps its
 // low bits with the others, and has a patch for the rest.
 pub data Block {

@@ -315,6 +315,12 @@ pub spec fn chunk(values: [u64], number: Int) -> [u64] {
   values[start..min(start + block_size, values.size)]
 }
 
+// Whether each of the values' chunks can be written as the block that has its number.
+pub spec fn all_suit(blocks: [Block], given: [u64]) -> Bool {
+  blocks.size == given.size.ceil_div(block_size)
+    and every i, block in blocks { offers.suits(block, chunk(given, i)) }
+}
+
 // The bytes of the blocks from `first` up to `end`.
 pub spec fn blocks_bytes(blocks: [Block], values: [u64], first: Int, end: Int) -> [u8] {
   require 0 <= first <= end <= blocks.size

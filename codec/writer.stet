@@ -16,6 +16,9 @@ import ./offers
 import ./rows
 import ./word { Word, bits_of }
 
+// The type takes a byte, and the count is a varint.
+pub const max_preamble_size = 1 + leb128.max_size
+
 pub fn preamble_size(count: Size) -> Size { 1 + varint_size(u64(count)) }
 
 pub fn write_preamble(is_signed: Bool, count: Size, edit output: List<u8>) {

@@ -148,11 +148,6 @@ pub proof fn bytes_in_turn(blocks: [Block], given: [u64], middle: Int, end: Int)
   if middle < end { bytes_in_turn(blocks, given, middle, end - 1) }
 }
 
-spec fn all_suit(blocks: [Block], given: [u64]) -> Bool {
-  blocks.size == given.size.ceil_div(block_size)
-    and every i, block in blocks { offers.suits(block, chunk(given, i)) }
-}
-
 proof fn blocks_read_back(input: [u8], at: Int, blocks: [Block], given: [u64], end: Int) {
   require all_suit(blocks, given),
     0 <= end <= blocks.size,
