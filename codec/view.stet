@@ -2,7 +2,7 @@
 
 must only panic explicitly
 
-import ../intblocks { DecodeError, ReadError }
+import ../intblocks { DecodeError, ReadError }  // Users can only export them from a pub module.
 import ./fields { block_size }
 import ./format
 import ./reader { Reader }

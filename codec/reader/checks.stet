@@ -1,0 +1,161 @@
+// Checks an array without keeping its values: that its blocks are sound, and that they fit a type.
+
+part of reader
+
+// Returns where each block in the rest of the input starts. It fails wherever `read_blocks` would,
+// and in the same way.
+pub fn Reader.find_blocks(edit self, count: Size) -> List<Size> fails DecodeError {
+  claim succeeds == ((old self).rest(count) is not none)
+  claim if succeeds { result.size == count.ceil_div(block_size) }
+  claim if succeeds { result.all(start => start <= @input.size) }
+  claim if succeeds { format.are_starts(result, old @input, old @at) }
+
+  var starts = List<Size>.filled(count.ceil_div(block_size), 0)
+  full_count = count / block_size
+  for number in 0..full_count {
+    invariant @is_after(old self, block_size * number)
+    invariant format.are_starts(starts[..number], @input, old @at)
+
+    // This proves the `where` on View without the help of claims, as a user's release requires.
+    invariant starts.all(start => start <= @input.size)
+
+    // This block follows the earlier ones, and the array can't be read without it.
+    proof {
+      format.blocks_in_turn(@input, old @at, block_size * number, block_size)
+      format.blocks_in_turn(
+        @input,
+        old @at,
+        block_size * (number + 1),
+        count - block_size * (number + 1),
+      )
+    }
+
+    starts[number] = @at
+    @skip_full_blocks(1)
+  }
+
+  // The array is its full blocks and then what's left.
+  proof format.blocks_in_turn(@input, old @at, block_size * full_count, count % block_size)
+
+  if full_count < starts.size { starts[full_count] = @at }
+  @check_last_block(count % block_size)
+  starts
+}
+
+// Whether this is where the other reader would be after reading this many values.
+spec fn Reader.is_after(self, other: Reader, count: Int) -> Bool {
+  count >= 0
+    and @input == other.input
+    and format.blocks_at(@input, other.at, count) is some((_, end))
+    and end == @at
+}
+
+// Fails wherever `read_full_blocks` would, and in the same way.
+simd fn Reader.skip_full_blocks(edit self, count: Size) fails DecodeError {
+  claim @input == old @input
+  claim if succeeds {
+    @is_after(old self, block_size * count)
+  } else {
+    format.blocks_at(@input, old @at, block_size * count) is none
+  }
+
+  var source = copy self
+  for number in 0..count {
+    invariant source.is_after(self, block_size * number)
+
+    proof {
+      format.one_block(@input, source.at, block_size)
+      format.blocks_in_turn(
+        @input,
+        @at,
+        block_size * (number + 1),
+        block_size * (count - number - 1),
+      )
+    }
+
+    start = source.at
+    block = source.read_header(block_size)
+    _ = source.advance(packed_size(block_size, block.width))
+    _ = source.advance(block.patches_size())
+
+    // Neighboring blocks tend to be about the same size, so this is near a later header.
+    guess = source.at + 6 * (source.at - start)
+    for line in -1..=1 { source.input.prefetch(guess + 64 * line) }
+  }
+
+  @at = source.at
+}
+
+// Checks what follows the full blocks. A short block can't be skipped, since it may have a patch
+// beyond its end.
+inline fn Reader.check_last_block(edit self, count: Size) fails DecodeError {
+  require count < block_size
+  claim succeeds == ((old self).rest(count) is not none)
+
+  var values = [u64(0); block_size]
+  @read_blocks(edit values[..count])
+}
+
+// Fails wherever `read_blocks` would, and in the same way. Only after that does it fail for a value
+// that one of the types can't hold.
+pub fn Reader.check_fit(self, count: Size) fails DecodeError {
+  claim if @rest(count) is some(values) {
+    if format.fit_both_types(values) { succeeds } else { fails :wrong_type }
+  } else {
+    fails
+  }
+
+  var source = copy self
+  fits = source.next_blocks_fit(count)
+  if source.at < @input.size { fail :trailing_bytes(source.at) }
+  if not fits { fail :wrong_type }
+}
+
+// Decodes this many values without keeping them, and returns whether both types can hold them all.
+simd fn Reader.next_blocks_fit(edit self, count: Size) -> Bool fails DecodeError {
+  claim @input == old @input
+  claim if format.blocks_at(@input, old @at, count) is some((found, end)) {
+    succeeds and end == @at and result == format.fit_both_types(found)
+  } else {
+    fails
+  }
+
+  simd512.enable()
+  var values = [u64(0); block_size], fits = true
+  for number in 0..count.ceil_div(block_size) {
+    invariant format.blocks_at(@input, old @at, min(block_size * number, count))
+        is some((found, end))
+      and end == @at
+      and fits == format.fit_both_types(found)
+
+    size = min(block_size, count - block_size * number)
+
+    // This block follows the earlier ones, and the array can't be read without it.
+    proof {
+      format.blocks_in_turn(@input, old @at, block_size * number, size)
+      if block_size * (number + 1) < count {
+        format.blocks_in_turn(
+          @input,
+          old @at,
+          block_size * (number + 1),
+          count - block_size * (number + 1),
+        )
+      }
+    }
+
+    @read_next_blocks(edit values[..size])
+    if has_top_bit(values[..size]) { fits = false }
+  }
+
+  fits
+}
+
+// There's no early return, so that the loop can use vectors.
+inline fn has_top_bit(values: [u64]) -> Bool {
+  claim result == not format.fit_both_types(values)
+
+  var all_bits = u64(0)
+  for bits in values { all_bits |= bits }
+
+  all_bits >= u64(1) << 63
+}
