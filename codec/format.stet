@@ -294,10 +294,11 @@ pub spec fn blocks_at(input: [u8], at: Int, count: Int) -> ([u64], Int)? {
   (earlier + last, end)
 }
 
-// Whether each of a series of blocks starts where the full ones before it end.
-pub spec fn are_starts(starts: [Size], input: [u8], at: Int) -> Bool {
+// Whether these are where every `stride`th block starts, which is where the full ones before it
+// end.
+pub spec fn are_starts(starts: [Size], stride: Size, input: [u8], at: Int) -> Bool {
   every number, start in starts {
-    blocks_at(input, at, block_size * number) is some((_, end)) and end == start
+    blocks_at(input, at, block_size * (stride * number)) is some((_, end)) and end == start
   }
 }
 

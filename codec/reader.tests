@@ -116,8 +116,8 @@ test "a varint of each length is read, with or without bytes after it" {
 fn outcome(input: [u8], part_blocks: Size?) -> (List<u64>, DecodeError?) {
   var reader = Reader.new(input), values = List.filled(5 * 256 + 3, u64(9))
   if part_blocks is some(count) {
-    parts = reader.find_parts(values.size, count) catch e { return ([], e) }
-    reader.read_parts(parts, edit values, count)
+    starts = reader.find_starts(values.size, count) catch e { return ([], e) }
+    reader.read_parts(starts, count, edit values)
   } else {
     reader.read_blocks(edit values) catch e { return ([], e) }
   }

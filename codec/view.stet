@@ -14,18 +14,18 @@ pub type View<T: Word> { input: [u8], block_starts: List<Size>, pub readonly cou
   where block_starts.size == count.ceil_div(block_size), block_starts.all(at => at <= input.size)
   claim format.read_as(@input, T.is_signed) is some(bits) and bits.size == @count
   claim format.varint_at(@input, 1) is some((_, at))
-    and format.are_starts(@block_starts, @input, at)
+    and format.are_starts(@block_starts, 1, @input, at)
 
 // The bits of each value that a whole decode gives.
 pub spec fn View.bits(self) -> [u64] { format.read_as(@input, T.is_signed) else [] }
 
 // Returns a view of the blocks that follow the preamble, which the source has just read.
-pub fn of_rest<T: Word>(take source: Reader, count: Size) -> View<T> fails DecodeError {
+pub fn of_rest<T: Word>(source: Reader, count: Size) -> View<T> fails DecodeError {
   proved require format.varint_at(source.input, 1) == (u64(count), Int(source.at))
   proved require source.rest(count) == format.read_as(source.input, T.is_signed)
-  claim (old source).rest(count) == if succeeds { some(result.bits()) } else { none }
+  claim source.rest(count) == if succeeds { some(result.bits()) } else { none }
 
-  block_starts = source.find_blocks(count)
+  block_starts = source.find_starts(count, stride: 1)
   View { input: source.input, block_starts, count }
 }
 

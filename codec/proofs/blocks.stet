@@ -35,6 +35,23 @@ pub proof fn blocks_in_turn(input: [u8], at: Int, first_count: Int, rest_count: 
   }
 }
 
+// One turn of a loop over an array of `count` values, which has read `done` of them. The next
+// `size` follow those, and the array can't be read without them.
+pub proof fn next_blocks(input: [u8], at: Int, count: Int, done: Int, size: Int) {
+  require done >= 0, done % block_size == 0, size >= 0
+  require done + size == count or (done + size < count and size % block_size == 0)
+  claim if blocks_at(input, at, done) is some((earlier, middle)) {
+    if blocks_at(input, middle, size) is some((next, end)) {
+      blocks_at(input, at, done + size) == (earlier + next, end)
+    } else {
+      blocks_at(input, at, count) is none
+    }
+  }
+
+  blocks_in_turn(input, at, done, size)
+  if done + size < count { blocks_in_turn(input, at, done + size, count - done - size) }
+}
+
 // Any of an array's blocks can be read by themselves, from where the earlier ones end.
 pub proof fn blocks_alone(input: [u8], at: Int, count: Int, start: Int, end: Int) {
   require 0 <= start <= end <= count, start % block_size == 0, end == count or end % block_size == 0

@@ -60,17 +60,8 @@ simd fn Reader.read_full_blocks<T: Word>(edit self, edit values: [T]) fails Deco
     invariant format.blocks_at(@input, @at, block_size * number)
       == (bits_of(values[..block_size * number]), Int(source.at))
 
-    proof {
-      format.one_block(@input, source.at, block_size)
-      format.blocks_in_turn(@input, @at, block_size * number, block_size)
-      format.blocks_in_turn(
-        @input,
-        @at,
-        block_size * (number + 1),
-        values.size - block_size * (number + 1),
-      )
-    }
-
+    proof format.one_block(@input, source.at, block_size)
+    proof format.next_blocks(@input, @at, values.size, block_size * number, block_size)
     source.read_full_block(edit values, number)
   }
 

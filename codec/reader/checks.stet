@@ -2,43 +2,36 @@
 
 part of reader
 
-// Returns where each block in the rest of the input starts. It fails wherever `read_blocks` would,
-// and in the same way.
-pub fn Reader.find_blocks(edit self, count: Size) -> List<Size> fails DecodeError {
-  claim succeeds == ((old self).rest(count) is not none)
-  claim if succeeds { result.size == count.ceil_div(block_size) }
+// The format has no index, so this goes through the headers in the rest of the input, and returns
+// where every `stride`th block starts. It fails wherever `read_blocks` would, and in the same way.
+pub inline fn Reader.find_starts(self, count: Size, stride: Size) -> List<Size> fails DecodeError {
+  require stride >= 1
+  claim succeeds == (@rest(count) is not none)
+  claim if succeeds { result.size == count.ceil_div(block_size).ceil_div(stride) }
   claim if succeeds { result.all(start => start <= @input.size) }
-  claim if succeeds { format.are_starts(result, old @input, old @at) }
+  claim if succeeds { format.are_starts(result, stride, @input, @at) }
 
-  var starts = List<Size>.filled(count.ceil_div(block_size), 0)
   full_count = count / block_size
-  for number in 0..full_count {
-    invariant @is_after(old self, block_size * number)
-    invariant format.are_starts(starts[..number], @input, old @at)
+  var starts = List<Size>.filled(count.ceil_div(block_size).ceil_div(stride), 0)
+  var source = copy self, skipped: Size = 0
+  for number in 0..starts.size {
+    invariant skipped == min(stride * number, full_count)
+    invariant source.is_after(self, block_size * skipped)
+    invariant format.are_starts(starts[..number], stride, @input, @at)
 
     // This proves the `where` on View without the help of claims, as a user's release requires.
     invariant starts.all(start => start <= @input.size)
 
-    // This block follows the earlier ones, and the array can't be read without it.
-    proof {
-      format.blocks_in_turn(@input, old @at, block_size * number, block_size)
-      format.blocks_in_turn(
-        @input,
-        old @at,
-        block_size * (number + 1),
-        count - block_size * (number + 1),
-      )
-    }
-
-    starts[number] = @at
-    @skip_full_blocks(1)
+    starts[number] = source.at
+    step = min(stride, full_count - skipped)
+    proof format.next_blocks(@input, @at, count, block_size * skipped, block_size * step)
+    if step > 0 { source.skip_full_blocks(step) }
+    skipped += step
   }
 
   // The array is its full blocks and then what's left.
-  proof format.blocks_in_turn(@input, old @at, block_size * full_count, count % block_size)
-
-  if full_count < starts.size { starts[full_count] = @at }
-  @check_last_block(count % block_size)
+  proof format.blocks_in_turn(@input, @at, block_size * full_count, count % block_size)
+  source.check_last_block(count % block_size)
   starts
 }
 
@@ -63,16 +56,8 @@ simd fn Reader.skip_full_blocks(edit self, count: Size) fails DecodeError {
   for number in 0..count {
     invariant source.is_after(self, block_size * number)
 
-    proof {
-      format.one_block(@input, source.at, block_size)
-      format.blocks_in_turn(
-        @input,
-        @at,
-        block_size * (number + 1),
-        block_size * (count - number - 1),
-      )
-    }
-
+    proof format.one_block(@input, source.at, block_size)
+    proof format.next_blocks(@input, @at, block_size * count, block_size * number, block_size)
     start = source.at
     block = source.read_header(block_size)
     _ = source.advance(packed_size(block_size, block.width))
@@ -129,20 +114,7 @@ simd fn Reader.next_blocks_fit(edit self, count: Size) -> Bool fails DecodeError
       and fits == format.fit_both_types(found)
 
     size = min(block_size, count - block_size * number)
-
-    // This block follows the earlier ones, and the array can't be read without it.
-    proof {
-      format.blocks_in_turn(@input, old @at, block_size * number, size)
-      if block_size * (number + 1) < count {
-        format.blocks_in_turn(
-          @input,
-          old @at,
-          block_size * (number + 1),
-          count - block_size * (number + 1),
-        )
-      }
-    }
-
+    proof format.next_blocks(@input, old @at, count, block_size * number, size)
     @read_next_blocks(edit values[..size])
     if has_top_bit(values[..size]) { fits = false }
   }
