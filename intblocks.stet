@@ -162,7 +162,12 @@ pub fn decode<T: Word>(input: [u8], max_values: Size = system.default_decode_lim
 
   var source = Reader.new(input)
   count = read_count<T>(edit source, max_values)
-  source.read_list<T>(count)
+
+  // This comes first, since a damaged count can be huge.
+  parts = source.find_parts(count)
+  var values = List.filled(count, T.from_bits(0))
+  source.read_parts(parts, edit values)
+  values
 }
 
 // Decodes into the start of the buffer, without allocating, and returns how many values there were.
@@ -195,7 +200,7 @@ pub fn decode_into_in_parallel<T: Word>(input: [u8], edit buffer: [T]) -> Size f
 
   var source = Reader.new(input)
   count = read_count<T>(edit source, buffer.size)
-  source.read_in_parallel(edit buffer[..count])
+  source.read_parts(source.find_parts(count), edit buffer[..count])
   count
 }
 

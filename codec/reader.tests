@@ -117,7 +117,7 @@ fn outcome(input: [u8], part_blocks: Size?) -> (List<u64>, DecodeError?) {
   var reader = Reader.new(input), values = List.filled(5 * 256 + 3, u64(9))
   if part_blocks is some(count) {
     starts = reader.find_starts(values.size, count) catch e { return ([], e) }
-    reader.read_parts(starts, count, edit values)
+    reader.read_on_threads(starts, count, edit values)
   } else {
     reader.read_blocks(edit values) catch e { return ([], e) }
   }

@@ -2,44 +2,52 @@
 
 part of reader
 
-// A thread decodes this many blocks at a time.
-const blocks_per_part = 128
+// A thread decodes this many blocks at a time. That's more than the encoder gives one, since a
+// block is decoded several times as fast.
+const blocks_per_decoding_part = 128
 
 // Fewer values than this don't pay for waking threads. They take less than 1 MiB.
-const min_count_to_share = 4 * blocks_per_part * block_size
+const min_count_to_share = 4 * blocks_per_decoding_part * block_size
 
-// Does what `read_blocks` does, on several threads if there's enough work.
-pub inline fn Reader.read_in_parallel<T: Word>(edit self, edit values: [T]) fails DecodeError {
-  claim (old self).rest(values.size) == if succeeds { some(bits_of(values)) } else { none }
-
-  if values.size < min_count_to_share { return @read_blocks(edit values) }
-  @read_parts(@find_starts(values.size, blocks_per_part), blocks_per_part, edit values)
-}
-
-// Does the same, into a new list. A damaged count can be huge, so a large list is only made once
-// all the blocks have been checked.
-pub inline fn Reader.read_list<T: Word>(edit self, count: Size) -> List<T> fails DecodeError {
-  claim (old self).rest(count) == if succeeds { some(bits_of(result)) } else { none }
-
-  if count < min_count_to_share {
-    var values = List.filled(count, T.from_bits(0))
-    @read_blocks(edit values)
-    return values
+// Returns where each thread's part of the rest of the input starts, or none if there are too few
+// values to share. Finding the parts checks every block, so once this succeeds it's safe to make
+// room for the values: either the count is true, or it's small.
+pub inline fn Reader.find_parts(self, count: Size) -> List<Size>? fails DecodeError {
+  claim if fails { @rest(count) is none }
+  claim if succeeds and result is some(starts) {
+    @can_read_parts(starts, blocks_per_decoding_part, count)
   }
 
-  starts = @find_starts(count, blocks_per_part)
-  var values = List.filled(count, T.from_bits(0))
-  @read_parts(starts, blocks_per_part, edit values)
-  values
+  if count < min_count_to_share { return none }
+  @find_starts(count, stride: blocks_per_decoding_part)
 }
 
-// Decodes the parts that have these starts, on several threads. `part_blocks` is a parameter so
-// that a test can damage every byte of an array that has several parts.
-fn Reader.read_parts<T: Word>(self, starts: [Size], part_blocks: Size, edit values: [T]) {
-  require 1 <= part_blocks <= blocks_per_part
-  require starts.size == values.size.ceil_div(block_size).ceil_div(part_blocks)
-  proved require @rest(values.size) is not none
-  proved require format.are_starts(starts, part_blocks, @input, @at)
+// Does what `read_blocks` does, on several threads if `find_parts` found parts for them.
+pub inline fn Reader.read_parts<T: Word>(edit self, parts: List<Size>?, edit values: [T])
+    fails DecodeError {
+  proved require if parts is some(starts) {
+    @can_read_parts(starts, blocks_per_decoding_part, values.size)
+  }
+
+  claim (old self).rest(values.size) == if succeeds { some(bits_of(values)) } else { none }
+
+  starts = parts else return @read_blocks(edit values)
+  @read_on_threads(starts, blocks_per_decoding_part, edit values)
+}
+
+// Whether the rest of the input is sound, and these are the starts of all its parts.
+pub spec fn Reader.can_read_parts(self, starts: [Size], part_blocks: Size, count: Size) -> Bool {
+  part_blocks >= 1
+    and @rest(count) is not none
+    and starts.size == count.ceil_div(block_size).ceil_div(part_blocks)
+    and starts.all(start => start <= @input.size)
+    and format.are_starts(starts, part_blocks, @input, @at)
+}
+
+// `part_blocks` is a parameter so that a test can use tiny parts, and damage each of their bytes.
+fn Reader.read_on_threads<T: Word>(self, starts: [Size], part_blocks: Size, edit values: [T]) {
+  require 1 <= part_blocks <= blocks_per_decoding_part
+  proved require @can_read_parts(starts, part_blocks, values.size)
   claim @rest(values.size) == bits_of(values)
 
   part_size = part_blocks * block_size
