@@ -161,7 +161,7 @@ pub fn decode<T: Word>(input: [u8], max_values: Size = system.default_decode_lim
   claim if succeeds { format.read_as(input, T.is_signed) == bits_of(result) }
 
   var source = Reader.new(input)
-  count = read_count<T>(edit source, max_values)
+  count = read_count_and_check_fit<T>(edit source, max_values)
 
   // This comes first, since a damaged count can be huge.
   parts = source.find_parts(count)
@@ -182,8 +182,8 @@ pub fn decode_into<T: Word>(input: [u8], edit buffer: [T]) -> Size fails DecodeE
   }
 
   var source = Reader.new(input)
-  count = read_count<T>(edit source, buffer.size)
-  source.read_blocks(edit buffer[..count])
+  count = read_count_and_check_fit<T>(edit source, buffer.size)
+  source.read_to_end(edit buffer[..count])
   count
 }
 
@@ -199,7 +199,7 @@ pub fn decode_into_in_parallel<T: Word>(input: [u8], edit buffer: [T]) -> Size f
   }
 
   var source = Reader.new(input)
-  count = read_count<T>(edit source, buffer.size)
+  count = read_count_and_check_fit<T>(edit source, buffer.size)
   source.read_parts(source.find_parts(count), edit buffer[..count])
   count
 }
@@ -225,13 +225,14 @@ pub fn open<T: Word>(input: [u8]) -> View<T> fails DecodeError {
   claim if is_misfit<T>(input, Size.largest()) { fails :wrong_type }
 
   var source = Reader.new(input)
-  count = read_count<T>(edit source, Size.largest())
+  count = read_count_and_check_fit<T>(edit source, Size.largest())
   view.of_rest<T>(source, count)
 }
 
-// Reads the preamble. An array of the other type is also checked to its end here, so that one whose
-// values don't fit is refused before any of them is written.
-fn read_count<T: Word>(edit source: Reader, max_values: Size) -> Size fails DecodeError {
+// Reads the preamble. For an array of the other type, it also decodes every block without keeping
+// it, so that one whose values don't fit is refused before any of them is written.
+fn read_count_and_check_fit<T: Word>(edit source: Reader, max_values: Size) -> Size
+    fails DecodeError {
   proved require source.at == 0
   claim if succeeds {
     result <= max_values and result <= 128 * (old source).input.size

@@ -4,7 +4,7 @@ import ./writer
 
 fn read(input: [u8], count: Length) -> List<Int> {
   var reader = Reader.new(input), values = List.filled(count, 99)
-  reader.read_blocks(edit values)
+  reader.read_to_end(edit values)
   expect reader.at == input.size
   values
 }
@@ -88,7 +88,7 @@ test "short blocks of every width, as either type, leave the rest of a buffer al
       expect read(bytes, count) == values.map(bits => Int.wrap(bits))
 
       var reader = Reader.new(bytes), buffer = List.filled(count + 8, u64(7))
-      reader.read_blocks(edit buffer[..count])
+      reader.read_to_end(edit buffer[..count])
       expect buffer == values + [7, 7, 7, 7, 7, 7, 7, 7]
     }
   }
@@ -119,7 +119,7 @@ fn outcome(input: [u8], part_blocks: Size?) -> (List<u64>, DecodeError?) {
     starts = reader.find_starts(values.size, count) catch e { return ([], e) }
     reader.read_on_threads(starts, count, edit values)
   } else {
-    reader.read_blocks(edit values) catch e { return ([], e) }
+    reader.read_to_end(edit values) catch e { return ([], e) }
   }
 
   (values, none)

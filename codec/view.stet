@@ -202,5 +202,5 @@ fn View.read_blocks(self, first: Size, edit values: [T]) {
     format.blocks_alone(@input, at, @count, block_size * first, end)
   }
 
-  Reader.new(@input, @block_starts[first]).read_checked_blocks(edit values)
+  Reader.new(@input, @block_starts[first]).read_without_failing(edit values)
 }

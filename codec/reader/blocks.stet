@@ -2,16 +2,17 @@
 
 part of reader
 
-// Decodes the rest of the input, which has as many values as there's room for.
-pub fn Reader.read_blocks<T: Word>(edit self, edit values: [T]) fails DecodeError {
+// Decodes the rest of the input, which has as many values as there's room for. Anything after
+// those is a failure.
+pub fn Reader.read_to_end<T: Word>(edit self, edit values: [T]) fails DecodeError {
   claim (old self).rest(values.size) == if succeeds { some(bits_of(values)) } else { none }
 
-  @read_next_blocks(edit values)
+  @read_next(edit values)
   if @at < @input.size { fail :trailing_bytes(@at) }
 }
 
 // Decodes as many values as there's room for, whatever follows them.
-inline fn Reader.read_next_blocks<T: Word>(edit self, edit values: [T]) fails DecodeError {
+inline fn Reader.read_next<T: Word>(edit self, edit values: [T]) fails DecodeError {
   claim @input == old @input
   claim format.blocks_at(@input, old @at, values.size)
     == if succeeds { some((bits_of(values), Int(@at))) } else { none }
@@ -39,13 +40,14 @@ inline fn Reader.read_next_blocks<T: Word>(edit self, edit values: [T]) fails De
   prove bits_of(values) == full + bits_of(values[full_size..])
 }
 
-// Decodes blocks that are already known to be well formed.
-pub fn Reader.read_checked_blocks<T: Word>(self, edit values: [T]) {
+// Does what `read_next` does, for blocks that have already been checked. It leaves the reader where
+// it is.
+pub fn Reader.read_without_failing<T: Word>(self, edit values: [T]) {
   proved require format.blocks_at(@input, @at, values.size) is not none
   claim format.blocks_at(@input, @at, values.size) is some((found, _)) and found == bits_of(values)
 
   var source = copy self
-  source.read_next_blocks(edit values) catch _ { panic("checking the blocks finds any failure") }
+  source.read_next(edit values) catch _ { panic("checking the blocks finds any failure") }
 }
 
 simd fn Reader.read_full_blocks<T: Word>(edit self, edit values: [T]) fails DecodeError {
@@ -122,6 +124,10 @@ inline fn unpack<T: Word>(block: Block, packed: [u8], edit items: [T]) {
   if block.form is :line(slope) { forms.add_line(slope, edit items) }
 }
 
+// So few plain values are read one at a time sooner than the vector code can clear a full block's
+// worth of patches and pad its input.
+const max_tiny_count = 2 * row_size
+
 // A short block is decoded in one pass, from its codes and a full block's worth of patches.
 simd fn Reader.read_short_block<T: Word>(edit self, edit values: [T]) fails DecodeError {
   require 1 <= values.size < block_size
@@ -145,7 +151,8 @@ simd fn Reader.read_short_block<T: Word>(edit self, edit values: [T]) fails Deco
     format.field_in_slice(@input, codes_start, @input.size, i, block.width)
   }
 
-  if block.patch_count == 0 and block.form is :constant | :offsets and block.count <= 2 * row_size {
+  is_plain = block.patch_count == 0 and block.form is :constant | :offsets
+  if is_plain and block.count <= max_tiny_count {
     for i in 0..block.count {
       invariant forms.has_values(values, i, block.form, items)
 

@@ -3,7 +3,7 @@
 part of reader
 
 // The format has no index, so this goes through the headers in the rest of the input, and returns
-// where every `stride`th block starts. It fails wherever `read_blocks` would, and in the same way.
+// where every `stride`th block starts. It fails wherever `read_to_end` would, and in the same way.
 pub inline fn Reader.find_starts(self, count: Size, stride: Size) -> List<Size> fails DecodeError {
   require stride >= 1
   claim succeeds == (@rest(count) is not none)
@@ -78,10 +78,10 @@ inline fn Reader.check_last_block(edit self, count: Size) fails DecodeError {
   claim succeeds == ((old self).rest(count) is not none)
 
   var values = [u64(0); block_size]
-  @read_blocks(edit values[..count])
+  @read_to_end(edit values[..count])
 }
 
-// Fails wherever `read_blocks` would, and in the same way. Only after that does it fail for a value
+// Fails wherever `read_to_end` would, and in the same way. Only after that does it fail for a value
 // that one of the types can't hold.
 pub fn Reader.check_fit(self, count: Size) fails DecodeError {
   claim if @rest(count) is some(values) {
@@ -115,7 +115,7 @@ simd fn Reader.next_blocks_fit(edit self, count: Size) -> Bool fails DecodeError
 
     size = min(block_size, count - block_size * number)
     proof format.next_blocks(@input, old @at, count, block_size * number, size)
-    @read_next_blocks(edit values[..size])
+    @read_next(edit values[..size])
     if has_top_bit(values[..size]) { fits = false }
   }
 

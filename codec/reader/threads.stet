@@ -22,7 +22,7 @@ pub inline fn Reader.find_parts(self, count: Size) -> List<Size>? fails DecodeEr
   @find_starts(count, stride: blocks_per_decoding_part)
 }
 
-// Does what `read_blocks` does, on several threads if `find_parts` found parts for them.
+// Does what `read_to_end` does, on several threads if `find_parts` found parts for them.
 pub inline fn Reader.read_parts<T: Word>(edit self, parts: List<Size>?, edit values: [T])
     fails DecodeError {
   proved require if parts is some(starts) {
@@ -31,7 +31,7 @@ pub inline fn Reader.read_parts<T: Word>(edit self, parts: List<Size>?, edit val
 
   claim (old self).rest(values.size) == if succeeds { some(bits_of(values)) } else { none }
 
-  starts = parts else return @read_blocks(edit values)
+  starts = parts else return @read_to_end(edit values)
   @read_on_threads(starts, blocks_per_decoding_part, edit values)
 }
 
@@ -63,6 +63,6 @@ fn Reader.read_on_threads<T: Word>(self, starts: [Size], part_blocks: Size, edit
       format.blocks_alone(@input, @at, count, first, first + part.size)
     }
 
-    Reader.new(@input, starts[number]).read_checked_blocks(edit part)
+    Reader.new(@input, starts[number]).read_without_failing(edit part)
   })
 }
