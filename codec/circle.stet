@@ -103,6 +103,10 @@ simd fn Circle.reach(self, base: u64) -> Width {
   all_bits.bit_width()
 }
 
+// FORMAT.md's usual width is the narrowest that holds this many of a form's items, and it wins a
+// tie. The quick and the thorough search have to give the same block, so both start from this.
+pub inline fn usually_held(count: Length) -> Length { (7 * count).ceil_div(8) }
+
 // What's known about the patches at every width, whatever the base.
 pub type Bounds { most: Share, half: Share, few: Share, least_reach: Width }
 
@@ -133,7 +137,7 @@ pub fn Circle.bounds(self) -> Bounds {
   }
 
   Bounds {
-    most: @share((7 * @count).ceil_div(8)),
+    most: @share(usually_held(@count)),
     half: @share(@count.ceil_div(2)),
     few: @share(@count.ceil_div(16)),
     // Any base is at least half as far from one of two items as they are from each other. That's

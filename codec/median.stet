@@ -10,6 +10,7 @@ import sorted/numbers
 import ./fields { block_size }
 import ./network
 import ./proofs/counts
+import ./tally
 
 pub const max_count = block_size / 2
 
@@ -60,7 +61,7 @@ pub simd fn of(items: [Int]) -> Int {
   // Several numbers can share the middle key, so those are sorted in full.
   var sharing = [0; max_count]
   count = gather(items, keys, middle, edit sharing)
-  below = count_below(keys, middle)
+  below = tally.count(keys, key => key < middle)
   spec all_keys = keys_of(items, lowest, shift)
   spec gathered = sharing[..count]
   prove keys[..items.size].map(key => Int(key)) == all_keys
@@ -86,19 +87,6 @@ inline fn key_of(item: Int, lowest: Int, shift: Shift) -> u16 {
   claim result == key_for(item, lowest, shift)
 
   u16(min(u64.wrap(max(item, lowest) -% lowest) >> shift, top_key))
-}
-
-inline fn count_below(keys: [u16; max_count], middle: u16) -> Size {
-  claim result == keys[..].count(key => key < middle)
-
-  first = masks.bitmask_x64(k => keys[k] < middle)
-  second = masks.bitmask_x64(k => keys[64 + k] < middle)
-  proof {
-    counts.ones_are_counted(first, keys[..64].map(key => key < middle))
-    counts.ones_are_counted(second, keys[64..].map(key => key < middle))
-  }
-
-  first.count_ones() + second.count_ones()
 }
 
 // Copies out the items that have this key, and returns how many there are.

@@ -7,12 +7,11 @@ must only panic explicitly
 
 part proofs/pairs
 
-import masks
 import ./block { Block }
 import ./fields { Count, Width, block_size, largest }
 import ./forms { Form }
 import ./offers
-import ./proofs/counts
+import ./tally
 
 pub const max_count = block_size / 2
 
@@ -84,14 +83,7 @@ pub inline fn Pairs.least_patch_count(self, width: Width) -> Count {
   claim result == @wider_than(width)
 
   limit = u8(width)
-  first = masks.bitmask_x64(k => @widths[k] > limit)
-  second = masks.bitmask_x64(k => @widths[64 + k] > limit)
-  proof {
-    counts.ones_are_counted(first, @widths[..64].map(own => own > width))
-    counts.ones_are_counted(second, @widths[64..].map(own => own > width))
-  }
-
-  first.count_ones() + second.count_ones()
+  tally.count(@widths, own => own > limit)
 }
 
 // An item's low bits and its patch make a signed distance from the base, and two such distances

@@ -7,12 +7,14 @@ part proofs/quick
 import masks
 import cpu/simd512
 import ./block { Block, Length, to_zigzag }
+import ./circle
 import ./fields { Count, Width, block_size, packed_size }
 import ./forms { Form }
 import ./offers
 import ./pairs { Pairs }
 import ./sketch { Shift, Sketch }
 import ./thorough
+import ./word { lowest_bits }
 
 // A size in bytes. No block comes near this limit, even with a patch for every item.
 pub type Limit = Int where 0 <= it <= 32 * block_size
@@ -212,7 +214,7 @@ inline fn Search.try_widths(edit self, items: [u64], keys: Sketch) fails Unsettl
   claim if succeeds { @is_over() }
 
   // Starting with the usual width rules out most of the others.
-  most = (7 * items.size).ceil_div(8)
+  most = circle.usually_held(items.size)
   usual = keys.least_width(most)
   @rule_out(usual, items.size - most + 1)
   var next: Width? = if @is_open(usual) and @room(usual) >= 0 { usual } else { @next_width() }
@@ -272,7 +274,7 @@ inline fn Search.try_width(edit self, items: [u64], keys: Sketch, width: Width, 
   claim if succeeds { @still_open() < (old self).still_open() }
 
   base = if width == 64 {
-    lowest_of(items)
+    lowest_bits(items)
   } else {
     keys.lowest_base(items, width, held) else fail Unsettled {}
   }
@@ -280,19 +282,6 @@ inline fn Search.try_width(edit self, items: [u64], keys: Sketch, width: Width, 
   candidate = @block_at(items, base, width)
   if candidate.patch_count != items.size - held { fail Unsettled {} }
   @consider(candidate)
-}
-
-inline fn lowest_of(items: [u64]) -> u64 {
-  claim items.size == 0 or (items.has(result) and every item in items { result <= item })
-
-  var lowest = u64.max_value()
-  for i, item in items {
-    invariant if i == 0 { lowest == u64.max_value() } else { items.has(lowest) }
-
-    lowest = min(lowest, item)
-  }
-
-  lowest
 }
 
 inline fn Search.consider(edit self, candidate: Block) {

@@ -21,7 +21,7 @@ import ./proofs/counts
 import ./quick
 import ./rows
 import ./thorough
-import ./word { Word, bits_of }
+import ./word { Word, bits_of, lowest_bits }
 
 pub simd fn cheapest<T: Word>(chunk: [T]) -> Block {
   require 1 <= chunk.size <= block_size
@@ -168,9 +168,7 @@ inline fn at_full_width<T: Word>(chunk: [T]) -> Block {
   require 1 <= chunk.size <= block_size
   claim offers.suits(result, bits_of(chunk))
 
-  var lowest = u64.max_value()
-  for value in chunk { lowest = min(lowest, value.to_bits()) }
-  Block { form: :offsets, count: chunk.size, base: lowest, width: 64 }
+  Block { form: :offsets, count: chunk.size, base: lowest_bits(chunk), width: 64 }
 }
 
 // Returns the median of the slopes between values that are half a block apart. Outliers hardly move

@@ -23,3 +23,22 @@ pub Int is Word {
 }
 
 pub spec fn bits_of<T: Word>(values: [T]) -> [u64] { values.map(value => value.to_bits()) }
+
+// Returns the value that's lowest as an unsigned number, which is the base at the full width.
+pub inline fn lowest_bits<T: Word>(values: [T]) -> u64 {
+  claim values.size == 0 or any value in values { value.to_bits() == result }
+  claim every value in values { result <= value.to_bits() }
+
+  var lowest = u64.max_value()
+  for i, value in values {
+    invariant if i == 0 {
+      lowest == u64.max_value()
+    } else {
+      any other in values { other.to_bits() == lowest }
+    }
+
+    lowest = min(lowest, value.to_bits())
+  }
+
+  lowest
+}
