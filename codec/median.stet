@@ -14,9 +14,21 @@ import ./tally
 
 pub const max_count = block_size / 2
 
-const top_key = 0xffff
+const key_width = 16
+const top_key = (1 << key_width) - 1
 
-type Shift = Int where 0 <= it <= 47
+// The guess gets the middle key, so the keys reach 2^reach_width steps each way from it.
+const reach_width = key_width - 1
+
+// With this shift they reach 2^62, which is the largest power of two that's an Int.
+const max_shift = 62 - reach_width
+type Shift = Int where 0 <= it <= max_shift
+
+// Keys without a shift are exact, so they're used if they reach four times the gap between the
+// guess and the nearer of the other two samples. Otherwise a shift makes them reach 64 times that
+// gap, since three samples say little. These only affect the speed, and not the answer.
+const max_unshifted_gap_width = reach_width - 2
+const shifted_gap_width = reach_width - 6
 
 // Returns the number that sorting would put at `size / 2`.
 pub simd fn of(items: [Int]) -> Int {
@@ -42,8 +54,13 @@ pub simd fn of(items: [Int]) -> Int {
 
   // Each number gets a key that keeps the order, and is as fine as it can be around the guess.
   gap = min(u64.wrap(guess -% min(a, min(b, c))), u64.wrap(max(a, max(b, c)) -% guess))
-  shift = if gap < 1 << 13 { 0 } else { min(gap.bit_width() - 9, 47) }
-  lowest = guess.saturating_sub(1 << (15 + shift))
+  shift = if gap < 1 << max_unshifted_gap_width {
+    0
+  } else {
+    min(gap.bit_width() - shifted_gap_width, max_shift)
+  }
+
+  lowest = guess.saturating_sub(1 << (reach_width + shift))
   var keys = [u16(top_key); max_count], in_order = [u16(top_key); block_size]
   for i, item in items { keys[i] = key_of(item, lowest, shift) }
 

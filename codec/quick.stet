@@ -71,18 +71,31 @@ inline fn middle_of(a: u64, b: u64, c: u64) -> u64 {
   a +% u64.wrap(max(min(to_b, to_c), min(max(to_b, to_c), 0)))
 }
 
-// Returns the least shift that leaves room in the keys for several times a typical pair's distance.
-inline fn shift_for(pairs: Pairs) -> Shift {
-  if 2 * pairs.least_patch_count(12) <= pairs.count { return 0 }
+// The keys reach 2^(key_width - 1) steps each way from their center. A shift is chosen to make that
+// eight times a typical pair's distance. Four times will do if it saves having a shift, since keys
+// without one are exact. These only affect how often the keys settle the search, and not its
+// answer.
+const typical_shifted_width = sketch.key_width - 4
+const max_unshifted_width = sketch.key_width - 3
 
+// Returns the least shift that's enough for half of the pairs.
+inline fn shift_for(pairs: Pairs) -> Shift {
+  if not are_mostly_wider(pairs, max_unshifted_width) { return 0 }
+
+  // This is a binary search for the largest shift that isn't enough.
   var shift = 0
   for step in [32, 16, 8, 4, 2, 1] {
-    if shift + step < 49 and 2 * pairs.least_patch_count(11 + shift + step) > pairs.count {
+    if shift + step < sketch.max_shift
+        and are_mostly_wider(pairs, typical_shifted_width + shift + step) {
       shift += step
     }
   }
 
   shift + 1
+}
+
+inline fn are_mostly_wider(pairs: Pairs, width: Width) -> Bool {
+  2 * pairs.least_patch_count(width) > pairs.count
 }
 
 // The keys are too coarse to give the answer.

@@ -94,7 +94,8 @@ inline fn cheapest_of_many<T: Word>(
   }
 
   // No base has a longer code than this one, so offsets at the full width take no more than this.
-  var best = Block { form: :offsets, count, base: 1 << 63, width: 64 }, best_rank = 3
+  // It isn't one of the offers, so it has no rank, and loses a tie to any form.
+  var best = Block { form: :offsets, count, base: 1 << 63, width: 64 }, best_rank: Int? = none
   var best_size = best.size(), items = [u64(0); block_size]
   proof full_width_suits(best, values)
   for turn in 0..3 {
@@ -106,7 +107,8 @@ inline fn cheapest_of_many<T: Word>(
 
     rank = (likeliest + turn) % 3
     form = forms_by_rank[rank]
-    limit = best_size + Int(rank < best_rank)
+    wins_a_tie = if best_rank is some(other) { rank < other } else { true }
+    limit = best_size + Int(wins_a_tie)
 
     // A level line has the same items as offsets, and a longer header.
     if form == level { continue }

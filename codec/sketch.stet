@@ -16,11 +16,13 @@ import ./network { keys_per_row }
 import ./offers
 import ./proofs/counts
 
-const key_count = 1 << 15
+pub const key_width = 15
+const key_count = 1 << key_width
 const last_key = key_count - 1
 
 // With the largest shift, the keys go all the way round.
-pub type Shift = Int where 0 <= it <= 49
+pub const max_shift = 64 - key_width
+pub type Shift = Int where 0 <= it <= max_shift
 
 // `keys` has them in order, and then again with `key_count` added, for a second lap.
 pub type Sketch {

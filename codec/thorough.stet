@@ -2,9 +2,9 @@
 
 must only panic explicitly
 
-import ./block { Block }
-import ./circle { Circle, Window }
-import ./fields { block_size }
+import ./block { Block, Length }
+import ./circle { Bounds, Circle, Window }
+import ./fields { Width, block_size }
 import ./forms { Form }
 import ./offers
 
@@ -17,19 +17,18 @@ pub fn cheapest(form: Form, items: [u64], limit: Size) -> Block? {
   count = items.size + form.skipped()
   circle = Circle.new(items)
   bounds = circle.bounds()
-  var best: Block? = none, to_beat = limit
 
   // The usual width wins a tie. Starting with it also rules out most of the others.
-  for turn in -1..65 {
+  usual = bounds.likely_width()
+  var best = offer_under(limit, form, circle, bounds, count, usual)
+  var to_beat = if best is some(found) { found.size() } else { limit }
+  for width in 0..65 {
     invariant offers.is_best_so_far(limit, best, to_beat, form, items)
     invariant every tried in 0..=64 {
-      if tried < turn or (turn >= 0 and tried == bounds.likely_width()) {
-        to_beat <= offers.offer(form, items, tried).size()
-      }
+      if tried < width or tried == usual { to_beat <= offers.offer(form, items, tried).size() }
     }
 
-    width = if turn < 0 { bounds.likely_width() } else { turn }
-    if turn >= 0 and fields.packed_size(count, width) >= to_beat {
+    if fields.packed_size(count, width) >= to_beat {
       prove every wider in width..=64 { to_beat <= offers.offer(form, items, wider).size() } by {
         prove count * width <= count * wider
       }
@@ -37,25 +36,44 @@ pub fn cheapest(form: Form, items: [u64], limit: Size) -> Block? {
       break
     }
 
-    if turn == bounds.likely_width() { continue }
-
-    least_patch_count = bounds.least_patch_count(width)
-    spec offered = offers.offer(form, items, width)
-    proof {
-      offers.patches_fit(items, offered.base, width)
-      offers.size_is_at_least(offered, least_patch_count, bounds.least_patch_width(width))
+    if width == usual { continue }
+    if offer_under(to_beat, form, circle, bounds, count, width) is some(found) {
+      (best, to_beat) = (found, found.size())
     }
-
-    if block.least_size(count, width, least_patch_count, bounds.least_patch_width(width))
-        >= to_beat {
-      continue
-    }
-
-    Window { base, patch_count, patch_width } = circle.fullest_window(width)
-    candidate = Block { form, count, base, width, patch_count, patch_width }
-    proof offers.is_the_offer(candidate, items)
-    if candidate.size() < to_beat { (best, to_beat) = (candidate, candidate.size()) }
   }
 
   best
+}
+
+// Returns what's offered at this width, if that's smaller than the limit.
+inline fn offer_under(
+  limit: Size,
+  form: Form,
+  circle: Circle,
+  bounds: Bounds,
+  count: Length,
+  width: Width,
+) -> Block? {
+  require form is not :constant
+  proved require count == circle.given.size + form.skipped() and bounds.are_true_of(circle.given)
+
+  spec offered = offers.offer(form, circle.given, width)
+  claim if result is some(found) {
+    found == offered and found.size() < limit
+  } else {
+    limit <= offered.size()
+  }
+
+  (least_count, least_width) = (bounds.least_patch_count(width), bounds.least_patch_width(width))
+  proof {
+    offers.patches_fit(circle.given, offered.base, width)
+    offers.size_is_at_least(offered, least_count, least_width)
+  }
+
+  if block.least_size(count, width, least_count, least_width) >= limit { return none }
+
+  Window { base, patch_count, patch_width } = circle.fullest_window(width)
+  candidate = Block { form, count, base, width, patch_count, patch_width }
+  proof offers.is_the_offer(candidate, circle.given)
+  if candidate.size() < limit { candidate } else { none }
 }
