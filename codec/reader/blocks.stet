@@ -124,8 +124,8 @@ inline fn unpack<T: Word>(block: Block, packed: [u8], edit items: [T]) {
   if block.form is :line(slope) { forms.add_line(slope, edit items) }
 }
 
-// So few plain values are read one at a time sooner than the vector code can clear a full block's
-// worth of patches and pad its input.
+// Without patches or a trend, so few values are read one at a time sooner than the vector code can
+// clear a full block's worth of patches and pad its input.
 const max_tiny_count = 2 * row_size
 
 // A short block is decoded in one pass, from its codes and a full block's worth of patches.
@@ -151,8 +151,9 @@ simd fn Reader.read_short_block<T: Word>(edit self, edit values: [T]) fails Deco
     format.field_in_slice(@input, codes_start, @input.size, i, block.width)
   }
 
-  is_plain = block.patch_count == 0 and block.form is :constant | :offsets
-  if is_plain and block.count <= max_tiny_count {
+  if block.patch_count == 0
+      and block.form is :constant | :offsets
+      and block.count <= max_tiny_count {
     for i in 0..block.count {
       invariant forms.has_values(values, i, block.form, items)
 

@@ -12,25 +12,34 @@ pub inline fn Reader.find_starts(self, count: Size, stride: Size) -> List<Size> 
   claim if succeeds { format.are_starts(result, stride, @input, @at) }
 
   full_count = count / block_size
-  var starts = List<Size>.filled(count.ceil_div(block_size).ceil_div(stride), 0)
-  var source = copy self, skipped: Size = 0
-  for number in 0..starts.size {
-    invariant skipped == min(stride * number, full_count)
-    invariant source.is_after(self, block_size * skipped)
+  (stride_count, left) = (full_count / stride, full_count % stride)
+  var starts = List<Size>.filled(count.ceil_div(block_size).ceil_div(stride), 0), source = copy self
+  for number in 0..stride_count {
+    invariant source.is_after(self, block_size * (stride * number))
     invariant format.are_starts(starts[..number], stride, @input, @at)
 
     // This proves the `where` on View without the help of claims, as a user's release requires.
     invariant starts.all(start => start <= @input.size)
 
+    proof format.next_blocks(
+      @input,
+      @at,
+      count,
+      block_size * (stride * number),
+      block_size * stride,
+    )
     starts[number] = source.at
-    step = min(stride, full_count - skipped)
-    proof format.next_blocks(@input, @at, count, block_size * skipped, block_size * step)
-    if step > 0 { source.skip_full_blocks(step) }
-    skipped += step
+    source.skip_full_blocks(stride)
   }
 
-  // The array is its full blocks and then what's left.
-  proof format.blocks_in_turn(@input, @at, block_size * full_count, count % block_size)
+  // The array is its whole strides, then any more full blocks, and then any short one.
+  proof {
+    format.next_blocks(@input, @at, count, block_size * (stride * stride_count), block_size * left)
+    format.blocks_in_turn(@input, @at, block_size * full_count, count % block_size)
+  }
+
+  if stride_count < starts.size { starts[stride_count] = source.at }
+  if left > 0 { source.skip_full_blocks(left) }
   source.check_last_block(count % block_size)
   starts
 }
