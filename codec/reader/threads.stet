@@ -15,7 +15,8 @@ const min_count_to_share = 4 * blocks_per_decoding_part * block_size
 pub inline fn Reader.find_parts(self, count: Size) -> List<Size>? fails DecodeError {
   claim if fails { @rest(count) is none }
   claim if succeeds and result is some(starts) {
-    @can_read_parts(starts, blocks_per_decoding_part, count)
+    @are_in_bounds(starts, blocks_per_decoding_part, count)
+      and @can_read_parts(starts, blocks_per_decoding_part, count)
   }
 
   if count < min_count_to_share { return none }
@@ -25,6 +26,10 @@ pub inline fn Reader.find_parts(self, count: Size) -> List<Size>? fails DecodeEr
 // Does what `read_to_end` does, on several threads if `find_parts` found parts for them.
 pub inline fn Reader.read_parts<T: Word>(edit self, parts: List<Size>?, edit values: [T])
     fails DecodeError {
+  require if parts is some(starts) {
+    @are_in_bounds(starts, blocks_per_decoding_part, values.size)
+  }
+
   proved require if parts is some(starts) {
     @can_read_parts(starts, blocks_per_decoding_part, values.size)
   }
@@ -35,18 +40,23 @@ pub inline fn Reader.read_parts<T: Word>(edit self, parts: List<Size>?, edit val
   @read_on_threads(starts, blocks_per_decoding_part, edit values)
 }
 
-// Whether the rest of the input is sound, and these are the starts of all its parts.
-pub spec fn Reader.can_read_parts(self, starts: [Size], part_blocks: Size, count: Size) -> Bool {
+// This is kept apart from `can_read_parts`, since a user's release has to prove the threads'
+// indexes without the help of claims about the format.
+pub inline fn Reader.are_in_bounds(self, starts: [Size], part_blocks: Size, count: Size) -> Bool {
   part_blocks >= 1
-    and @rest(count) is not none
     and starts.size == count.ceil_div(block_size).ceil_div(part_blocks)
     and starts.all(start => start <= @input.size)
-    and format.are_starts(starts, part_blocks, @input, @at)
+}
+
+// Whether the rest of the input is sound, and its parts start at these places.
+pub spec fn Reader.can_read_parts(self, starts: [Size], part_blocks: Size, count: Size) -> Bool {
+  @rest(count) is not none and format.are_starts(starts, part_blocks, @input, @at)
 }
 
 // `part_blocks` is a parameter so that a test can use tiny parts, and damage each of their bytes.
 fn Reader.read_on_threads<T: Word>(self, starts: [Size], part_blocks: Size, edit values: [T]) {
   require 1 <= part_blocks <= blocks_per_decoding_part
+  require @are_in_bounds(starts, part_blocks, values.size)
   proved require @can_read_parts(starts, part_blocks, values.size)
   claim @rest(values.size) == bits_of(values)
 
