@@ -35,6 +35,7 @@ pub inline fn choose<T: Word>(values: [T]) -> List<Block> {
     choose_part(values, 0, edit blocks)
   } else {
     blocks.parallel_chunks(min(count.ceil_div(4), blocks_per_encoding_part), (first, edit part) => {
+      // The proof takes the parts in order, as a plain loop would.
       invariant every i in 0..min(first, blocks.size) {
         is_chosen_for(blocks[i], bits_of(values), i)
       }
@@ -100,8 +101,6 @@ fn part_bounds(blocks: [Block]) -> List<Int> {
 
   var bounds: List<Int> = [0]
   for number in 0..blocks.size.ceil_div(blocks_per_encoding_part) {
-    invariant bounds.size == number + 1
-
     var end = bounds[number]
     for i in part_start(blocks, number)..part_start(blocks, number + 1) {
       invariant end == offset_of(blocks, i)

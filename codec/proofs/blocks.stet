@@ -48,7 +48,10 @@ pub proof fn next_blocks(input: [u8], at: Int, count: Int, done: Int, size: Int)
     }
   }
 
+  // These values follow the ones that are done.
   blocks_in_turn(input, at, done, size)
+
+  // Together they're the start of the whole array.
   if done + size < count { blocks_in_turn(input, at, done + size, count - done - size) }
 }
 
