@@ -124,8 +124,8 @@ inline fn unpack<T: Word>(block: Block, packed: [u8], edit items: [T]) {
   if block.form is :line(slope) { forms.add_line(slope, edit items) }
 }
 
-// Without patches or a trend, so few values are read one at a time sooner than the vector code can
-// clear a full block's worth of patches and pad its input.
+// The vector code has to clear a full block's worth of patches, and may have to pad its input. For
+// up to this many values that need only their base added, it's quicker to read them one at a time.
 const max_tiny_count = 2 * row_size
 
 // A short block is decoded in one pass, from its codes and a full block's worth of patches.
